@@ -1,0 +1,17 @@
+# Notes
+
+## Open questions about the spec
+- **May an atomic range cross a block boundary?** It couldn't then be served from one physical block, so such a command is refused.
+- **Who copies the failed block's data to its spare?** The package holds only addresses, so its caller does, after the block has drained and before it commits.
+- **What happens when the spares run out?** The remap is refused, and the block stays in service.
+- **Is an in-flight command retried on the spare if its own transfer fails?** No. It finishes where it started, and what to tell the host is up to the caller.
+- **Must the table survive a power loss?** The spec doesn't say so, and it's kept only in memory.
+
+## Rules that must always hold
+1. After a remap completes, no queued command addresses the retired block.
+2. A command's atomic range is served from one physical block. Once it has started, it finishes there.
+3. No two logical blocks share a physical block.
+4. A retired block is never handed out as a spare.
+5. Looking up a block that was never remapped returns the block itself.
+6. The host doesn't notice a remap. No command is lost or run twice, each block's commands start in the order they came, and none starts on a block whose data is being moved.
+7. Lookups, dispatch and redirection never touch the heap.

@@ -1,0 +1,2 @@
+# remapper
+Updates a flash bad-block remap table while commands are queued. SPEC.md describes it.
