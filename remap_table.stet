@@ -1,0 +1,153 @@
+// Says where each logical block is stored, and what has become of each spare.
+
+import ./blocks { Geometry, LogicalBlock, PhysicalBlock }
+
+// What a physical block is being used for. During a remap, the block that still has the data is
+// failing, and the spare that will replace it is reserved.
+pub type BlockState =
+  | serving(LogicalBlock)
+  | failing(LogicalBlock)
+  | reserved(LogicalBlock)
+  | free
+  | retired
+
+// A remap that has begun. Its block's commands are held until it's committed or canceled, so it
+// can't be dropped.
+pub unique type Remap {
+  pub readonly block: LogicalBlock,
+  pub readonly failed: PhysicalBlock,
+  pub readonly spare: PhysicalBlock,
+} must finish
+
+pub type RemapError = no_such_block | not_in_service | already_remapping | no_spare
+
+RemapError is Shown {
+  fn text(self) -> Text {
+    match self {
+      :no_such_block => "the array has no such block"
+      :not_in_service => "the block is retired or is an unused spare, so it holds no data"
+      :already_remapping => "the block is already being remapped"
+      :no_spare => "there are no free spares left"
+    }
+  }
+}
+
+type Spare = free | reserved(LogicalBlock) | used(LogicalBlock) | retired
+
+pub type RemapTable {
+  // These two are flat lists by logical block, so that a command needs just one load from each.
+  locations: List<PhysicalBlock>,
+  remapping: List<Bool>,
+  // The first of these is the physical block whose number is locations.size.
+  spares: List<Spare>,
+  // The search for a free spare starts here.
+  first_free: Size,
+}
+  claim @remapping.size == @locations.size and @locations.size + @spares.size <= 1 << 32
+  claim @first_free <= @spares.size and every i in 0..@first_free { @spares[i] is not :free }
+  // A block is at home, or else in a spare that knows it.
+  claim every block, location in @locations {
+    Int(location) == block
+      or (@locations.size <= Int(location) < @locations.size + @spares.size
+        and @spares[Int(location) - @locations.size] is :used(user)
+        and Int(user) == block)
+  }
+  claim every i, spare in @spares {
+    if spare is :used(user) {
+      Int(user) < @locations.size and Int(@locations[Int(user)]) == @locations.size + i
+    }
+  }
+
+pub fn RemapTable.new(geometry: Geometry) -> RemapTable {
+  claim every block: LogicalBlock {
+    result.lookup(block)
+      == if u32(block) < geometry.blocks { PhysicalBlock(u32(block)) } else { none }
+  }
+
+  RemapTable {
+    locations: List.filled_by(geometry.blocks, block => PhysicalBlock(u32(block))),
+    remapping: List.filled(geometry.blocks, false),
+    spares: List.filled(geometry.spares, Spare.free),
+    first_free: 0,
+  }
+}
+
+// Returns none if the array has no such block.
+pub fn RemapTable.lookup(self, block: LogicalBlock) -> PhysicalBlock? {
+  try @locations.get(Int(block))
+}
+
+pub fn RemapTable.is_remapping(self, block: LogicalBlock) -> Bool {
+  @remapping.get(Int(block)) == true
+}
+
+// Returns none if the array has no such block.
+pub fn RemapTable.state(self, block: PhysicalBlock) -> BlockState? {
+  if Int(block) < @locations.size {
+    if @locations[Int(block)] != block { return :retired }
+    return @state_of_home(LogicalBlock(u32(block)))
+  }
+
+  match try @spares.get(Int(block) - @locations.size) {
+    :free => :free
+    :reserved(user) => :reserved(user)
+    :used(user) => @state_of_home(user)
+    :retired => :retired
+  }
+}
+
+// The state of whichever physical block holds this one.
+fn RemapTable.state_of_home(self, block: LogicalBlock) -> BlockState {
+  if @is_remapping(block) { :failing(block) } else { :serving(block) }
+}
+
+pub fn RemapTable.free_spares(self) -> Size { @spares.count(spare => spare is :free) }
+
+// Whether the remap is under way in this table, and not in some other.
+pub fn RemapTable.has_begun(self, remap: Remap) -> Bool {
+  @state(remap.failed) == :failing(remap.block) and @state(remap.spare) == :reserved(remap.block)
+}
+
+// Reserves the lowest free spare to replace a block that has failed.
+pub fn RemapTable.begin(edit self, failed: PhysicalBlock) -> Remap fails RemapError {
+  state = @state(failed) else fail :no_such_block
+  block = match state {
+    :serving(user) => user
+    :failing(_) => fail :already_remapping
+    :reserved(_) | :free | :retired => fail :not_in_service
+  }
+
+  offset = @spares[@first_free..].find(:free) else fail :no_spare
+  position = @first_free + offset
+  @spares[position] = :reserved(block)
+  @first_free = position + 1
+  @remapping[Int(block)] = true
+  Remap { block, failed, spare: PhysicalBlock(u32(@locations.size + position)) }
+}
+
+// Moves the block to its spare, and retires the one that failed.
+pub fn RemapTable.commit(edit self, take remap: Remap) {
+  require @has_begun(remap)
+
+  Remap { block, failed, spare } = take remap
+  if Int(failed) >= @locations.size { @spares[Int(failed) - @locations.size] = :retired }
+  @spares[Int(spare) - @locations.size] = :used(block)
+  @locations[Int(block)] = spare
+  @remapping[Int(block)] = false
+}
+
+// Leaves the block where it was, and frees its spare.
+pub fn RemapTable.cancel(edit self, take remap: Remap) {
+  require @has_begun(remap)
+
+  Remap { block, spare, .. } = take remap
+  position = Int(spare) - @locations.size
+  @spares[position] = :free
+  @first_free = min(@first_free, position)
+  @remapping[Int(block)] = false
+}
+
+// No two logical blocks share a physical one.
+pub proof fn is_one_to_one(table: RemapTable, a: LogicalBlock, b: LogicalBlock) {
+  claim if a != b and table.lookup(a) is some(location) { table.lookup(b) != location }
+}
