@@ -57,6 +57,12 @@ pub type RemapTable {
       Int(user) < @locations.size and Int(@locations[Int(user)]) == @locations.size + i
     }
   }
+  // Retirement is for good.
+  claim every method {
+    every block: PhysicalBlock {
+      if (old self).state(block) == :retired { @state(block) == :retired }
+    }
+  }
 
 pub fn RemapTable.new(geometry: Geometry) -> RemapTable {
   claim every block: LogicalBlock {
@@ -110,6 +116,20 @@ pub fn RemapTable.has_begun(self, remap: Remap) -> Bool {
 
 // Reserves the lowest free spare to replace a block that has failed.
 pub fn RemapTable.begin(edit self, failed: PhysicalBlock) -> Remap fails RemapError {
+  claim succeeds == ((old self).state(failed) is some(:serving(_)) and (old self).free_spares() > 0)
+  claim if fails { identical(self, old self) }
+  claim if succeeds {
+    result.failed == failed and @has_begun(result) and (old self).state(result.spare) == :free
+  }
+
+  claim if succeeds {
+    every other: PhysicalBlock {
+      other == failed or other == result.spare or @state(other) == (old self).state(other)
+    }
+  }
+
+  claim every block: LogicalBlock { @lookup(block) == (old self).lookup(block) }
+
   state = @state(failed) else fail :no_such_block
   block = match state {
     :serving(user) => user
@@ -128,6 +148,18 @@ pub fn RemapTable.begin(edit self, failed: PhysicalBlock) -> Remap fails RemapEr
 // Moves the block to its spare, and retires the one that failed.
 pub fn RemapTable.commit(edit self, take remap: Remap) {
   require @has_begun(remap)
+  claim @state(old remap.failed) == :retired
+  claim @state(old remap.spare) == :serving(old remap.block)
+  claim every other: PhysicalBlock {
+    other == old remap.failed
+      or other == old remap.spare
+      or @state(other) == (old self).state(other)
+  }
+
+  claim every block: LogicalBlock {
+    @lookup(block)
+      == if block == old remap.block { old remap.spare } else { (old self).lookup(block) }
+  }
 
   Remap { block, failed, spare } = take remap
   if Int(failed) >= @locations.size { @spares[Int(failed) - @locations.size] = :retired }
@@ -139,6 +171,15 @@ pub fn RemapTable.commit(edit self, take remap: Remap) {
 // Leaves the block where it was, and frees its spare.
 pub fn RemapTable.cancel(edit self, take remap: Remap) {
   require @has_begun(remap)
+  claim @state(old remap.failed) == :serving(old remap.block)
+  claim @state(old remap.spare) == :free
+  claim every other: PhysicalBlock {
+    other == old remap.failed
+      or other == old remap.spare
+      or @state(other) == (old self).state(other)
+  }
+
+  claim every block: LogicalBlock { @lookup(block) == (old self).lookup(block) }
 
   Remap { block, spare, .. } = take remap
   position = Int(spare) - @locations.size
@@ -150,4 +191,13 @@ pub fn RemapTable.cancel(edit self, take remap: Remap) {
 // No two logical blocks share a physical one.
 pub proof fn is_one_to_one(table: RemapTable, a: LogicalBlock, b: LogicalBlock) {
   claim if a != b and table.lookup(a) is some(location) { table.lookup(b) != location }
+}
+
+// A lookup leads to a block that's in service, and so never to one that's retired, free or
+// reserved.
+pub proof fn lookups_are_in_service(table: RemapTable, block: LogicalBlock) {
+  claim if table.lookup(block) is some(location) {
+    table.state(location)
+      == if table.is_remapping(block) { :failing(block) } else { :serving(block) }
+  }
 }
