@@ -1,3 +1,155 @@
 // Updates a flash bad-block remap table while commands are queued.
 
 pub module
+
+must only panic explicitly
+
+import ./blocks
+import ./line
+import ./queue { Queue }
+import ./remap_table { RemapTable }
+
+pub type LogicalBlock = blocks.LogicalBlock
+pub type PhysicalBlock = blocks.PhysicalBlock
+pub type Geometry = blocks.Geometry
+pub type Tag = line.Tag
+pub type Operation = queue.Operation
+pub type Command = queue.Command
+pub type Transfer = queue.Transfer
+pub type Stage = queue.Stage
+
+pub type SubmitError = no_such_tag | tag_in_use | no_such_block | empty_range | range_leaves_block
+
+SubmitError is Shown {
+  fn text(self) -> Text {
+    match self {
+      :no_such_tag => "the tag isn't less than the queue's depth"
+      :tag_in_use => "the tag's last command hasn't completed"
+      :no_such_block => "the array has no such block"
+      :empty_range => "the command has no pages"
+      :range_leaves_block => "the command's pages run past the end of its block"
+    }
+  }
+}
+
+pub data NotInFlight { tag: Tag }
+
+NotInFlight is Shown {
+  fn text(self) -> Text { "no command with the tag {@tag} is in flight" }
+}
+
+pub type Controller { pub readonly geometry: Geometry, table: RemapTable, queue: Queue }
+  // Every command, queued or in flight, addresses the place where its block is now.
+  claim every tag: Tag {
+    if @queue.transfer(tag) is some(transfer) {
+      @table.lookup(transfer.command.block) == transfer.address
+        and fits_in_block(transfer.command, @geometry)
+    }
+  }
+  // Dispatch passes over a command only while its block is being remapped.
+  claim every tag in @queue.skipped() {
+    @queue.transfer(tag) is some(transfer) and @table.is_remapping(transfer.command.block)
+  }
+
+spec fn fits_in_block(command: Command, geometry: Geometry) -> Bool {
+  command.first_page < command.first_page + command.page_count <= geometry.pages_per_block
+}
+
+// Allocates all the memory that the controller will need.
+pub fn Controller.new(geometry: Geometry, queue_depth: u32) -> Controller {
+  claim every block: LogicalBlock {
+    result.lookup(block)
+      == if u32(block) < geometry.blocks { PhysicalBlock(u32(block)) } else { none }
+  }
+
+  Controller { geometry, table: RemapTable.new(geometry), queue: Queue.new(queue_depth) }
+}
+
+pub fn Controller.queue_depth(self) -> Size { @queue.depth() }
+
+// Returns where a block's data is now, or none if the array has no such block.
+pub fn Controller.lookup(self, block: LogicalBlock) -> PhysicalBlock? {
+  claim never allocates
+  claim never frees
+  claim never panics
+
+  @table.lookup(block)
+}
+
+pub fn Controller.stage(self, tag: Tag) -> Stage { @queue.stage(tag) }
+
+// Returns a queued or in-flight command with its address, or none if the tag is idle.
+pub fn Controller.transfer(self, tag: Tag) -> Transfer? { @queue.transfer(tag) }
+
+// Adds a command to the back of the queue.
+pub fn Controller.submit(edit self, tag: Tag, command: Command) fails SubmitError {
+  claim never allocates
+  claim never frees
+  claim never panics
+  claim succeeds
+    == (tag < @queue_depth()
+      and (old self).stage(tag) == :idle
+      and @lookup(command.block) is not none
+      and fits_in_block(command, @geometry))
+  claim if fails { identical(self, old self) }
+  claim if succeeds {
+    @stage(tag) == :queued
+      and @transfer(tag)?.command == command
+      and @order() == (old self).order() + [tag]
+      and @queue.changed_only(tag, old @queue)
+  }
+
+  if tag >= @queue_depth() { fail :no_such_tag }
+  if @stage(tag) != :idle { fail :tag_in_use }
+  address = @lookup(command.block) else fail :no_such_block
+  if command.page_count == 0 { fail :empty_range }
+  if Int(command.first_page) + command.page_count > @geometry.pages_per_block {
+    fail :range_leaves_block
+  }
+
+  @queue.add(Transfer { tag, command, address })
+}
+
+// Starts the oldest command whose block isn't being remapped, or returns none if there isn't one.
+pub fn Controller.dispatch(edit self) -> Transfer? {
+  spec before = old self
+  claim never allocates
+  claim never frees
+  claim never panics
+  claim match before.order().find_where(tag => not before.is_held(tag)) {
+    some(at) =>
+      result == before.transfer(before.order()[at]) and @order() == before.order().without(at)
+    none => result is none and @order() == before.order()
+  }
+
+  claim if result is some(started) {
+    before.stage(started.tag) == :queued and @stage(started.tag) == :in_flight
+  }
+
+  claim every tag: Tag {
+    @transfer(tag) == before.transfer(tag)
+      and (result?.tag == tag or @stage(tag) == before.stage(tag))
+  }
+
+  @queue.start_next(block => @table.is_remapping(block))
+}
+
+// Records that a transfer has ended, which frees its tag.
+pub fn Controller.complete(edit self, tag: Tag) fails NotInFlight {
+  claim never allocates
+  claim never frees
+  claim never panics
+  claim succeeds == ((old self).stage(tag) == :in_flight)
+  claim if fails { identical(self, old self) } else { @stage(tag) == :idle }
+  claim @order() == (old self).order() and @queue.changed_only(tag, old @queue)
+
+  if @stage(tag) != :in_flight { fail NotInFlight { tag } }
+  @queue.finish(tag)
+}
+
+// The tags of the queued commands, oldest first.
+pub spec fn Controller.order(self) -> [Tag] { @queue.order() }
+
+pub spec fn Controller.is_held(self, tag: Tag) -> Bool {
+  @transfer(tag) is some(transfer) and @table.is_remapping(transfer.command.block)
+}

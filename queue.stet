@@ -1,0 +1,131 @@
+// The commands that have been submitted and haven't completed, each with its physical address.
+
+import ./blocks { LogicalBlock, PhysicalBlock }
+import ./line { Line, Tag }
+
+pub type Operation = read | write
+
+// The pages are the command's atomic range, and are numbered within the block.
+pub data Command { operation: Operation, block: LogicalBlock, first_page: u32, page_count: u32 }
+
+// A command, and the one physical block that serves all of its pages.
+pub data Transfer { tag: Tag, command: Command, address: PhysicalBlock }
+
+pub type Stage = idle | queued | in_flight
+
+// The three lists are by tag, and an idle tag's command and address mean nothing. The addresses
+// have a list to themselves so that a pass over them reads no more than it needs.
+pub type Queue {
+  stages: List<Stage>,
+  commands: List<Command>,
+  addresses: List<PhysicalBlock>,
+  line: Line,
+}
+  claim @commands.size == @stages.size
+    and @addresses.size == @stages.size
+    and @stages.size < 1 << 32
+  claim @line.capacity() == @stages.size and @order().size == @stages.count_of(:queued)
+  // Each queued command is in line exactly once, and no other is.
+  claim every tag: Tag { @order().count_of(tag) == Int(@stage(tag) == :queued) }
+
+// The queued commands, oldest first.
+pub spec fn Queue.order(self) -> [Tag] { @line.tags() }
+
+// The oldest few of those, which start_next has found to be held and won't look at again.
+pub spec fn Queue.skipped(self) -> [Tag] { @line.skipped() }
+
+pub fn Queue.new(depth: u32) -> Queue {
+  claim result.depth() == depth and result.order() == []
+  claim every tag: Tag { result.stage(tag) == :idle }
+
+  unused = Command { operation: :read, block: 0, first_page: 0, page_count: 0 }
+  Queue {
+    stages: List.filled(depth, Stage.idle),
+    commands: List.filled(depth, unused),
+    addresses: List.filled(depth, PhysicalBlock(0)),
+    line: Line.new(depth),
+  }
+}
+
+pub fn Queue.depth(self) -> Size { @stages.size }
+
+pub fn Queue.stage(self, tag: Tag) -> Stage {
+  if tag < @depth() { @stages[tag] } else { :idle }
+}
+
+// Returns none if the tag is idle.
+pub fn Queue.transfer(self, tag: Tag) -> Transfer? {
+  if @stage(tag) == :idle { return none }
+  Transfer { tag, command: @commands[tag], address: @addresses[tag] }
+}
+
+pub fn Queue.add(edit self, transfer: Transfer) {
+  require transfer.tag < @depth() and @stage(transfer.tag) == :idle
+  claim @stage(transfer.tag) == :queued and @transfer(transfer.tag) == transfer
+  claim @order() == (old self).order() + [transfer.tag] and @skipped() == (old self).skipped()
+  claim @changed_only(transfer.tag, old self)
+
+  @line.push(transfer.tag)
+  @stages[transfer.tag] = :queued
+  @commands[transfer.tag] = transfer.command
+  @addresses[transfer.tag] = transfer.address
+}
+
+// Starts the oldest command whose block isn't held. Call rewind whenever a block stops being held.
+pub fn Queue.start_next(edit self, is_held: pure fn(LogicalBlock) -> Bool) -> Transfer? {
+  spec before = old self
+  proved require every tag in @skipped() { is_held(@commands[tag].block) }
+  claim every tag in @skipped() { is_held(@commands[tag].block) }
+  claim match before.order().find_where(tag => not is_held(before.commands[tag].block)) {
+    some(at) =>
+      result == before.transfer(before.order()[at]) and @order() == before.order().without(at)
+    none => result is none and @order() == before.order()
+  }
+
+  claim if result is some(started) {
+    before.stage(started.tag) == :queued and @stage(started.tag) == :in_flight
+  }
+
+  claim every tag: Tag {
+    @transfer(tag) == before.transfer(tag)
+      and (result?.tag == tag or @stage(tag) == before.stage(tag))
+  }
+
+  while @line.peek() is some(tag) {
+    invariant @order() == before.order() and @line.capacity() == @stages.size
+    invariant every skipped in @skipped() { is_held(@commands[skipped].block) }
+    decreases @line.ahead().size
+
+    if not is_held(@commands[tag].block) {
+      @line.pop()
+      @stages[tag] = :in_flight
+      return Transfer { tag, command: @commands[tag], address: @addresses[tag] }
+    }
+
+    @line.skip()
+  }
+
+  none
+}
+
+// Has start_next look again at the commands that were held.
+pub fn Queue.rewind(edit self) {
+  claim @skipped() == [] and @order() == (old self).order()
+
+  @line.rewind()
+}
+
+pub fn Queue.finish(edit self, tag: Tag) {
+  require @stage(tag) == :in_flight
+  claim @stage(tag) == :idle and @changed_only(tag, old self)
+  claim @order() == (old self).order() and @skipped() == (old self).skipped()
+
+  @stages[tag] = :idle
+}
+
+pub spec fn Queue.changed_only(self, tag: Tag, before: Queue) -> Bool {
+  @depth() == before.depth() and every other: Tag {
+    other == tag
+      or (@stage(other) == before.stage(other) and @transfer(other) == before.transfer(other))
+  }
+}
