@@ -1,5 +1,7 @@
 // The commands that have been submitted and haven't completed, each with its physical address.
 
+part redirect
+
 import ./blocks { LogicalBlock, PhysicalBlock }
 import ./line { Line, Tag }
 
@@ -20,7 +22,11 @@ pub type Queue {
   commands: List<Command>,
   addresses: List<PhysicalBlock>,
   line: Line,
+  // The first report_size of these are the commands that the last redirection moved.
+  report: List<Tag>,
+  report_size: Size,
 }
+  claim @report.size == @stages.size and @report_size <= @report.size
   claim @commands.size == @stages.size
     and @addresses.size == @stages.size
     and @stages.size < 1 << 32
@@ -44,6 +50,8 @@ pub fn Queue.new(depth: u32) -> Queue {
     commands: List.filled(depth, unused),
     addresses: List.filled(depth, PhysicalBlock(0)),
     line: Line.new(depth),
+    report: List.filled(depth, Tag(0)),
+    report_size: 0,
   }
 }
 
@@ -121,6 +129,45 @@ pub fn Queue.finish(edit self, tag: Tag) {
   claim @order() == (old self).order() and @skipped() == (old self).skipped()
 
   @stages[tag] = :idle
+}
+
+pub fn Queue.has_in_flight(self, address: PhysicalBlock) -> Bool {
+  claim result == any tag: Tag {
+    @stage(tag) == :in_flight and @transfer(tag)?.address == address
+  }
+
+  for tag, stage in @stages {
+    if stage == :in_flight and @addresses[tag] == address { return true }
+  }
+
+  false
+}
+
+// Points every queued command that addresses one physical block at another.
+pub fn Queue.redirect(edit self, from: PhysicalBlock, to: PhysicalBlock) {
+  spec before = old self
+  claim every tag: Tag {
+    @stage(tag) == before.stage(tag)
+      and @transfer(tag) == match before.transfer(tag) {
+        some(transfer) if before.is_queued_for(tag, from) => Transfer { ..transfer, address: to }
+        unmoved => unmoved
+      }
+  }
+
+  claim every tag: Tag {
+    @redirected().count_of(tag) == Int(before.is_queued_for(tag, from))
+  }
+
+  claim @order() == before.order() and @skipped() == before.skipped()
+
+  @report_size = redirect_one_at_a_time(@stages, edit @addresses, from, to, edit @report)
+}
+
+// The commands that the last redirection moved, lowest tag first.
+pub fn Queue.redirected(self) -> [Tag] { @report[..@report_size] }
+
+pub spec fn Queue.is_queued_for(self, tag: Tag, address: PhysicalBlock) -> Bool {
+  @stage(tag) == :queued and @transfer(tag)?.address == address
 }
 
 pub spec fn Queue.changed_only(self, tag: Tag, before: Queue) -> Bool {

@@ -17,6 +17,12 @@ pub type Operation = queue.Operation
 pub type Command = queue.Command
 pub type Transfer = queue.Transfer
 pub type Stage = queue.Stage
+pub type BlockState = remap_table.BlockState
+pub type Remap = remap_table.Remap
+pub type RemapError = remap_table.RemapError
+
+// A remap that isn't ready to commit is handed back, and still has to be committed or canceled.
+pub unique type Commit = committed | waiting(Remap)
 
 pub type SubmitError = no_such_tag | tag_in_use | no_such_block | empty_range | range_leaves_block
 
@@ -75,6 +81,11 @@ pub fn Controller.lookup(self, block: LogicalBlock) -> PhysicalBlock? {
 
   @table.lookup(block)
 }
+
+// Returns none if the array has no such block.
+pub fn Controller.state(self, block: PhysicalBlock) -> BlockState? { @table.state(block) }
+
+pub fn Controller.free_spares(self) -> Size { @table.free_spares() }
 
 pub fn Controller.stage(self, tag: Tag) -> Stage { @queue.stage(tag) }
 
@@ -145,6 +156,46 @@ pub fn Controller.complete(edit self, tag: Tag) fails NotInFlight {
 
   if @stage(tag) != :in_flight { fail NotInFlight { tag } }
   @queue.finish(tag)
+}
+
+// Reserves a spare for a block that has failed, and holds the block's queued commands, including
+// any that come later. Wait until is_drained, then copy the data to the spare, and then commit.
+//
+// It takes the address that the flash reported, so that a late report about a block that's already
+// retired can't cost a second spare.
+pub fn Controller.begin_remap(edit self, failed: PhysicalBlock) -> Remap fails RemapError {
+  @table.begin(failed)
+}
+
+// Whether no command is in flight on the failed block. None can start there during the remap, so
+// from then on its data stays the same, and is safe to copy.
+pub fn Controller.is_drained(self, remap: Remap) -> Bool {
+  require @table.has_begun(remap)
+
+  not @queue.has_in_flight(remap.failed)
+}
+
+// Retires the failed block, and redirects its queued commands to the spare. If the block hasn't
+// drained, nothing changes, and any copy of its data that was made so far may be out of date.
+pub fn Controller.commit(edit self, take remap: Remap) -> Commit {
+  require @table.has_begun(remap)
+
+  if not @is_drained(remap) { return :waiting(take remap) }
+  @queue.redirect(remap.failed, remap.spare)
+  @queue.rewind()
+  @table.commit(take remap)
+  :committed
+}
+
+// The commands that the latest commit redirected, lowest tag first.
+pub fn Controller.redirected(self) -> [Tag] { @queue.redirected() }
+
+// Keeps the failed block in service, lets its commands start there, and frees the spare.
+pub fn Controller.cancel(edit self, take remap: Remap) {
+  require @table.has_begun(remap)
+
+  @queue.rewind()
+  @table.cancel(take remap)
 }
 
 // The tags of the queued commands, oldest first.

@@ -41,3 +41,80 @@ test "only a command that's in flight can complete" {
   expect controller.complete(tag) fails NotInFlight { .. }
   expect controller.stage(0) == :queued
 }
+
+// Submits a write to each block, with the tags 0, 1 and so on.
+fn controller_with_writes(targets: [LogicalBlock]) -> Controller {
+  var controller = small_controller()
+  for tag, block in targets {
+    controller.submit(Tag(tag), write_to(block)) catch e { panic("{e}") }
+  }
+
+  controller
+}
+
+fn Controller.must_commit(edit self, take remap: Remap) {
+  match @commit(take remap) {
+    :committed => {}
+    :waiting(_) => panic("the block should have drained")
+  }
+}
+
+// Starts every command that can start, and returns each one's tag and address.
+fn Controller.dispatch_all(edit self) -> List<(Tag, PhysicalBlock)> {
+  var started = List<(Tag, PhysicalBlock)>()
+  while @dispatch() is some(transfer) { started.push((transfer.tag, transfer.address)) }
+  started
+}
+
+test "a commit redirects the failed block's commands, and keeps their places" {
+  var controller = controller_with_writes([2, 1, 2, 3])
+  remap = controller.begin_remap(2)
+  controller.must_commit(take remap)
+  expect controller.redirected() == [0, 2] and controller.lookup(2) == 4
+  expect controller.dispatch_all() == [(0, 4), (1, 1), (2, 4), (3, 3)]
+}
+
+test "a remap waits for a command in flight, while other blocks carry on" {
+  var controller = controller_with_writes([2, 2, 1])
+  _ = controller.dispatch()
+  remap = controller.begin_remap(2)
+  expect not controller.is_drained(remap)
+  :waiting(unfinished) = controller.commit(take remap) else panic("tag 0 is in flight")
+  expect controller.transfer(0)?.address == 2 and controller.lookup(2) == 2
+  expect controller.dispatch_all() == [(2, 1)]
+
+  controller.complete(0) catch e { panic("{e}") }
+  expect controller.is_drained(unfinished)
+  controller.must_commit(take unfinished)
+  expect controller.redirected() == [1]
+  expect controller.dispatch_all() == [(1, 4)]
+}
+
+test "a command that comes during a remap is held, and then redirected" {
+  var controller = small_controller()
+  remap = controller.begin_remap(2)
+  controller.submit(3, write_to(2)) catch e { panic("{e}") }
+  expect controller.dispatch() is none
+  controller.must_commit(take remap)
+  expect controller.dispatch_all() == [(3, 4)]
+}
+
+test "a cancel lets the held commands start where they were" {
+  var controller = controller_with_writes([2, 1, 2])
+  remap = controller.begin_remap(2)
+  expect controller.dispatch_all() == [(1, 1)]
+  controller.cancel(take remap)
+  expect controller.dispatch_all() == [(0, 2), (2, 2)]
+  expect controller.free_spares() == 2
+}
+
+test "one remap's end doesn't release another's commands" {
+  var controller = controller_with_writes([2, 1, 2, 1])
+  first = controller.begin_remap(2)
+  second = controller.begin_remap(1) catch e { panic("{e}") }
+  expect controller.dispatch() is none
+  controller.must_commit(take second)
+  expect controller.dispatch_all() == [(1, 5), (3, 5)]
+  controller.must_commit(take first)
+  expect controller.dispatch_all() == [(0, 4), (2, 4)]
+}
