@@ -187,17 +187,3 @@ pub fn RemapTable.cancel(edit self, take remap: Remap) {
   @first_free = min(@first_free, position)
   @remapping[Int(block)] = false
 }
-
-// No two logical blocks share a physical one.
-pub proof fn is_one_to_one(table: RemapTable, a: LogicalBlock, b: LogicalBlock) {
-  claim if a != b and table.lookup(a) is some(location) { table.lookup(b) != location }
-}
-
-// A lookup leads to a block that's in service, and so never to one that's retired, free or
-// reserved.
-pub proof fn lookups_are_in_service(table: RemapTable, block: LogicalBlock) {
-  claim if table.lookup(block) is some(location) {
-    table.state(location)
-      == if table.is_remapping(block) { :failing(block) } else { :serving(block) }
-  }
-}

@@ -45,6 +45,9 @@ NotInFlight is Shown {
 }
 
 pub type Controller { pub readonly geometry: Geometry, table: RemapTable, queue: Queue }
+  claim every block: LogicalBlock {
+    (@lookup(block) is not none) == (u32(block) < @geometry.blocks)
+  }
   // Every command, queued or in flight, addresses the place where its block is now.
   claim every tag: Tag {
     if @queue.transfer(tag) is some(transfer) {
@@ -55,6 +58,32 @@ pub type Controller { pub readonly geometry: Geometry, table: RemapTable, queue:
   // Dispatch passes over a command only while its block is being remapped.
   claim every tag in @queue.skipped() {
     @queue.transfer(tag) is some(transfer) and @table.is_remapping(transfer.command.block)
+  }
+  // A transfer that has started stays as it is until it completes.
+  claim every method except [complete] {
+    every tag: Tag {
+      if (old self).stage(tag) == :in_flight {
+        @stage(tag) == :in_flight and @transfer(tag) == (old self).transfer(tag)
+      }
+    }
+  }
+  // A retired block never comes back, as a spare or as anything else.
+  claim every method {
+    every block: PhysicalBlock {
+      if (old self).state(block) == :retired { @state(block) == :retired }
+    }
+  }
+  // Only a commit moves a block.
+  claim every method except [commit] {
+    every block: LogicalBlock { @lookup(block) == (old self).lookup(block) }
+  }
+  // Only a commit or a cancel ends a remap.
+  claim every method except [commit, cancel] {
+    every block: PhysicalBlock {
+      if (old self).state(block) is some(:failing(_) | :reserved(_)) {
+        @state(block) == (old self).state(block)
+      }
+    }
   }
 
 spec fn fits_in_block(command: Command, geometry: Geometry) -> Bool {
@@ -67,6 +96,9 @@ pub fn Controller.new(geometry: Geometry, queue_depth: u32) -> Controller {
     result.lookup(block)
       == if u32(block) < geometry.blocks { PhysicalBlock(u32(block)) } else { none }
   }
+
+  claim result.free_spares() == geometry.spares and result.queue_depth() == queue_depth
+  claim every tag: Tag { result.stage(tag) == :idle }
 
   Controller { geometry, table: RemapTable.new(geometry), queue: Queue.new(queue_depth) }
 }
@@ -137,6 +169,8 @@ pub fn Controller.dispatch(edit self) -> Transfer? {
     before.stage(started.tag) == :queued and @stage(started.tag) == :in_flight
   }
 
+  claim if result is some(started) { @state(started.address) == :serving(started.command.block) }
+
   claim every tag: Tag {
     @transfer(tag) == before.transfer(tag)
       and (result?.tag == tag or @stage(tag) == before.stage(tag))
@@ -164,13 +198,34 @@ pub fn Controller.complete(edit self, tag: Tag) fails NotInFlight {
 // It takes the address that the flash reported, so that a late report about a block that's already
 // retired can't cost a second spare.
 pub fn Controller.begin_remap(edit self, failed: PhysicalBlock) -> Remap fails RemapError {
+  spec before = old self
+  claim never allocates
+  claim never frees
+  claim never panics
+  claim succeeds == (before.state(failed) is some(:serving(_)) and before.free_spares() > 0)
+  claim if fails { identical(self, before) }
+  claim if succeeds {
+    result.failed == failed and @has_begun(result) and before.state(result.spare) == :free
+  }
+
+  claim identical(@queue, before.queue)
+
   @table.begin(failed)
 }
+
+// Whether a remap came from this controller. Passing one that didn't is the caller's bug.
+pub fn Controller.has_begun(self, remap: Remap) -> Bool { @table.has_begun(remap) }
 
 // Whether no command is in flight on the failed block. None can start there during the remap, so
 // from then on its data stays the same, and is safe to copy.
 pub fn Controller.is_drained(self, remap: Remap) -> Bool {
-  require @table.has_begun(remap)
+  require @has_begun(remap)
+  claim never allocates
+  claim never frees
+  claim never panics
+  claim result == every tag: Tag {
+    if @stage(tag) == :in_flight { @transfer(tag)?.address != remap.failed }
+  }
 
   not @queue.has_in_flight(remap.failed)
 }
@@ -178,7 +233,32 @@ pub fn Controller.is_drained(self, remap: Remap) -> Bool {
 // Retires the failed block, and redirects its queued commands to the spare. If the block hasn't
 // drained, nothing changes, and any copy of its data that was made so far may be out of date.
 pub fn Controller.commit(edit self, take remap: Remap) -> Commit {
-  require @table.has_begun(remap)
+  require @has_begun(remap)
+  spec before = old self
+  spec block = old remap.block
+  spec failed = old remap.failed
+  spec spare = old remap.spare
+  claim never allocates
+  claim never frees
+  claim never panics
+  claim (result is :committed) == before.is_drained(old remap)
+  claim if result is :waiting(unfinished) {
+    identical(self, before) and identical(unfinished, old remap)
+  }
+
+  claim if result is :committed {
+    @lookup(block) == spare and @state(spare) == :serving(block) and @state(failed) == :retired
+  }
+
+  claim if result is :committed {
+    every tag: Tag {
+      @transfer(tag)?.address != failed
+        and @redirected().count_of(tag) == Int(@transfer(tag) != before.transfer(tag))
+    }
+  }
+
+  claim every other: LogicalBlock { other == block or @lookup(other) == before.lookup(other) }
+  claim @has_other_states_of(before, failed, spare) and @has_same_commands_as(before)
 
   if not @is_drained(remap) { return :waiting(take remap) }
   @queue.redirect(remap.failed, remap.spare)
@@ -192,7 +272,13 @@ pub fn Controller.redirected(self) -> [Tag] { @queue.redirected() }
 
 // Keeps the failed block in service, lets its commands start there, and frees the spare.
 pub fn Controller.cancel(edit self, take remap: Remap) {
-  require @table.has_begun(remap)
+  require @has_begun(remap)
+  claim never allocates
+  claim never frees
+  claim never panics
+  claim @state(old remap.failed) == :serving(old remap.block) and @state(old remap.spare) == :free
+  claim @has_other_states_of(old self, old remap.failed, old remap.spare)
+  claim @has_same_commands_as(old self)
 
   @queue.rewind()
   @table.cancel(take remap)
@@ -203,4 +289,22 @@ pub spec fn Controller.order(self) -> [Tag] { @queue.order() }
 
 pub spec fn Controller.is_held(self, tag: Tag) -> Bool {
   @transfer(tag) is some(transfer) and @table.is_remapping(transfer.command.block)
+}
+
+// Whether nothing that the host can see has changed. The addresses may have.
+spec fn Controller.has_same_commands_as(self, before: Controller) -> Bool {
+  @order() == before.order() and every tag: Tag {
+    @stage(tag) == before.stage(tag) and @transfer(tag)?.command == before.transfer(tag)?.command
+  }
+}
+
+spec fn Controller.has_other_states_of(
+  self,
+  before: Controller,
+  failed: PhysicalBlock,
+  spare: PhysicalBlock,
+) -> Bool {
+  every other: PhysicalBlock {
+    other == failed or other == spare or @state(other) == before.state(other)
+  }
 }
