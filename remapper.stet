@@ -24,6 +24,9 @@ pub type RemapError = remap_table.RemapError
 // A remap that isn't ready to commit is handed back, and still has to be committed or canceled.
 pub unique type Commit = committed | waiting(Remap)
 
+// A command in flight on a block that's being remapped. The remap can't commit until it completes.
+pub data Wait { failed: PhysicalBlock, tag: Tag }
+
 pub type SubmitError = no_such_tag | tag_in_use | no_such_block | empty_range | range_leaves_block
 
 SubmitError is Shown {
@@ -228,6 +231,28 @@ pub fn Controller.is_drained(self, remap: Remap) -> Bool {
   }
 
   not @queue.has_in_flight(remap.failed)
+}
+
+// Says which remaps are waiting, with one entry for each command that they wait for, lowest tag
+// first. It builds a list, so use is_drained on the dispatch path.
+pub fn Controller.waiting_remaps(self) -> List<Wait> {
+  claim every wait: Wait {
+    result.has(wait)
+      == (@stage(wait.tag) == :in_flight
+        and @transfer(wait.tag)?.address == wait.failed
+        and @state(wait.failed) is some(:failing(_)))
+  }
+
+  var waits = List<Wait>()
+  for tag in 0..Tag(@queue_depth()) {
+    if @stage(tag) == :in_flight
+        and @transfer(tag) is some(transfer)
+        and @table.is_remapping(transfer.command.block) {
+      waits.push(Wait { failed: transfer.address, tag })
+    }
+  }
+
+  waits
 }
 
 // Retires the failed block, and redirects its queued commands to the spare. If the block hasn't

@@ -118,3 +118,22 @@ test "one remap's end doesn't release another's commands" {
   controller.must_commit(take first)
   expect controller.dispatch_all() == [(0, 4), (2, 4)]
 }
+
+test "the report names each waiting remap, and the commands that it waits for" {
+  var controller = controller_with_writes([2, 1, 2, 3])
+  _ = controller.dispatch_all()
+  expect controller.waiting_remaps() == []
+  first = controller.begin_remap(2)
+  second = controller.begin_remap(1) catch e { panic("{e}") }
+  expect controller.waiting_remaps()
+    == [Wait { failed: 2, tag: 0 }, Wait { failed: 1, tag: 1 }, Wait { failed: 2, tag: 2 }]
+
+  for tag in [Tag(0), 1] {
+    controller.complete(tag) catch e { panic("{e}") }
+  }
+
+  expect controller.waiting_remaps() == [Wait { failed: 2, tag: 2 }]
+  controller.must_commit(take second)
+  controller.cancel(take first)
+  expect controller.waiting_remaps() == []
+}
