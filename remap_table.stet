@@ -32,6 +32,12 @@ RemapError is Shown {
   }
 }
 
+pub data NotAFreeSpare { block: PhysicalBlock }
+
+NotAFreeSpare is Shown {
+  fn text(self) -> Text { "block {@block} isn't a free spare" }
+}
+
 type Spare = free | reserved(LogicalBlock) | used(LogicalBlock) | retired
 
 pub type RemapTable {
@@ -186,4 +192,9 @@ pub fn RemapTable.cancel(edit self, take remap: Remap) {
   @spares[position] = :free
   @first_free = min(@first_free, position)
   @remapping[Int(block)] = false
+}
+
+pub fn RemapTable.retire_spare(edit self, spare: PhysicalBlock) fails NotAFreeSpare {
+  if @state(spare) != :free { fail NotAFreeSpare { block: spare } }
+  @spares[Int(spare) - @locations.size] = :retired
 }

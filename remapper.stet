@@ -20,6 +20,7 @@ pub type Stage = queue.Stage
 pub type BlockState = remap_table.BlockState
 pub type Remap = remap_table.Remap
 pub type RemapError = remap_table.RemapError
+pub type NotAFreeSpare = remap_table.NotAFreeSpare
 
 // A remap that isn't ready to commit is handed back, and still has to be committed or canceled.
 pub unique type Commit = committed | waiting(Remap)
@@ -307,6 +308,20 @@ pub fn Controller.cancel(edit self, take remap: Remap) {
 
   @queue.rewind()
   @table.cancel(take remap)
+}
+
+// Retires a spare that has gone bad before it was used. If it failed while a block was being copied
+// to it, cancel that remap, retire the spare and begin again, all before the next dispatch.
+pub fn Controller.retire_spare(edit self, spare: PhysicalBlock) fails NotAFreeSpare {
+  claim never allocates
+  claim never frees
+  claim never panics
+  claim succeeds == ((old self).state(spare) == :free)
+  claim if fails { identical(self, old self) } else { @state(spare) == :retired }
+  claim every other: PhysicalBlock { other == spare or @state(other) == (old self).state(other) }
+  claim identical(@queue, old @queue)
+
+  @table.retire_spare(spare)
 }
 
 // The tags of the queued commands, oldest first.

@@ -137,3 +137,22 @@ test "the report names each waiting remap, and the commands that it waits for" {
   controller.cancel(take first)
   expect controller.waiting_remaps() == []
 }
+
+test "a spare that fails during the copy gives way to the next" {
+  var controller = controller_with_writes([2])
+  first = controller.begin_remap(2)
+  expect controller.retire_spare(4) fails NotAFreeSpare { .. }
+  controller.cancel(take first)
+  controller.retire_spare(4)
+  second = controller.begin_remap(2)
+  controller.must_commit(take second)
+  expect controller.dispatch_all() == [(0, 5)]
+  expect controller.state(4) == :retired and controller.free_spares() == 0
+}
+
+test "a block that holds data can't be retired as a spare" {
+  var controller = small_controller()
+  remap = controller.begin_remap(2)
+  controller.must_commit(take remap)
+  expect controller.retire_spare(each(PhysicalBlock(1), 4, 6)) fails NotAFreeSpare { .. }
+}
