@@ -1,0 +1,78 @@
+// Times commands and remaps on an array of a million blocks, with the queue kept full.
+
+import random
+import remapper { Command, Controller, Geometry, LogicalBlock, PhysicalBlock, Remap, Tag }
+
+const geometry = Geometry { blocks: 1 << 20, spares: 20_000, pages_per_block: 256 }
+const command_count = 10_000_000
+
+fn write_to(block: u32) -> Command {
+  Command { operation: :write, block: LogicalBlock(block), first_page: 0, page_count: 8 }
+}
+
+fn any_write(edit rng: random.Rng) -> Command { write_to(u32(rng.below(geometry.blocks))) }
+
+fn commit(edit controller: Controller, take remap: Remap) {
+  match controller.commit(take remap) {
+    :committed => {}
+    :waiting(_) => panic("nothing is in flight")
+  }
+}
+
+// Dispatches and completes a command, and submits another in its place, over and over.
+fn time_commands(edit controller: Controller, edit rng: random.Rng) -> Text {
+  start = Clock.monotonic()
+  for _ in 0..command_count {
+    transfer = controller.dispatch() else panic("the queue has a command that can start")
+    controller.complete(transfer.tag)
+    controller.submit(transfer.tag, any_write(edit rng))
+  }
+
+  per_call(start, command_count)
+}
+
+// Uses up the spares, on blocks that have a command in the queue.
+fn time_remaps(edit controller: Controller) -> Text {
+  count = controller.free_spares()
+  start = Clock.monotonic()
+  for i in 0..count {
+    transfer =
+      controller.transfer(Tag(i % controller.queue_depth())) else panic("the queue is full")
+    remap = controller.begin_remap(transfer.address)
+    commit(edit controller, take remap)
+    if controller.redirected().is_empty() { panic("the command should have moved") }
+  }
+
+  per_call(start, count)
+}
+
+// The slow case for dispatch: all of the queue but its last command is held.
+fn time_held_queue(depth: u32, edit rng: random.Rng) -> Text {
+  // The block that fails is an extra one, which the random writes never reach.
+  extra = geometry.blocks
+  var controller = Controller.new(Geometry { ..geometry, blocks: extra + 1 }, depth)
+  for tag in 0..depth - 1 { controller.submit(tag, write_to(extra)) }
+  controller.submit(depth - 1, any_write(edit rng))
+  remap = controller.begin_remap(PhysicalBlock(extra))
+  time = time_commands(edit controller, edit rng) catch e { panic("{e}") }
+  commit(edit controller, take remap)
+  if controller.redirected().size != depth - 1 { panic("every held command should have moved") }
+  time
+}
+
+fn per_call(start: MonotonicTime, calls: Int) -> Text {
+  nanoseconds = (Clock.monotonic() - start).float_seconds() * 1e9 / F64(calls)
+  "{nanoseconds.to_fixed(0)} ns"
+}
+
+fn main() {
+  var rng = random.new(1)
+  for depth in [u32(32), 1024, 65_536] {
+    var controller = Controller.new(geometry, depth)
+    for tag in 0..depth { controller.submit(tag, any_write(edit rng)) }
+    command = time_commands(edit controller, edit rng)
+    held = time_held_queue(depth, edit rng)
+    remap = time_remaps(edit controller)
+    Console.print("depth {depth}: {command} a command, {held} behind held ones, {remap} a remap")
+  }
+}
