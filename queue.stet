@@ -131,13 +131,24 @@ pub fn Queue.finish(edit self, tag: Tag) {
   @stages[tag] = :idle
 }
 
-pub fn Queue.has_in_flight(self, address: PhysicalBlock) -> Bool {
+pub simd fn Queue.has_in_flight(self, address: PhysicalBlock) -> Bool {
   claim result == any tag: Tag {
     @stage(tag) == :in_flight and @transfer(tag)?.address == address
   }
 
-  for tag, stage in @stages {
-    if stage == :in_flight and @addresses[tag] == address { return true }
+  var start: Size = 0
+  while start < @depth() {
+    invariant start <= @depth()
+    invariant every tag in 0..start { @stages[tag] != :in_flight or @addresses[tag] != address }
+
+    end = min(start + group_size, @depth())
+    if may_have(@addresses, start, address) {
+      for tag in start..end {
+        if @stages[tag] == :in_flight and @addresses[tag] == address { return true }
+      }
+    }
+
+    start = end
   }
 
   false
@@ -160,7 +171,7 @@ pub fn Queue.redirect(edit self, from: PhysicalBlock, to: PhysicalBlock) {
 
   claim @order() == before.order() and @skipped() == before.skipped()
 
-  @report_size = redirect_one_at_a_time(@stages, edit @addresses, from, to, edit @report)
+  @report_size = redirect_all(@stages, edit @addresses, from, to, edit @report)
 }
 
 // The commands that the last redirection moved, lowest tag first.
