@@ -1,0 +1,51 @@
+// The smallest and largest arrays and queues, which generated tests don't reach.
+
+import remapper { Command, Controller, Geometry, LogicalBlock, PhysicalBlock }
+
+fn write_to(block: u32) -> Command {
+  Command { operation: :write, block: LogicalBlock(block), first_page: 0, page_count: 1 }
+}
+
+fn replace_block(edit controller: Controller, failed: PhysicalBlock) {
+  remap = controller.begin_remap(failed)
+  match controller.commit(take remap) {
+    :committed => {}
+    :waiting(_) => panic("nothing is in flight")
+  }
+}
+
+test "an array with nothing in it refuses everything" {
+  var controller = Controller.new(Geometry { blocks: 0, spares: 0, pages_per_block: 0 }, 0)
+  expect controller.lookup(0) is none and controller.state(0) is none
+  expect controller.dispatch() is none and controller.waiting_remaps() == []
+  expect controller.submit(0, write_to(0)) fails :no_such_tag
+  expect replace_block(edit controller, 0) fails :no_such_block
+}
+
+test "a block with no spare stays in service" {
+  var controller = Controller.new(Geometry { blocks: 1, spares: 0, pages_per_block: 1 }, 1)
+  controller.submit(0, write_to(0))
+  expect replace_block(edit controller, 0) fails :no_spare
+  expect controller.dispatch()?.address == 0
+}
+
+test "one block can wear through every spare" {
+  var controller = Controller.new(Geometry { blocks: 1, spares: 1000, pages_per_block: 1 }, 1)
+  controller.submit(0, write_to(0))
+  for failed in u32(0)..1000 { replace_block(edit controller, PhysicalBlock(failed)) }
+  expect controller.dispatch()?.address == 1000 and controller.free_spares() == 0
+}
+
+test "a full NVMe queue on a million blocks is redirected in order" {
+  blocks: u32 = 1 << 20
+  depth: u32 = 65_536
+  var controller = Controller.new(Geometry { blocks, spares: 1, pages_per_block: 1 }, depth)
+  for tag in reverse 0..depth { controller.submit(tag, write_to(blocks - 1 - tag % 2)) }
+  replace_block(edit controller, PhysicalBlock(blocks - 1))
+  expect controller.redirected() == List.filled_by(depth / 2, i => u32(2 * i))
+  for tag in reverse 0..depth {
+    transfer = controller.dispatch() else panic("a command was lost")
+    expect transfer.tag == tag
+    expect transfer.address == PhysicalBlock(if tag % 2 == 0 { blocks } else { blocks - 2 })
+  }
+}
