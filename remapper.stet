@@ -77,6 +77,10 @@ pub type Controller { pub readonly geometry: Geometry, table: RemapTable, queue:
       if (old self).state(block) == :retired { @state(block) == :retired }
     }
   }
+  // Commands come and go without any effect on the table.
+  claim every method except [begin_remap, commit, cancel, retire_spare] {
+    identical(@table, old @table)
+  }
   // Only a commit moves a block.
   claim every method except [commit] {
     every block: LogicalBlock { @lookup(block) == (old self).lookup(block) }
@@ -99,6 +103,10 @@ pub fn Controller.new(geometry: Geometry, queue_depth: u32) -> Controller {
   claim every block: LogicalBlock {
     result.lookup(block)
       == if u32(block) < geometry.blocks { PhysicalBlock(u32(block)) } else { none }
+  }
+
+  claim every number in 0..geometry.blocks {
+    result.state(PhysicalBlock(number)) == :serving(LogicalBlock(number))
   }
 
   claim result.free_spares() == geometry.spares and result.queue_depth() == queue_depth
@@ -212,6 +220,7 @@ pub fn Controller.begin_remap(edit self, failed: PhysicalBlock) -> Remap fails R
     result.failed == failed and @has_begun(result) and before.state(result.spare) == :free
   }
 
+  claim if succeeds { @has_other_states_of(before, failed, result.spare) }
   claim identical(@queue, before.queue)
 
   @table.begin(failed)
@@ -327,8 +336,9 @@ pub fn Controller.retire_spare(edit self, spare: PhysicalBlock) fails NotAFreeSp
 // The tags of the queued commands, oldest first.
 pub spec fn Controller.order(self) -> [Tag] { @queue.order() }
 
+// Whether a command addresses a block that's being remapped.
 pub spec fn Controller.is_held(self, tag: Tag) -> Bool {
-  @transfer(tag) is some(transfer) and @table.is_remapping(transfer.command.block)
+  @transfer(tag) is some(transfer) and @state(transfer.address) is some(:failing(_))
 }
 
 // Whether nothing that the host can see has changed. The addresses may have.
