@@ -15,3 +15,12 @@
 5. Looking up a block that was never remapped returns the block itself.
 6. The host doesn't notice a remap. No command is lost or run twice, each block's commands start in the order they came, and none starts on a block whose data is being moved.
 7. Lookups, dispatch and redirection never touch the heap.
+
+## Other rules
+- A remap takes the lowest free spare. A canceled remap's spare may be used again, so erase a spare before copying to it.
+- A remap can be canceled at any time, even before its block has drained.
+- A failure is reported by physical address. A second report of a block that's failing or retired is refused, and costs no spare.
+- A reserved spare can't be retired until its remap is canceled.
+- A command with no pages is refused. A refused call changes nothing.
+- Several commands may be in flight on one block. They start in order, and it's up to the flash to serve them in that order.
+- Both reports list the lowest tag first.

@@ -1,2 +1,72 @@
 # remapper
-Updates a flash bad-block remap table while commands are queued. SPEC.md describes it.
+A bad-block remap table and command queue for a flash controller. When a block fails, it reserves a spare, lets the commands in flight finish where they started, and redirects the queued ones to the spare. It holds only addresses, so your code talks to the flash and copies the data.
+
+Add it to a project with `stet add DIR flash/remapper`, where DIR is this folder.
+
+```stet
+import flash/remapper { Command, Controller, Geometry }
+
+fn main() {
+  geometry = Geometry { blocks: 100, spares: 4, pages_per_block: 64 }
+  var controller = Controller.new(geometry, queue_depth: 8)
+  controller.submit(0, Command { operation: :read, block: 2, first_page: 0, page_count: 16 })
+
+  remap = controller.begin_remap(2)
+  // Wait until controller.is_drained(remap), and then copy remap.failed to remap.spare.
+  match controller.commit(take remap) {
+    :committed => Console.print("redirected {controller.redirected()}")  // redirected [0]
+    :waiting(unfinished) => controller.cancel(take unfinished)  // Or keep it, and try again later.
+  }
+
+  if controller.dispatch() is some(transfer) {
+    Console.print("reading block {transfer.address}")  // reading block 100
+    controller.complete(transfer.tag)
+  }
+}
+```
+
+demo/main.stet has a remap that waits for a write in flight. Build it with `stet build demo/main.stet -o tmp/demo`, and run `tmp/demo`.
+
+## Calls
+The host sees logical blocks `0..blocks`, and the spares are the physical blocks after those. The host gives each command a tag in `0..queue_depth`, which is free again once the command completes.
+
+| Call | What it does |
+|-|-|
+| `lookup(logical)` | Returns the physical block, or none if there's no such block. |
+| `submit(tag, command)` | Queues a read or a write of some pages within one block. |
+| `dispatch()` | Starts the oldest command whose block isn't being remapped, and returns it with its address. |
+| `complete(tag)` | Ends a command that's in flight. |
+| `begin_remap(physical)` | Reserves a spare, holds the block's commands, and returns a `Remap`. |
+| `is_drained(remap)` | Says whether the block has nothing in flight, so that its data is safe to copy. |
+| `commit(remap)` | Retires the block and redirects its commands, or hands the remap back if it hasn't drained. |
+| `cancel(remap)` | Keeps the block in service, and frees the spare. |
+| `redirected()` | Returns the tags that the latest commit redirected. |
+| `waiting_remaps()` | Lists each failed block that's waiting, with each tag that it waits for. |
+| `retire_spare(physical)` | Retires a free spare that has gone bad. |
+| `state(physical)`, `free_spares()`, `stage(tag)`, `transfer(tag)` | Describe the blocks and the commands. |
+
+Several remaps can be under way at once, and a spare that's in use can be remapped in its turn. Code that drops a `Remap` without committing or canceling it doesn't compile.
+
+## Speed
+The table takes 5 bytes a block. A command takes constant time, amortized, however many are held ahead of it. `is_drained`, `commit` and `waiting_remaps` each take time in proportion to the queue's depth. These times are from bench/main.stet, on a million blocks with the queue full.
+
+| Queue depth | Submit, dispatch and complete | Begin and commit a remap |
+|-:|-:|-:|
+| 32 | 25 ns | 80 ns |
+| 1,024 | 20 ns | 320 ns |
+| 65,536 | 30 ns | 16 µs |
+
+## What's proved
+- No command, queued or in flight, ever addresses a retired block.
+- A command's pages lie in one physical block, and once it has started its address doesn't change. A commit goes through exactly when nothing is in flight on the failed block, and nothing starts there during the remap.
+- No two logical blocks share a physical one. Only a free spare is handed out, and a retired block stays retired.
+- A block that was never remapped looks up as itself.
+- No command is lost or started twice. Dispatch starts the oldest one that isn't held, and a remap changes neither the commands nor their order.
+- After a commit, `redirected()` has exactly the commands that moved. `waiting_remaps()` has exactly those in flight on a failing block.
+- Redirecting the queue in one pass gives the same result as redirecting its commands one at a time.
+- `lookup`, `submit`, `dispatch`, `complete`, `begin_remap`, `is_drained`, `commit`, `cancel` and `retire_spare` never allocate or free, and never panic, apart from the check of a `Remap` below.
+
+## What's only tested or checked
+- That the host reads the right data depends on your copy. It's tested on simulated flash, with failures at every position in the queue (tests/failures.tests).
+- Which spare is chosen, the order of the reports and which error a refusal gives are only tested.
+- Two mistakes are checked at run time, and panic: a `Geometry` of more than 2³² blocks in all, and a `Remap` that doesn't match one under way in that controller.
