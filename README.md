@@ -64,7 +64,7 @@ The table takes 5 bytes a block. A command takes constant time, amortized, howev
 - No command is lost or started twice. Dispatch starts the oldest one that isn't held, and a remap changes neither the commands nor their order.
 - After a commit, `redirected()` has exactly the commands that moved. `waiting_remaps()` has exactly those in flight on a failing block.
 - Redirecting the queue in one pass gives the same result as redirecting its commands one at a time.
-- `lookup`, `submit`, `dispatch`, `complete`, `begin_remap`, `is_drained`, `commit`, `cancel` and `retire_spare` never allocate or free, and never panic, apart from the check of a `Remap` below.
+- `lookup`, `submit`, `dispatch`, `complete`, `begin_remap`, `is_drained`, `commit`, `cancel` and `retire_spare` never allocate or free, and never panic, apart from the check of a `Remap` below. `dispatch`, `is_drained` and `commit` always return.
 
 ## What's only tested or checked
 - That the host reads the right data depends on your copy. It's tested on simulated flash, with failures at every position in the queue (tests/failures.tests).

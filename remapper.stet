@@ -171,6 +171,7 @@ pub fn Controller.dispatch(edit self) -> Transfer? {
   claim never allocates
   claim never frees
   claim never panics
+  claim terminates
   claim match before.order().find_where(tag => not before.is_held(tag)) {
     some(at) =>
       result == before.transfer(before.order()[at]) and @order() == before.order().without(at)
@@ -236,6 +237,7 @@ pub fn Controller.is_drained(self, remap: Remap) -> Bool {
   claim never allocates
   claim never frees
   claim never panics
+  claim terminates
   claim result == every tag: Tag {
     if @stage(tag) == :in_flight { @transfer(tag)?.address != remap.failed }
   }
@@ -276,6 +278,7 @@ pub fn Controller.commit(edit self, take remap: Remap) -> Commit {
   claim never allocates
   claim never frees
   claim never panics
+  claim terminates
   claim (result is :committed) == before.is_drained(old remap)
   claim if result is :waiting(unfinished) {
     identical(self, before) and identical(unfinished, old remap)
