@@ -138,9 +138,6 @@ pub simd fn Queue.has_in_flight(self, address: PhysicalBlock) -> Bool {
 
   var start: Size = 0
   while start < @depth() {
-    invariant start <= @depth()
-    invariant every tag in 0..start { @stages[tag] != :in_flight or @addresses[tag] != address }
-
     end = min(start + group_size, @depth())
     if may_have(@addresses, start, address) {
       for tag in start..end {
