@@ -85,6 +85,8 @@ pub type Controller { pub readonly geometry: Geometry, table: RemapTable, queue:
   claim every method except [commit] {
     every block: LogicalBlock { @lookup(block) == (old self).lookup(block) }
   }
+  // The report stands until the next commit.
+  claim every method except [commit] { @redirected() == (old self).redirected() }
   // Only a commit or a cancel ends a remap.
   claim every method except [commit, cancel] {
     every block: PhysicalBlock {
@@ -111,6 +113,7 @@ pub fn Controller.new(geometry: Geometry, queue_depth: u32) -> Controller {
 
   claim result.free_spares() == geometry.spares and result.queue_depth() == queue_depth
   claim every tag: Tag { result.stage(tag) == :idle }
+  claim result.redirected() == []
 
   Controller { geometry, table: RemapTable.new(geometry), queue: Queue.new(queue_depth) }
 }

@@ -74,6 +74,25 @@ test "a commit redirects the failed block's commands, and keeps their places" {
   expect controller.dispatch_all() == [(0, 4), (1, 1), (2, 4), (3, 3)]
 }
 
+test "the report of what was redirected stands until the next commit" {
+  var controller = controller_with_writes([2, 1])
+  expect controller.redirected() == []
+  first = controller.begin_remap(2)
+  controller.must_commit(take first)
+
+  controller.submit(2, write_to(3))
+  _ = controller.dispatch_all()
+  controller.complete(0)
+  second = controller.begin_remap(1)
+  :waiting(unfinished) = controller.commit(take second) else panic("tag 1 is in flight")
+  controller.cancel(take unfinished)
+  expect controller.redirected() == [0]
+
+  third = controller.begin_remap(0)
+  controller.must_commit(take third)
+  expect controller.redirected() == []
+}
+
 test "a remap waits for a command in flight, while other blocks carry on" {
   var controller = controller_with_writes([2, 2, 1])
   _ = controller.dispatch()

@@ -19,6 +19,7 @@ type Model {
   moves: List<Move> = [],
   pending: List<Pending> = [],
   started: List<Transfer> = [],
+  redirected: List<Tag> = [],
 }
 
 fn Model.lookup(self, block: LogicalBlock) -> PhysicalBlock {
@@ -66,13 +67,15 @@ fn Model.begin(edit self, failed: PhysicalBlock) -> Move? {
   move
 }
 
-// Returns the tags that were redirected, or none if the remap has to wait.
-fn Model.commit(edit self, at: Size) -> List<Tag>? {
-  if @started.any(each => each.address == @moves[at].failed) { return none }
+// Returns false if the remap has to wait.
+fn Model.commit(edit self, at: Size) -> Bool {
+  if @started.any(each => each.address == @moves[at].failed) { return false }
   move = @moves.remove(at)
   @moved[move.block] = move.spare
   @retired.push(move.failed)
-  @pending.filter(each => each.command.block == move.block).map(each => each.tag).sorted()
+  @redirected =
+    @pending.filter(each => each.command.block == move.block).map(each => each.tag).sorted()
+  true
 }
 
 fn Model.cancel(edit self, at: Size) {
@@ -107,6 +110,7 @@ fn expect_same_state(controller: Controller, model: Model) {
   for tag in 0..=queue_depth { expect controller.transfer(tag) == model.transfer(tag) }
   expect controller.free_spares() == model.free.size
   expect controller.waiting_remaps() == model.waits()
+  expect controller.redirected() == model.redirected
 }
 
 // Each range has one value that's too large.
@@ -163,11 +167,11 @@ test "the controller agrees with the model after every step" (steps: List<Step>)
       }
       :commit(pick) => if not remaps.is_empty() {
         at = Int(pick) % remaps.size
-        expected = model.commit(at)
+        is_committed = model.commit(at)
         match controller.commit(remaps.remove(at)) {
-          :committed => expect expected == copy controller.redirected()
+          :committed => expect is_committed
           :waiting(remap) => {
-            expect expected is none
+            expect not is_committed
             remaps.insert(at, take remap)
           }
         }
