@@ -45,7 +45,7 @@ The host sees logical blocks `0..blocks`, and the spares are the physical blocks
 | `retire_spare(physical)` | Retires a free spare that has gone bad. |
 | `state(physical)`, `free_spares()`, `stage(tag)`, `transfer(tag)` | Describe the blocks and the commands. |
 
-Several remaps can be under way at once, and a spare that's in use can be remapped in its turn. Code that drops a `Remap` without committing or canceling it doesn't compile.
+Several remaps can be under way at once, and a spare that's in use can be remapped in its turn. Code that drops a `Remap` without committing or canceling it doesn't compile, and nor does code that copies a `Controller`.
 
 ## Speed
 The table takes 5 bytes a block. A command takes constant time, amortized, however many are held ahead of it. `is_drained`, `commit` and `waiting_remaps` each take time in proportion to the queue's depth. These times are from bench/main.stet, on a million blocks with the queue full.

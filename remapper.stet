@@ -48,7 +48,8 @@ NotInFlight is Shown {
   fn text(self) -> Text { "no command with the tag {@tag} is in flight" }
 }
 
-pub type Controller { pub readonly geometry: Geometry, table: RemapTable, queue: Queue }
+// It can't be copied, since a copy could end one of its remaps and leave that block held for good.
+pub unique type Controller { pub readonly geometry: Geometry, table: RemapTable, queue: Queue }
   claim every block: LogicalBlock {
     (@lookup(block) is not none) == (u32(block) < @geometry.blocks)
   }

@@ -1,0 +1,51 @@
+#!/bin/sh
+# Checks that each misuse of a Remap or a Controller is refused by the compiler, and for the right
+# reason. It runs in the package's folder.
+set -eu
+
+mkdir -p tmp
+program=tmp/misuse.stet
+trap 'rm -f "$program"' EXIT
+
+# Writes a program that begins a remap, and goes on with the given lines.
+write_program() {
+  {
+    echo 'import remapper { Controller, Geometry }'
+    echo
+    echo 'fn main() {'
+    echo '  var controller = Controller.new(Geometry { blocks: 4, spares: 2, pages_per_block: 8 }, 1)'
+    echo '  remap = controller.begin_remap(2)'
+    printf '  %s\n' "$@"
+    echo '}'
+  } > "$program"
+}
+
+# Takes the error's code, and then the lines that should cause it.
+expect_refused() {
+  code=$1
+  shift
+  write_program "$@"
+  if output=$(stet check "$program" 2>&1) || ! echo "$output" | grep -q "error: $code:"; then
+    printf '%s\n' "This should be refused as $code:" "$(cat "$program")" "$output" >&2
+    exit 1
+  fi
+}
+
+# The program is fine if it ends its remap.
+write_program 'controller.cancel(take remap)'
+stet check "$program"
+
+# A remap can't be dropped: outright, when commit hands it back, or when a failure is passed up.
+expect_refused not-finished '_ = controller.is_drained(remap)'
+expect_refused not-finished '_ = controller.commit(take remap)'
+expect_refused not-finished 'controller.complete(0)' 'controller.cancel(take remap)'
+
+# It can't be ended twice, or pointed at another spare.
+expect_refused use-after-move 'controller.cancel(take remap)' 'controller.cancel(take remap)'
+expect_refused unmet-trait 'controller.cancel(copy remap)' 'controller.cancel(take remap)'
+expect_refused private-field 'var other = take remap' 'other.spare = 5' 'controller.cancel(take other)'
+
+# A copy of the controller could end the remap, and leave the original's block held for good.
+expect_refused unmet-trait 'var other = copy controller' 'other.cancel(take remap)'
+expect_refused use-after-move \
+  'var other = controller' 'other.cancel(take remap)' '_ = controller.dispatch()'
