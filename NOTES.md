@@ -6,6 +6,7 @@
 - **What happens when the spares run out?** The remap is refused, and the block stays in service.
 - **Is an in-flight command retried on the spare if its own transfer fails?** No. It finishes where it started, and what to tell the host is up to the caller.
 - **Must the table survive a power loss?** The spec doesn't say so, and it's kept only in memory.
+- **May the package use random numbers?** Two controllers with the same geometry can't otherwise tell their remaps apart, so `Controller.new` draws an id, and a program has to grant `Random`. The alternative is for every caller to number its controllers.
 
 ## Rules that must always hold
 1. After a remap completes, no queued command addresses the retired block.
@@ -15,6 +16,7 @@
 5. Looking up a block that was never remapped returns the block itself.
 6. The host doesn't notice a remap. No command is lost or run twice, each block's commands start in the order they came, and none starts on a block whose data is being moved.
 7. Lookups, dispatch and redirection never touch the heap.
+8. A remap ends exactly once, in the controller that began it.
 
 ## Other rules
 - A remap takes the lowest free spare. A canceled remap's spare may be used again, so erase a spare before copying to it.

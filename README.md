@@ -1,7 +1,7 @@
 # remapper
 A bad-block remap table and command queue for a flash controller. When a block fails, it reserves a spare, lets the commands in flight finish where they started, and redirects the queued ones to the spare. It holds only addresses, so your code talks to the flash and copies the data.
 
-Add it to a project with `stet add DIR flash/remapper`, where DIR is this folder.
+Add it to a project with `stet add DIR flash/remapper`, where DIR is this folder. Then write `may use Random` below its entry in your package.stet. Each controller draws one random id, by which it knows its own remaps.
 
 ```stet
 import flash/remapper { Command, Controller, Geometry }
@@ -69,4 +69,4 @@ The table takes 5 bytes a block. A command takes constant time, amortized, howev
 ## What's only tested or checked
 - That the host reads the right data depends on your copy. It's tested on simulated flash, with failures at every position in the queue (tests/failures.tests).
 - Which spare is chosen, the order of the reports and which error a refusal gives are only tested.
-- Two mistakes are checked at run time, and panic: a `Geometry` of more than 2³² blocks in all, and a `Remap` that doesn't match one under way in that controller.
+- Two mistakes are checked at run time, and panic: a `Geometry` of more than 2³² blocks in all, and another controller's `Remap` (tests/panics.tests). That check goes by the controllers' ids, which have a chance of 1 in 2⁶³ of being the same.

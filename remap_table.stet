@@ -17,6 +17,7 @@ pub unique type Remap {
   pub readonly block: LogicalBlock,
   pub readonly failed: PhysicalBlock,
   pub readonly spare: PhysicalBlock,
+  table_id: Int,
 } must finish
 
 pub type RemapError = no_such_block | not_in_service | already_remapping | no_spare
@@ -41,6 +42,8 @@ NotAFreeSpare is Shown {
 type Spare = free | reserved(LogicalBlock) | used(LogicalBlock) | retired
 
 pub type RemapTable {
+  // Tells this table's remaps from another's, which may well have the same three blocks.
+  id: Int,
   // These two are flat lists by logical block, so that a command needs just one load from each.
   locations: List<PhysicalBlock>,
   remapping: List<Bool>,
@@ -63,6 +66,8 @@ pub type RemapTable {
       Int(user) < @locations.size and Int(@locations[Int(user)]) == @locations.size + i
     }
   }
+  // A table never disowns a remap that it began.
+  claim every method { @id == old @id }
   // Retirement is for good.
   claim every method {
     every block: PhysicalBlock {
@@ -70,13 +75,14 @@ pub type RemapTable {
     }
   }
 
-pub fn RemapTable.new(geometry: Geometry) -> RemapTable {
+pub fn RemapTable.new(geometry: Geometry, id: Int) -> RemapTable {
   claim every block: LogicalBlock {
     result.lookup(block)
       == if u32(block) < geometry.blocks { PhysicalBlock(u32(block)) } else { none }
   }
 
   RemapTable {
+    id,
     locations: List.filled_by(geometry.blocks, block => PhysicalBlock(u32(block))),
     remapping: List.filled(geometry.blocks, false),
     spares: List.filled(geometry.spares, Spare.free),
@@ -117,7 +123,9 @@ pub fn RemapTable.free_spares(self) -> Size { @spares.count(spare => spare is :f
 
 // Whether the remap is under way in this table, and not in some other.
 pub fn RemapTable.has_begun(self, remap: Remap) -> Bool {
-  @state(remap.failed) == :failing(remap.block) and @state(remap.spare) == :reserved(remap.block)
+  remap.table_id == @id
+    and @state(remap.failed) == :failing(remap.block)
+    and @state(remap.spare) == :reserved(remap.block)
 }
 
 // Reserves the lowest free spare to replace a block that has failed.
@@ -148,7 +156,7 @@ pub fn RemapTable.begin(edit self, failed: PhysicalBlock) -> Remap fails RemapEr
   @spares[position] = :reserved(block)
   @first_free = position + 1
   @remapping[Int(block)] = true
-  Remap { block, failed, spare: PhysicalBlock(u32(@locations.size + position)) }
+  Remap { block, failed, spare: PhysicalBlock(u32(@locations.size + position)), table_id: @id }
 }
 
 // Moves the block to its spare, and retires the one that failed.
@@ -167,7 +175,7 @@ pub fn RemapTable.commit(edit self, take remap: Remap) {
       == if block == old remap.block { old remap.spare } else { (old self).lookup(block) }
   }
 
-  Remap { block, failed, spare } = take remap
+  Remap { block, failed, spare, .. } = take remap
   if Int(failed) >= @locations.size { @spares[Int(failed) - @locations.size] = :retired }
   @spares[Int(spare) - @locations.size] = :used(block)
   @locations[Int(block)] = spare

@@ -1,6 +1,6 @@
 // Blocks 0 to 3 hold data, and 4 and 5 are spares.
 fn small_table() -> RemapTable {
-  RemapTable.new(Geometry { blocks: 4, spares: 2, pages_per_block: 8 })
+  RemapTable.new(Geometry { blocks: 4, spares: 2, pages_per_block: 8 }, id: 1)
 }
 
 fn RemapTable.replace(edit self, failed: PhysicalBlock) {

@@ -4,6 +4,7 @@ pub module
 
 must only panic explicitly
 
+import clock { random_id }
 import ./blocks
 import ./line
 import ./queue { Queue }
@@ -101,8 +102,9 @@ spec fn fits_in_block(command: Command, geometry: Geometry) -> Bool {
   command.first_page < command.first_page + command.page_count <= geometry.pages_per_block
 }
 
-// Allocates all the memory that the controller will need.
-pub fn Controller.new(geometry: Geometry, queue_depth: u32) -> Controller {
+// Allocates all the memory that the controller will need. It also draws a random id, since nothing
+// else could tell this controller's remaps from those of another with the same geometry.
+pub fn Controller.new(geometry: Geometry, queue_depth: u32) -> Controller uses Random {
   claim every block: LogicalBlock {
     result.lookup(block)
       == if u32(block) < geometry.blocks { PhysicalBlock(u32(block)) } else { none }
@@ -116,7 +118,8 @@ pub fn Controller.new(geometry: Geometry, queue_depth: u32) -> Controller {
   claim every tag: Tag { result.stage(tag) == :idle }
   claim result.redirected() == []
 
-  Controller { geometry, table: RemapTable.new(geometry), queue: Queue.new(queue_depth) }
+  id = random_id(Int.max_value())
+  Controller { geometry, table: RemapTable.new(geometry, id), queue: Queue.new(queue_depth) }
 }
 
 pub fn Controller.queue_depth(self) -> Size { @queue.depth() }
@@ -231,7 +234,8 @@ pub fn Controller.begin_remap(edit self, failed: PhysicalBlock) -> Remap fails R
   @table.begin(failed)
 }
 
-// Whether a remap came from this controller. Passing one that didn't is the caller's bug.
+// Whether a remap is under way in this controller. Passing any other to is_drained, commit or
+// cancel is the caller's bug, and panics.
 pub fn Controller.has_begun(self, remap: Remap) -> Bool { @table.has_begun(remap) }
 
 // Whether no command is in flight on the failed block. None can start there during the remap, so

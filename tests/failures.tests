@@ -35,7 +35,7 @@ data Running { transfer: Transfer, number: Size, pages_done: u32 = 0 }
 type Rig {
   workload: List<Command>,
   channels: Size,
-  controller: Controller = Controller.new(geometry, queue_depth),
+  controller: Controller,
   pages: List<List<Int>> = new_pages(Int(geometry.blocks) + geometry.spares),
   // The number of each tag's command in the workload.
   numbers: List<Size> = List.filled(queue_depth, Size(0)),
@@ -118,7 +118,8 @@ fn Rig.advance(edit self, take repair: Repair) -> Repair? {
 
 // Runs the workload to its end, along with every repair.
 fn replay(workload: [Command], channels: Size, failures: [Failure]) -> Rig {
-  var rig = Rig { workload, channels }, repairs = List<Repair>()
+  var rig = Rig { workload, channels, controller: Controller.new(geometry, queue_depth) }
+  var repairs = List<Repair>()
   rig.fill_queue()
   last_failure = failures.map(failure => Int(failure.tick)).max() else 0
   for tick in 0..10_000 {

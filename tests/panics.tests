@@ -1,0 +1,70 @@
+// The caller's mistakes that are caught at run time.
+
+import remapper { Command, Controller, Geometry }
+import runtime
+import sim
+import tasks
+
+// Returns the kind of panic that a mistake causes, or none if it gets through.
+fn panic_kind(mistake: concurrent fn()) -> Text? {
+  sim.allow_panics(1)
+  tasks.isolated(mistake) catch _ { return (try runtime.last_stop()).kind }
+  none
+}
+
+fn small_controller() -> Controller {
+  Controller.new(Geometry { blocks: 4, spares: 2, pages_per_block: 8 }, 1)
+}
+
+test "a controller knows its own remap from another's of the same blocks" {
+  var first = small_controller(), second = small_controller()
+  second.submit(0, Command { operation: :write, block: 2, first_page: 0, page_count: 8 })
+  _ = second.dispatch()
+  own = first.begin_remap(2)
+  foreign = second.begin_remap(2) catch e { panic("{e}") }
+  expect own.block == foreign.block and own.spare == foreign.spare
+
+  expect first.has_begun(own) and not first.has_begun(foreign)
+  expect second.has_begun(foreign) and not second.has_begun(own)
+  expect first.is_drained(own) and not second.is_drained(foreign)
+  first.cancel(take own)
+  second.cancel(take foreign)
+}
+
+type Call = is_drained | commit | cancel
+
+// Remaps the same block in two controllers, and passes the second's remap to the first.
+fn pass_foreign_remap(call: Call) {
+  var first = small_controller(), second = small_controller()
+  own = first.begin_remap(2) catch e { panic("{e}") }
+  foreign = second.begin_remap(2) catch e { panic("{e}") }
+  match call {
+    :is_drained => {
+      _ = first.is_drained(foreign)
+      second.cancel(take foreign)
+    }
+    :commit => match first.commit(take foreign) {
+      :committed => {}
+      :waiting(_) => panic("nothing is in flight")
+    }
+    :cancel => first.cancel(take foreign)
+  }
+
+  if call != :is_drained { panic("another controller's remap was ended") }
+  first.cancel(take own)
+}
+
+test "another controller's remap panics" {
+  call = each(Call.all)
+  expect panic_kind(() => pass_foreign_remap(call)) == "Requires"
+}
+
+fn last_block(blocks: u32, spares: u32) -> Int {
+  geometry = Geometry { blocks, spares, pages_per_block: 1 }
+  Int(geometry.blocks) + geometry.spares - 1
+}
+
+test "a geometry panics if its last block's number doesn't fit in 32 bits" {
+  expect last_block(0xffff_ffff, 1) == 0xffff_ffff
+  expect panic_kind(() => { _ = last_block(0xffff_ffff, 2) }) == "Where"
+}
