@@ -48,7 +48,7 @@ The host sees logical blocks `0..blocks`, and the spares are the physical blocks
 Several remaps can be under way at once, and a spare that's in use can be remapped in its turn. Code that drops a `Remap` without committing or canceling it doesn't compile, and nor does code that copies a `Controller`.
 
 ## Speed
-The table takes 5 bytes a block. A command takes constant time, amortized, however many are held ahead of it. `is_drained`, `commit` and `waiting_remaps` each take time in proportion to the queue's depth. These times are from bench/main.stet, on a million blocks with the queue full.
+The table takes 5 bytes a block. A command takes constant time, amortized, however many are held ahead of it. `is_drained`, `commit`, `cancel` and `waiting_remaps` each take time in proportion to the queue's depth, and `free_spares` to the number of spares, as `begin_remap` does at worst. These times are from bench/main.stet, on a million blocks with the queue full.
 
 | Queue depth | Submit, dispatch and complete | Begin and commit a remap |
 |-:|-:|-:|
@@ -65,6 +65,7 @@ The table takes 5 bytes a block. A command takes constant time, amortized, howev
 - After a commit, `redirected()` has exactly the commands that moved. `waiting_remaps()` has exactly those in flight on a failing block.
 - Redirecting the queue in one pass gives the same result as redirecting its commands one at a time.
 - `lookup`, `submit`, `dispatch`, `complete`, `begin_remap`, `is_drained`, `commit`, `cancel` and `retire_spare` never allocate or free, and never panic, apart from the check of a `Remap` below. `dispatch`, `is_drained` and `commit` always return.
+- `submit`, `dispatch` and `complete` take at most 2 steps a call, amortized, and `lookup` has no loop. A step is a turn of a loop, or 16 bytes copied, as Stet counts them. `is_drained`, `commit`, `cancel` and `waiting_remaps` take a few steps for each place in the queue, which includes the second look that dispatch then takes at held commands.
 
 ## What's only tested or checked
 - That the host reads the right data depends on your copy. It's tested on simulated flash, with failures at every position in the queue (tests/failures.tests).

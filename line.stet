@@ -1,6 +1,8 @@
 // The order in which queued commands came. A command that can't start yet is skipped, and keeps its
 // place, so that dispatch looks at it once and not on every call.
 
+import cost
+
 // Names a command from when it's submitted until it completes. The host chooses it, as in SATA's
 // NCQ, from 0 up to the queue's depth.
 pub type Tag = u32
@@ -17,6 +19,10 @@ pub spec fn Line.capacity(self) -> Int { @buffer.size / 2 }
 // The whole line, oldest first.
 pub spec fn Line.tags(self) -> [Tag] { @skipped() + @ahead() }
 
+// Steps that have been paid for and not yet taken: one to look at each tag that's ahead, and one
+// for each place in the gap, toward closing it.
+pub spec fn Line.prepaid(self) -> Int { @tail - @skipped_end }
+
 pub fn Line.new(capacity: u32) -> Line {
   claim result.tags() == [] and result.capacity() == capacity
 
@@ -27,6 +33,7 @@ pub fn Line.push(edit self, tag: Tag) {
   proved require @tags().size < @capacity()
   claim @skipped() == (old self).skipped() and @ahead() == (old self).ahead() + [tag]
   claim @capacity() == (old self).capacity()
+  claim cost.steps() + @prepaid() <= (old self).prepaid() + 2
 
   if @tail == @buffer.size {
     count = @tail - @head

@@ -2,6 +2,7 @@
 
 part redirect
 
+import cost
 import ./blocks { LogicalBlock, PhysicalBlock }
 import ./line { Line, Tag }
 
@@ -39,6 +40,8 @@ pub spec fn Queue.order(self) -> [Tag] { @line.tags() }
 
 // The oldest few of those, which start_next has found to be held and won't look at again.
 pub spec fn Queue.skipped(self) -> [Tag] { @line.skipped() }
+
+pub spec fn Queue.prepaid(self) -> Int { @line.prepaid() }
 
 pub fn Queue.new(depth: u32) -> Queue {
   claim result.depth() == depth and result.order() == []
@@ -99,7 +102,10 @@ pub fn Queue.start_next(edit self, is_held: pure fn(LogicalBlock) -> Bool) -> Tr
       and (result?.tag == tag or @stage(tag) == before.stage(tag))
   }
 
+  claim cost.steps() + @prepaid() <= before.prepaid() + 2
+
   while @line.peek() is some(tag) {
+    invariant cost.steps() + @prepaid() <= before.prepaid()
     invariant @order() == before.order() and @line.capacity() == @stages.size
     invariant every skipped in @skipped() { is_held(@commands[skipped].block) }
     decreases @line.ahead().size
@@ -136,8 +142,12 @@ pub simd fn Queue.has_in_flight(self, address: PhysicalBlock) -> Bool {
     @stage(tag) == :in_flight and @transfer(tag)?.address == address
   }
 
+  claim cost.steps() <= 3 * @depth()
+
   var start: Size = 0
   while start < @depth() {
+    invariant start <= @depth() and cost.steps() <= 3 * start
+
     end = min(start + group_size, @depth())
     if may_have(@addresses, start, address) {
       for tag in start..end {

@@ -49,3 +49,21 @@ test "a full NVMe queue on a million blocks is redirected in order" {
     expect transfer.address == PhysicalBlock(if tag % 2 == 0 { blocks } else { blocks - 2 })
   }
 }
+
+// If each dispatch looked at the held commands again, this would take billions of steps, and run
+// into the limit on a test.
+test "commands pass a full NVMe queue of held ones without looking at them" {
+  depth: u32 = 65_536
+  last = depth - 1
+  var controller = Controller.new(Geometry { blocks: 2, spares: 1, pages_per_block: 1 }, depth)
+  for tag in 0..last { controller.submit(tag, write_to(0)) }
+  remap = controller.begin_remap(0)
+  for _ in 0..2 * depth {
+    controller.submit(last, write_to(1)) catch e { panic("{e}") }
+    expect controller.dispatch()?.tag == last
+    controller.complete(last) catch e { panic("{e}") }
+  }
+
+  controller.cancel(take remap)
+  for tag in 0..last { expect controller.dispatch()?.tag == tag }
+}
