@@ -29,3 +29,24 @@ pub proof fn a_block_is_itself_until_retired(controller: Controller, number: u32
   claim controller.lookup(LogicalBlock(number)) == PhysicalBlock(number)
     or controller.state(PhysicalBlock(number)) == :retired
 }
+
+// So no command is forgotten: dispatch's claims about the order cover every one that's queued.
+pub proof fn each_queued_command_is_in_line_once(controller: Controller, tag: Tag) {
+  claim controller.order().count_of(tag) == Int(controller.stage(tag) == :queued)
+}
+
+// A command is never held up by another block's remap, and never let through during its own.
+pub proof fn a_command_is_held_while_its_own_block_is_failing(controller: Controller, tag: Tag) {
+  claim if controller.transfer(tag) is some(transfer) {
+    controller.lookup(transfer.command.block) == transfer.address
+      and controller.is_held(tag)
+        == (controller.state(transfer.address) == :failing(transfer.command.block))
+  }
+}
+
+// So a block's data can't be left in a place that no lookup leads to.
+pub proof fn a_block_in_service_is_found(controller: Controller, location: PhysicalBlock) {
+  claim if controller.state(location) is some(:serving(block) | :failing(block)) {
+    controller.lookup(block) == location
+  }
+}

@@ -74,6 +74,19 @@ pub unique type Controller { pub readonly geometry: Geometry, table: RemapTable,
       }
     }
   }
+  // Nothing starts on a block whose data is being moved.
+  claim every method {
+    every tag: Tag {
+      if (old self).stage(tag) != :in_flight and @stage(tag) == :in_flight {
+        @transfer(tag) is some(started) and @state(started.address) is some(:serving(_))
+      }
+    }
+  }
+  // No other call adds, drops, changes or reorders a command.
+  claim every method except [submit, dispatch, complete] { @has_same_commands_as(old self) }
+  claim every method {
+    @geometry == old @geometry and @queue_depth() == (old self).queue_depth()
+  }
   // A retired block never comes back, as a spare or as anything else.
   claim every method {
     every block: PhysicalBlock {
@@ -117,6 +130,7 @@ pub fn Controller.new(geometry: Geometry, queue_depth: u32) -> Controller uses R
     result.state(PhysicalBlock(number)) == :serving(LogicalBlock(number))
   }
 
+  claim result.geometry == geometry
   claim result.free_spares() == geometry.spares and result.queue_depth() == queue_depth
   claim every tag: Tag { result.stage(tag) == :idle }
   claim result.redirected() == [] and result.prepaid() == 0
@@ -196,6 +210,12 @@ pub fn Controller.dispatch(edit self) -> Transfer? {
   }
 
   claim if result is some(started) { @state(started.address) == :serving(started.command.block) }
+
+  // A read never overtakes a write to its block, or the other way around.
+  claim if result is some(started) {
+    before.order().first_where(tag => before.transfer(tag)?.command.block == started.command.block)
+      == started.tag
+  }
 
   claim every tag: Tag {
     @transfer(tag) == before.transfer(tag)
