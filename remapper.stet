@@ -130,6 +130,13 @@ pub fn Controller.new(geometry: Geometry, queue_depth: u32) -> Controller uses R
     result.state(PhysicalBlock(number)) == :serving(LogicalBlock(number))
   }
 
+  claim every block: PhysicalBlock {
+    if u32(block) >= geometry.blocks {
+      result.state(block)
+        == if Int(block) < Int(geometry.blocks) + geometry.spares { :free } else { none }
+    }
+  }
+
   claim result.geometry == geometry
   claim result.free_spares() == geometry.spares and result.queue_depth() == queue_depth
   claim every tag: Tag { result.stage(tag) == :idle }
@@ -154,7 +161,11 @@ pub fn Controller.lookup(self, block: LogicalBlock) -> PhysicalBlock? {
 // Returns none if the array has no such block.
 pub fn Controller.state(self, block: PhysicalBlock) -> BlockState? { @table.state(block) }
 
-pub fn Controller.free_spares(self) -> Size { @table.free_spares() }
+pub fn Controller.free_spares(self) -> Size {
+  claim (result > 0) == any block: PhysicalBlock { @state(block) == :free }
+
+  @table.free_spares()
+}
 
 pub fn Controller.stage(self, tag: Tag) -> Stage { @queue.stage(tag) }
 
@@ -255,7 +266,14 @@ pub fn Controller.begin_remap(edit self, failed: PhysicalBlock) -> Remap fails R
     result.failed == failed and @has_begun(result) and before.state(result.spare) == :free
   }
 
+  claim if succeeds {
+    every other: PhysicalBlock {
+      if before.state(other) == :free { result.spare <= other }
+    }
+  }
+
   claim if succeeds { @has_other_states_of(before, failed, result.spare) }
+  claim if succeeds { @free_spares() == before.free_spares() - 1 }
   claim identical(@queue, before.queue)
 
   @table.begin(failed)
@@ -336,6 +354,7 @@ pub fn Controller.commit(edit self, take remap: Remap) -> Commit {
 
   claim every other: LogicalBlock { other == block or @lookup(other) == before.lookup(other) }
   claim @has_other_states_of(before, failed, spare) and @has_same_commands_as(before)
+  claim @free_spares() == before.free_spares()
 
   if not @is_drained(remap) { return :waiting(take remap) }
   @queue.redirect(remap.failed, remap.spare)
@@ -357,6 +376,7 @@ pub fn Controller.cancel(edit self, take remap: Remap) {
   claim @state(old remap.failed) == :serving(old remap.block) and @state(old remap.spare) == :free
   claim @has_other_states_of(old self, old remap.failed, old remap.spare)
   claim @has_same_commands_as(old self)
+  claim @free_spares() == (old self).free_spares() + 1
 
   @queue.rewind()
   @table.cancel(take remap)
@@ -371,6 +391,7 @@ pub fn Controller.retire_spare(edit self, spare: PhysicalBlock) fails NotAFreeSp
   claim succeeds == ((old self).state(spare) == :free)
   claim if fails { identical(self, old self) } else { @state(spare) == :retired }
   claim every other: PhysicalBlock { other == spare or @state(other) == (old self).state(other) }
+  claim if succeeds { @free_spares() == (old self).free_spares() - 1 }
   claim identical(@queue, old @queue)
 
   @table.retire_spare(spare)
