@@ -28,6 +28,7 @@ pub type Queue {
   report_size: Size,
 }
   claim @report.size == @stages.size and @report_size <= @report.size
+  claim every i in 1..@report_size { @report[i - 1] < @report[i] }
   claim @commands.size == @stages.size
     and @addresses.size == @stages.size
     and @stages.size < 1 << 32

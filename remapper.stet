@@ -309,10 +309,14 @@ pub fn Controller.waiting_remaps(self) -> List<Wait> {
         and @state(wait.failed) is some(:failing(_)))
   }
 
+  claim every i in 1..result.size { result[i - 1].tag < result[i].tag }
   claim cost.steps() <= 8 * @queue_depth() + 8
 
   var waits = List<Wait>()
   for tag in 0..Tag(@queue_depth()) {
+    invariant every wait in waits { wait.tag < tag }
+    invariant every i in 1..waits.size { waits[i - 1].tag < waits[i].tag }
+
     if @stage(tag) == :in_flight
         and @transfer(tag) is some(transfer)
         and @table.is_remapping(transfer.command.block) {
@@ -364,7 +368,13 @@ pub fn Controller.commit(edit self, take remap: Remap) -> Commit {
 }
 
 // The commands that the latest commit redirected, lowest tag first.
-pub fn Controller.redirected(self) -> [Tag] { @queue.redirected() }
+pub fn Controller.redirected(self) -> [Tag] {
+  claim never allocates
+  claim never frees
+  claim every i in 1..result.size { result[i - 1] < result[i] }
+
+  @queue.redirected()
+}
 
 // Keeps the failed block in service, lets its commands start there, and frees the spare.
 pub fn Controller.cancel(edit self, take remap: Remap) {
