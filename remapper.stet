@@ -184,6 +184,14 @@ pub fn Controller.submit(edit self, tag: Tag, command: Command) fails SubmitErro
       and @lookup(command.block) is not none
       and fits_in_block(command, @geometry))
   claim if fails { identical(self, old self) }
+  claim if fails :no_such_tag { tag >= @queue_depth() }
+  claim if fails :tag_in_use { @stage(tag) != :idle }
+  claim if fails :no_such_block { u32(command.block) >= @geometry.blocks }
+  claim if fails :empty_range { command.page_count == 0 }
+  claim if fails :range_leaves_block {
+    command.first_page + command.page_count > @geometry.pages_per_block
+  }
+
   claim if succeeds {
     @stage(tag) == :queued
       and @transfer(tag)?.command == command
@@ -244,6 +252,7 @@ pub fn Controller.complete(edit self, tag: Tag) fails NotInFlight {
   claim cost.steps() + @prepaid() <= (old self).prepaid()
   claim succeeds == ((old self).stage(tag) == :in_flight)
   claim if fails { identical(self, old self) } else { @stage(tag) == :idle }
+  claim if fails NotInFlight { tag: named } { named == tag }
   claim @order() == (old self).order() and @queue.changed_only(tag, old @queue)
 
   if @stage(tag) != :in_flight { fail NotInFlight { tag } }
@@ -262,6 +271,10 @@ pub fn Controller.begin_remap(edit self, failed: PhysicalBlock) -> Remap fails R
   claim never panics
   claim succeeds == (before.state(failed) is some(:serving(_)) and before.free_spares() > 0)
   claim if fails { identical(self, before) }
+  claim if fails :no_such_block { @state(failed) is none }
+  claim if fails :not_in_service { @state(failed) is some(:free | :reserved(_) | :retired) }
+  claim if fails :already_remapping { @state(failed) is some(:failing(_)) }
+  claim if fails :no_spare { @state(failed) is some(:serving(_)) and @free_spares() == 0 }
   claim if succeeds {
     result.failed == failed and @has_begun(result) and before.state(result.spare) == :free
   }
@@ -400,6 +413,7 @@ pub fn Controller.retire_spare(edit self, spare: PhysicalBlock) fails NotAFreeSp
   claim never panics
   claim succeeds == ((old self).state(spare) == :free)
   claim if fails { identical(self, old self) } else { @state(spare) == :retired }
+  claim if fails NotAFreeSpare { block: named } { named == spare }
   claim every other: PhysicalBlock { other == spare or @state(other) == (old self).state(other) }
   claim if succeeds { @free_spares() == (old self).free_spares() - 1 }
   claim identical(@queue, old @queue)

@@ -175,3 +175,21 @@ test "a block that holds data can't be retired as a spare" {
   controller.must_commit(take remap)
   expect controller.retire_spare(each(PhysicalBlock(1), 4, 6)) fails NotAFreeSpare { .. }
 }
+
+test "each refusal says what was wrong" {
+  expect SubmitError.all.map(e => "{e}") == [
+    "the tag isn't less than the queue's depth",
+    "the tag's last command hasn't completed",
+    "the array has no such block",
+    "the command has no pages",
+    "the command's pages run past the end of its block",
+  ]
+  expect RemapError.all.map(e => "{e}") == [
+    "the array has no such block",
+    "the block is retired or is an unused spare, so it holds no data",
+    "the block is already being remapped",
+    "there are no free spares left",
+  ]
+  expect NotInFlight { tag: 3 }.text() == "no command with the tag 3 is in flight"
+  expect NotAFreeSpare { block: 5 }.text() == "block 5 isn't a free spare"
+}
