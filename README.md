@@ -59,15 +59,20 @@ The table takes 5 bytes a block. A command takes constant time, amortized, howev
 ## What's proved
 - No command, queued or in flight, ever addresses a retired block.
 - A command's pages lie in one physical block, and once it has started its address doesn't change. A commit goes through exactly when nothing is in flight on the failed block, and nothing starts there during the remap.
-- No two logical blocks share a physical one. Only a free spare is handed out, and a retired block stays retired.
+- No two logical blocks share a physical one. A remap gets the lowest free spare, and is never refused while its block is in service and a spare is free. A retired block stays retired.
 - A block that was never remapped looks up as itself.
-- No command is lost or started twice. Dispatch starts the oldest one that isn't held, and a remap changes neither the commands nor their order.
-- After a commit, `redirected()` has exactly the commands that moved. `waiting_remaps()` has exactly those in flight on a failing block.
+- Every valid command is accepted, and none is lost or started twice. Dispatch starts the oldest one that isn't held, so each block's commands start in the order they came. A remap changes neither the commands nor their order.
+- `redirected()` has exactly the commands that the latest commit moved, until the next commit goes through. `waiting_remaps()` has exactly those in flight on a failing block. Both list each tag once, lowest first.
+- A refused call changes nothing, and its error is a true reason for the refusal.
 - Redirecting the queue in one pass gives the same result as redirecting its commands one at a time.
-- `lookup`, `submit`, `dispatch`, `complete`, `begin_remap`, `is_drained`, `commit`, `cancel` and `retire_spare` never allocate or free, and never panic, apart from the check of a `Remap` below. `dispatch`, `is_drained` and `commit` always return.
-- `submit`, `dispatch` and `complete` take at most 2 steps a call, amortized, and `lookup` has no loop. A step is a turn of a loop, or 16 bytes copied, as Stet counts them. `is_drained`, `commit`, `cancel` and `waiting_remaps` take a few steps for each place in the queue, which includes the second look that dispatch then takes at held commands.
+- `lookup`, `submit`, `dispatch`, `complete`, `begin_remap`, `is_drained`, `commit`, `cancel` and `retire_spare` never allocate or free, and never panic, apart from the check of a `Remap` below.
+- `submit`, `dispatch` and `complete` take at most 2 steps a call, amortized, and `lookup` takes none. `is_drained`, `commit`, `cancel` and `waiting_remaps` take a few steps for each place in the queue. That includes the second look that dispatch takes at held commands after a commit or a cancel.
+
+A step is a turn of a loop, or 16 bytes copied, as Stet counts them. The limit is on the total, so a single `submit` or `dispatch` may still pass over the whole queue.
 
 ## What's only tested or checked
-- That the host reads the right data depends on your copy. It's tested on simulated flash, with failures at every position in the queue (tests/failures.tests).
-- Which spare is chosen, the order of the reports and which error a refusal gives are only tested.
-- Two mistakes are checked at run time, and panic: a `Geometry` of more than 2³² blocks in all, and another controller's `Remap` (tests/panics.tests). That check goes by the controllers' ids, which have a chance of 1 in 2⁶³ of being the same.
+- The proofs are about addresses. That the host reads the right data depends on your copy, and nothing stops you from copying before the block has drained. It's tested on simulated flash, with failures at every position in the queue (tests/failures.tests).
+- The compiler refuses code that drops, copies or changes a `Remap`, ends one twice, or copies a `Controller` (test/misuse.sh).
+- Two mistakes are checked at run time, and panic (tests/panics.tests): a `Geometry` of more than 2³² blocks in all, and another controller's `Remap`. The second check goes by the controllers' random ids, which have a chance of 1 in 2⁶³ of being the same.
+- The errors' messages and the example above are only tested.
+- The times and the table's size are only measured, and no limit is proved on the search for a spare.
