@@ -37,9 +37,7 @@ fn redirect_one_at_a_time(
 
   var count: Size = 0
   for tag in 0..stages.size {
-    invariant count <= tag
     invariant every i in 0..count { report[i] < tag }
-    invariant every i in 1..count { report[i - 1] < report[i] }
     invariant every other: Tag {
       report[..count].count_of(other)
         == Int(other < tag and stages[other] == :queued and (old addresses)[other] == from)

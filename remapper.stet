@@ -328,7 +328,6 @@ pub fn Controller.waiting_remaps(self) -> List<Wait> {
   var waits = List<Wait>()
   for tag in 0..Tag(@queue_depth()) {
     invariant every wait in waits { wait.tag < tag }
-    invariant every i in 1..waits.size { waits[i - 1].tag < waits[i].tag }
 
     if @stage(tag) == :in_flight
         and @transfer(tag) is some(transfer)
