@@ -59,7 +59,7 @@ The table takes 5 bytes a block. A command takes constant time, amortized, howev
 ## What's proved
 - No command, queued or in flight, ever addresses a retired block.
 - A command's pages lie in one physical block, and once it has started its address doesn't change. A commit goes through exactly when nothing is in flight on the failed block, and nothing starts there during the remap.
-- No two logical blocks share a physical one. A remap gets the lowest free spare, and is never refused while its block is in service and a spare is free. A retired block stays retired.
+- No two logical blocks share a physical one. A remap gets the lowest free spare, and is refused only if there is none, or the block holds no data or is already being remapped. A retired block stays retired.
 - A block that was never remapped looks up as itself.
 - Every valid command is accepted, and none is lost or started twice. Dispatch starts the oldest one that isn't held, so each block's commands start in the order they came. A remap changes neither the commands nor their order.
 - `redirected()` has exactly the commands that the latest commit moved, until the next commit goes through. `waiting_remaps()` has exactly those in flight on a failing block. Both list each tag once, lowest first.
