@@ -66,13 +66,14 @@ The table takes 5 bytes a block. A command takes constant time, amortized, howev
 - A refused call changes nothing, and its error is a true reason for the refusal.
 - Redirecting the queue in one pass gives the same result as redirecting its commands one at a time.
 - `lookup`, `submit`, `dispatch`, `complete`, `begin_remap`, `is_drained`, `commit`, `cancel` and `retire_spare` never allocate or free, and never panic, apart from the check of a `Remap` below.
-- `submit`, `dispatch` and `complete` take at most 2 steps a call, amortized, and `lookup` takes none. `is_drained`, `commit`, `cancel` and `waiting_remaps` take a few steps for each place in the queue. That includes the second look that dispatch takes at held commands after a commit or a cancel.
+- `dispatch`, `is_drained` and `commit` always return.
+- Keeping the queue in order takes at most 2 steps for a `submit` and 1 for a `dispatch`, amortized, however many commands are held. A `commit` or a `cancel` pays at most 2 for each place in the queue, which includes dispatch's second look at held commands.
 
-A step is a turn of a loop, or 16 bytes copied, as Stet counts them. The limit is on the total, so a single `submit` or `dispatch` may still pass over the whole queue.
+A step adds, removes, skips or moves one queued command. line.stet counts them by hand, so that proof doesn't see any other work. The limit is on the total, so a single `submit` or `dispatch` may still pass over the whole queue.
 
 ## What's only tested or checked
 - The proofs are about addresses. That the host reads the right data depends on your copy, and nothing stops you from copying before the block has drained. It's tested on simulated flash, with failures at every position in the queue (tests/failures.tests).
 - The compiler refuses code that drops, copies or changes a `Remap`, ends one twice, or copies a `Controller` (test/misuse.sh).
 - Two mistakes are checked at run time, and panic (tests/panics.tests): a `Geometry` of more than 2³² blocks in all, and another controller's `Remap`. The second check goes by the controllers' random ids, which have a chance of 1 in 2⁶³ of being the same.
 - The errors' messages and the example above are only tested.
-- The times and the table's size are only measured, and no limit is proved on the search for a spare.
+- That nothing else slows a command down is tested behind 65,535 held ones (tests/sizes.tests). The other times and the table's size are only measured.

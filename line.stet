@@ -1,16 +1,21 @@
 // The order in which queued commands came. A command that can't start yet is skipped, and keeps its
 // place, so that dispatch looks at it once and not on every call.
 
-import cost
-
 // Names a command from when it's submitted until it completes. The host chooses it, as in SATA's
 // NCQ, from 0 up to the queue's depth.
 pub type Tag = u32
 
+spec data Steps { count: Int }
+
 // The buffer holds the tags that were skipped, then a gap, and then the tags that are still ahead.
 // It has room for twice as many as the line holds, so that closing the gap is rare.
-pub type Line { buffer: List<Tag>, skipped_end: Size, head: Size, tail: Size }
-  where skipped_end <= head <= tail <= buffer.size
+pub type Line {
+  buffer: List<Tag>,
+  skipped_end: Size,
+  head: Size,
+  tail: Size,
+  taken: ProofOnly<Steps> = proof_only(Steps { count: 0 }),
+} where skipped_end <= head <= tail <= buffer.size
 
 pub spec fn Line.skipped(self) -> [Tag] { @buffer[..@skipped_end] }
 pub spec fn Line.ahead(self) -> [Tag] { @buffer[@head..@tail] }
@@ -19,9 +24,12 @@ pub spec fn Line.capacity(self) -> Int { @buffer.size / 2 }
 // The whole line, oldest first.
 pub spec fn Line.tags(self) -> [Tag] { @skipped() + @ahead() }
 
-// Steps that have been paid for and not yet taken: one to look at each tag that's ahead, and one
-// for each place in the gap, toward closing it.
-pub spec fn Line.prepaid(self) -> Int { @tail - @skipped_end }
+// The work done so far: a step for each time that a tag was added, removed, skipped or moved.
+pub spec fn Line.steps(self) -> Int { @taken.count }
+
+// The steps that have been taken, and those that are paid for in advance: one to look at each tag
+// that's ahead, and one for each place in the gap, toward closing it.
+pub spec fn Line.paid(self) -> Int { @steps() + @tail - @skipped_end }
 
 pub fn Line.new(capacity: u32) -> Line {
   claim result.tags() == [] and result.capacity() == capacity
@@ -32,18 +40,19 @@ pub fn Line.new(capacity: u32) -> Line {
 pub fn Line.push(edit self, tag: Tag) {
   proved require @tags().size < @capacity()
   claim @skipped() == (old self).skipped() and @ahead() == (old self).ahead() + [tag]
-  claim @capacity() == (old self).capacity()
-  claim cost.steps() + @prepaid() <= (old self).prepaid() + 2
+  claim @capacity() == (old self).capacity() and @paid() <= (old self).paid() + 2
 
   if @tail == @buffer.size {
     count = @tail - @head
     @buffer.copy_items(@head, @skipped_end, count)
     @head = @skipped_end
     @tail = @skipped_end + count
+    @taken = proof_only(Steps { count: @steps() + count })
   }
 
   @buffer[@tail] = tag
   @tail += 1
+  @taken = proof_only(Steps { count: @steps() + 1 })
 }
 
 // Returns the oldest tag that hasn't been skipped.
@@ -60,6 +69,7 @@ pub fn Line.pop(edit self) {
   claim @capacity() == (old self).capacity()
 
   @head += 1
+  @taken = proof_only(Steps { count: @steps() + 1 })
 }
 
 // Passes over the tag that peek returns.
@@ -72,6 +82,7 @@ pub fn Line.skip(edit self) {
   @buffer[@skipped_end] = @buffer[@head]
   @head += 1
   @skipped_end += 1
+  @taken = proof_only(Steps { count: @steps() + 1 })
 }
 
 // Goes back to the oldest tag, as if none had been skipped.
@@ -83,4 +94,5 @@ pub fn Line.rewind(edit self) {
   @buffer.copy_items(0, @head - count, count)
   @skipped_end = 0
   @head -= count
+  @taken = proof_only(Steps { count: @steps() + count })
 }

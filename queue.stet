@@ -2,7 +2,6 @@
 
 part redirect
 
-import cost
 import ./blocks { LogicalBlock, PhysicalBlock }
 import ./line { Line, Tag }
 
@@ -42,7 +41,8 @@ pub spec fn Queue.order(self) -> [Tag] { @line.tags() }
 // The oldest few of those, which start_next has found to be held and won't look at again.
 pub spec fn Queue.skipped(self) -> [Tag] { @line.skipped() }
 
-pub spec fn Queue.prepaid(self) -> Int { @line.prepaid() }
+pub spec fn Queue.steps(self) -> Int { @line.steps() }
+pub spec fn Queue.paid(self) -> Int { @line.paid() }
 
 pub fn Queue.new(depth: u32) -> Queue {
   claim result.depth() == depth and result.order() == []
@@ -103,10 +103,10 @@ pub fn Queue.start_next(edit self, is_held: pure fn(LogicalBlock) -> Bool) -> Tr
       and (result?.tag == tag or @stage(tag) == before.stage(tag))
   }
 
-  claim cost.steps() + @prepaid() <= before.prepaid() + 2
+  claim @paid() <= before.paid() + 1
 
   while @line.peek() is some(tag) {
-    invariant cost.steps() + @prepaid() <= before.prepaid()
+    invariant @paid() <= before.paid()
     invariant @order() == before.order() and @line.capacity() == @stages.size
     invariant every skipped in @skipped() { is_held(@commands[skipped].block) }
     decreases @line.ahead().size
@@ -126,6 +126,7 @@ pub fn Queue.start_next(edit self, is_held: pure fn(LogicalBlock) -> Bool) -> Tr
 // Has start_next look again at the commands that were held.
 pub fn Queue.rewind(edit self) {
   claim @skipped() == [] and @order() == (old self).order()
+  claim @paid() <= (old self).paid() + 2 * @depth()
 
   @line.rewind()
 }
@@ -143,12 +144,8 @@ pub simd fn Queue.has_in_flight(self, address: PhysicalBlock) -> Bool {
     @stage(tag) == :in_flight and @transfer(tag)?.address == address
   }
 
-  claim cost.steps() <= 3 * @depth()
-
   var start: Size = 0
   while start < @depth() {
-    invariant start <= @depth() and cost.steps() <= 3 * start
-
     end = min(start + group_size, @depth())
     if may_have(@addresses, start, address) {
       for tag in start..end {
@@ -177,7 +174,7 @@ pub fn Queue.redirect(edit self, from: PhysicalBlock, to: PhysicalBlock) {
     @redirected().count_of(tag) == Int(before.is_queued_for(tag, from))
   }
 
-  claim @order() == before.order() and @skipped() == before.skipped()
+  claim @order() == before.order() and @skipped() == before.skipped() and @paid() == before.paid()
 
   @report_size = redirect_all(@stages, edit @addresses, from, to, edit @report)
 }

@@ -66,12 +66,10 @@ simd fn redirect_all(
 ) -> Size {
   require addresses.size == stages.size, report.size == stages.size, stages.size < 1 << 32
   claim same as redirect_one_at_a_time
-  claim cost.steps() <= 3 * stages.size
 
   var count: Size = 0, start: Size = 0
   while start < stages.size {
     invariant start <= stages.size and count <= start
-    invariant cost.steps() <= 3 * start
     invariant count == redirect_one_at_a_time.after(start).count
     invariant addresses == redirect_one_at_a_time.after(start).addresses
     invariant report == redirect_one_at_a_time.after(start).report

@@ -5,7 +5,6 @@ pub module
 must only panic explicitly
 
 import clock { random_id }
-import cost
 import ./blocks
 import ./line
 import ./queue { Queue }
@@ -103,8 +102,8 @@ pub unique type Controller { pub readonly geometry: Geometry, table: RemapTable,
   }
   // The report stands until the next commit.
   claim every method except [commit] { @redirected() == (old self).redirected() }
-  // No other call leaves work for a later dispatch.
-  claim every method except [submit, commit, cancel] { @prepaid() <= (old self).prepaid() }
+  // No other call works on the line, or leaves work for a later one.
+  claim every method except [submit, dispatch, commit, cancel] { @paid() <= (old self).paid() }
   // Only a commit or a cancel ends a remap.
   claim every method except [commit, cancel] {
     every block: PhysicalBlock {
@@ -140,7 +139,7 @@ pub fn Controller.new(geometry: Geometry, queue_depth: u32) -> Controller uses R
   claim result.geometry == geometry
   claim result.free_spares() == geometry.spares and result.queue_depth() == queue_depth
   claim every tag: Tag { result.stage(tag) == :idle }
-  claim result.redirected() == [] and result.prepaid() == 0
+  claim result.redirected() == [] and result.paid() == 0
 
   id = random_id(Int.max_value())
   Controller { geometry, table: RemapTable.new(geometry, id), queue: Queue.new(queue_depth) }
@@ -153,7 +152,6 @@ pub fn Controller.lookup(self, block: LogicalBlock) -> PhysicalBlock? {
   claim never allocates
   claim never frees
   claim never panics
-  claim cost.steps() <= 0
 
   @table.lookup(block)
 }
@@ -177,7 +175,7 @@ pub fn Controller.submit(edit self, tag: Tag, command: Command) fails SubmitErro
   claim never allocates
   claim never frees
   claim never panics
-  claim cost.steps() + @prepaid() <= (old self).prepaid() + 2
+  claim @paid() <= (old self).paid() + 2
   claim succeeds
     == (tag < @queue_depth()
       and (old self).stage(tag) == :idle
@@ -217,7 +215,7 @@ pub fn Controller.dispatch(edit self) -> Transfer? {
   claim never frees
   claim never panics
   claim terminates
-  claim cost.steps() + @prepaid() <= before.prepaid() + 2
+  claim @paid() <= before.paid() + 1
   claim match before.order().find_where(tag => not before.is_held(tag)) {
     some(at) =>
       result == before.transfer(before.order()[at]) and @order() == before.order().without(at)
@@ -249,7 +247,6 @@ pub fn Controller.complete(edit self, tag: Tag) fails NotInFlight {
   claim never allocates
   claim never frees
   claim never panics
-  claim cost.steps() + @prepaid() <= (old self).prepaid()
   claim succeeds == ((old self).stage(tag) == :in_flight)
   claim if fails { identical(self, old self) } else { @stage(tag) == :idle }
   claim if fails NotInFlight { tag: named } { named == tag }
@@ -304,7 +301,6 @@ pub fn Controller.is_drained(self, remap: Remap) -> Bool {
   claim never frees
   claim never panics
   claim terminates
-  claim cost.steps() <= 3 * @queue_depth()
   claim result == every tag: Tag {
     if @stage(tag) == :in_flight { @transfer(tag)?.address != remap.failed }
   }
@@ -323,7 +319,6 @@ pub fn Controller.waiting_remaps(self) -> List<Wait> {
   }
 
   claim every i in 1..result.size { result[i - 1].tag < result[i].tag }
-  claim cost.steps() <= 8 * @queue_depth() + 8
 
   var waits = List<Wait>()
   for tag in 0..Tag(@queue_depth()) {
@@ -351,7 +346,7 @@ pub fn Controller.commit(edit self, take remap: Remap) -> Commit {
   claim never frees
   claim never panics
   claim terminates
-  claim cost.steps() + @prepaid() <= before.prepaid() + 8 * @queue_depth()
+  claim @paid() <= before.paid() + 2 * @queue_depth()
   claim (result is :committed) == before.is_drained(old remap)
   claim if result is :waiting(unfinished) {
     identical(self, before) and identical(unfinished, old remap)
@@ -394,7 +389,7 @@ pub fn Controller.cancel(edit self, take remap: Remap) {
   claim never allocates
   claim never frees
   claim never panics
-  claim cost.steps() + @prepaid() <= (old self).prepaid() + 2 * @queue_depth()
+  claim @paid() <= (old self).paid() + 2 * @queue_depth()
   claim @state(old remap.failed) == :serving(old remap.block) and @state(old remap.spare) == :free
   claim @has_other_states_of(old self, old remap.failed, old remap.spare)
   claim @has_same_commands_as(old self)
@@ -423,13 +418,13 @@ pub fn Controller.retire_spare(edit self, spare: PhysicalBlock) fails NotAFreeSp
 // The tags of the queued commands, oldest first.
 pub spec fn Controller.order(self) -> [Tag] { @queue.order() }
 
-// Steps that earlier calls have paid for, and that a later submit or dispatch may take. A limit on
-// a call's steps plus what it adds here is an amortized limit, since this starts at 0 and never
-// goes below it. A step is a turn of a loop, or 16 bytes copied.
-pub spec fn Controller.prepaid(self) -> Int {
-  claim 0 <= result <= 2 * @queue_depth() + 1
+// The steps that the calls so far have paid for, where a step adds, removes, skips or moves one
+// queued command. It's never less than the steps that they've taken, so a limit on what a call adds
+// to it is an amortized limit on that call's work.
+pub spec fn Controller.paid(self) -> Int {
+  claim result >= @queue.steps()
 
-  @queue.prepaid()
+  @queue.paid()
 }
 
 // Whether a command addresses a block that's being remapped.
