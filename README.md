@@ -65,7 +65,7 @@ The table takes 5 bytes a block. A command takes constant time, amortized, howev
 - `redirected()` has exactly the commands that the latest commit moved, until the next commit goes through. `waiting_remaps()` has exactly those in flight on a failing block. Both list each tag once, lowest first.
 - A refused call changes nothing, and its error is a true reason for the refusal.
 - Redirecting the queue in one pass gives the same result as redirecting its commands one at a time.
-- `lookup`, `submit`, `dispatch`, `complete`, `begin_remap`, `is_drained`, `commit`, `cancel` and `retire_spare` never allocate or free, and never panic, apart from the check of a `Remap` below.
+- `lookup`, `submit`, `dispatch`, `complete`, `begin_remap`, `is_drained`, `commit`, `cancel` and `retire_spare` never allocate or free. They never panic either, unless they're given another controller's `Remap`.
 - `dispatch`, `is_drained` and `commit` always return.
 - Keeping the queue in order takes at most 2 steps for a `submit` and 1 for a `dispatch`, amortized, however many commands are held. A `commit` or a `cancel` pays at most 2 for each place in the queue, which includes dispatch's second look at held commands.
 

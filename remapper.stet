@@ -112,6 +112,12 @@ pub unique type Controller { pub readonly geometry: Geometry, table: RemapTable,
       }
     }
   }
+  // So the check of a remap never fails for one that's under way here.
+  claim every method except [commit, cancel] {
+    every remap: Remap {
+      if (old self).has_begun(remap) { @has_begun(remap) }
+    }
+  }
 
 spec fn fits_in_block(command: Command, geometry: Geometry) -> Bool {
   command.first_page < command.first_page + command.page_count <= geometry.pages_per_block
@@ -366,6 +372,7 @@ pub fn Controller.commit(edit self, take remap: Remap) -> Commit {
   claim every other: LogicalBlock { other == block or @lookup(other) == before.lookup(other) }
   claim @has_other_states_of(before, failed, spare) and @has_same_commands_as(before)
   claim @free_spares() == before.free_spares()
+  claim @has_other_remaps_of(before, failed)
 
   if not @is_drained(remap) { return :waiting(take remap) }
   @queue.redirect(remap.failed, remap.spare)
@@ -392,7 +399,7 @@ pub fn Controller.cancel(edit self, take remap: Remap) {
   claim @paid() <= (old self).paid() + 2 * @queue_depth()
   claim @state(old remap.failed) == :serving(old remap.block) and @state(old remap.spare) == :free
   claim @has_other_states_of(old self, old remap.failed, old remap.spare)
-  claim @has_same_commands_as(old self)
+  claim @has_same_commands_as(old self) and @has_other_remaps_of(old self, old remap.failed)
   claim @free_spares() == (old self).free_spares() + 1
 
   @queue.rewind()
@@ -447,5 +454,12 @@ spec fn Controller.has_other_states_of(
 ) -> Bool {
   every other: PhysicalBlock {
     other == failed or other == spare or @state(other) == before.state(other)
+  }
+}
+
+// Whether every remap that was under way still is, apart from that of one block.
+spec fn Controller.has_other_remaps_of(self, before: Controller, failed: PhysicalBlock) -> Bool {
+  every other: Remap {
+    if before.has_begun(other) and other.failed != failed { @has_begun(other) }
   }
 }
