@@ -76,4 +76,4 @@ A step adds, removes, skips or moves one queued command. line.stet counts them b
 - The compiler refuses code that drops, copies or changes a `Remap`, ends one twice, or copies a `Controller` (test/misuse.sh).
 - Two mistakes are checked at run time, and panic (tests/panics.tests): a `Geometry` of more than 2³² blocks in all, and another controller's `Remap`. The second check goes by the controllers' random ids, which have a chance of 1 in 2⁶³ of being the same.
 - The errors' messages and the example above are only tested.
-- That nothing else slows a command down is tested behind 65,535 held ones (tests/sizes.tests). The other times and the table's size are only measured.
+- That nothing else slows a command down is tested behind 65,535 held ones, and in a full queue of half a million (tests/sizes.tests). The other times and the table's size are only measured.

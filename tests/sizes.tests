@@ -67,3 +67,17 @@ test "commands pass a full NVMe queue of held ones without looking at them" {
   controller.cancel(take remap)
   for tag in 0..last { expect controller.dispatch()?.tag == tag }
 }
+
+// The proof about steps sees only the work that line.stet counts. If each call moved or searched
+// the commands that are waiting, this would take minutes, and run into the limit on a test.
+test "commands go through a long, full queue without moving the others" {
+  depth: u32 = 1 << 19
+  var controller = Controller.new(Geometry { blocks: 1, spares: 0, pages_per_block: 1 }, depth)
+  for tag in 0..depth { controller.submit(tag, write_to(0)) }
+  for number in 0..2 * depth {
+    tag = number % depth
+    expect controller.dispatch()?.tag == tag
+    controller.complete(tag)
+    controller.submit(tag, write_to(0))
+  }
+}
