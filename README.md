@@ -12,10 +12,14 @@ fn main() {
   controller.submit(0, Command { operation: :read, block: 2, first_page: 0, page_count: 16 })
 
   remap = controller.begin_remap(2)
-  // Wait until controller.is_drained(remap), and then copy remap.failed to remap.spare.
+  if controller.is_drained(remap) {
+    // Copy the data only here. An earlier copy could miss a write that's in flight.
+    Console.print("copying {remap.failed} to {remap.spare}")  // copying 2 to 100
+  }
+
   match controller.commit(take remap) {
     :committed => Console.print("redirected {controller.redirected()}")  // redirected [0]
-    :waiting(unfinished) => controller.cancel(take unfinished)  // Or keep it, and try again later.
+    :waiting(unfinished) => controller.cancel(take unfinished)  // Or go back to is_drained later.
   }
 
   if controller.dispatch() is some(transfer) {

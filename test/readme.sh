@@ -14,4 +14,4 @@ echo '  may use Random' >> package.stet
 sed -n '/^```stet$/,/^```$/p' "$package/README.md" | grep -v '^```' > src/main.stet
 
 stet run > printed
-printf '%s\n' 'redirected [0]' 'reading block 100' | diff - printed
+printf '%s\n' 'copying 2 to 100' 'redirected [0]' 'reading block 100' | diff - printed
