@@ -51,6 +51,8 @@ The host sees logical blocks `0..blocks`, and the spares are the physical blocks
 
 Several remaps can be under way at once, and a spare that's in use can be remapped in its turn. Code that drops a `Remap` without committing or canceling it doesn't compile, and nor does code that copies a `Controller`.
 
+If a spare fails while you're copying to it, cancel the remap, call `retire_spare` and begin again, all before the next `dispatch`. Don't report it by `begin_remap`, which refuses it as `not_in_service`, just as it does a harmless late report of a retired block. `state` tells the two apart.
+
 ## Speed
 The table takes 5 bytes a block. A command takes constant time, amortized, however many are held ahead of it. `is_drained`, `commit`, `cancel` and `waiting_remaps` each take time in proportion to the queue's depth, and `free_spares` to the number of spares, as `begin_remap` does at worst. These times are from bench/main.stet, on a million blocks with the queue full.
 
@@ -76,8 +78,8 @@ The table takes 5 bytes a block. A command takes constant time, amortized, howev
 A step adds, removes, skips or moves one queued command. line.stet counts them by hand, so that proof doesn't see any other work. The limit is on the total, so a single `submit` or `dispatch` may still pass over the whole queue.
 
 ## What's only tested or checked
-- The proofs are about addresses. That the host reads the right data depends on your copy, and nothing stops you from copying before the block has drained. It's tested on simulated flash, with failures at every position in the queue (tests/failures.tests).
+- The proofs are about addresses. That the host reads the right data depends on your copy, and nothing stops you from copying before the block has drained, which can lose a write with no error. It's tested on simulated flash, with failures at every position in the queue (tests/failures.tests).
 - The compiler refuses code that drops, copies or changes a `Remap`, ends one twice, or copies a `Controller` (test/misuse.sh).
-- Two mistakes are checked at run time, and panic (tests/panics.tests): a `Geometry` of more than 2³² blocks in all, and another controller's `Remap`. The second check goes by the controllers' random ids, which have a chance of 1 in 2⁶³ of being the same.
+- Two mistakes are checked at run time, and panic (tests/panics.tests): a `Geometry` of more than 2³² blocks in all, and another controller's `Remap`. The second check goes by the controllers' random ids, which have a chance of 1 in 2⁶³ of being the same. It can't tell two controllers apart if you give each a `Random` with the same seed.
 - The errors' messages and the example above are only tested.
 - That nothing else slows a command down is tested behind 65,535 held ones, and in a full queue of half a million (tests/sizes.tests). The other times and the table's size are only measured.
