@@ -1,12 +1,8 @@
 # Notes
 
 ## Open questions about the spec
-- **May an atomic range cross a block boundary?** It couldn't then be served from one physical block, so such a command is refused.
-- **Who copies the failed block's data to its spare?** The package holds only addresses, so its caller does, after the block has drained and before it commits. Nothing enforces that, and a copy that's made too early loses the write in flight, with no error. The alternative is for `commit` to take a token that only a drained remap gives, along with the spare's address. That would change every caller, and keep them from erasing the spare while they wait.
+- **Should anything stop a copy that's made before the block has drained?** Nothing does, and a copy that's made too early loses the write in flight, with no error. The alternative is for `commit` to take a token that only a drained remap gives, along with the spare's address. That would change every caller, and keep them from erasing the spare while they wait.
 - **Should a reserved spare that fails have an error of its own?** `begin_remap` refuses it as `not_in_service`, as it does a late report of a retired block. A caller that ignores that error can go on to commit onto the bad spare. The alternative is a new case of `RemapError`, which a caller's `match` would have to handle.
-- **What happens when the spares run out?** The remap is refused, and the block stays in service, so writes still go to it. The alternative is to make it read-only.
-- **Is an in-flight command retried on the spare if its own transfer fails?** No. It finishes where it started, and what to tell the host is up to the caller.
-- **Must the table survive a power loss?** The spec doesn't say so, and it's kept only in memory. There's no call to load one either, so after a restart a remapped block looks up as its retired home, unless the caller replays the remaps.
 - **May the package use random numbers?** Two controllers with the same geometry can't otherwise tell their remaps apart, so `Controller.new` draws an id, and a program has to grant `Random`. Controllers that draw from the same seed get the same id, and accept each other's remaps. The alternative is for every caller to number its controllers.
 
 ## Rules that must always hold
@@ -21,9 +17,13 @@
 
 ## Other rules
 - A remap takes the lowest free spare. A canceled remap's spare may be used again, so erase a spare before copying to it.
+- The caller copies a failed block's data to its spare.
 - A remap can be canceled at any time, even before its block has drained.
 - A failure is reported by physical address. A second report of a block that's failing or retired is refused, and costs no spare.
 - A reserved spare can't be retired until its remap is canceled.
-- A command with no pages is refused. A refused call changes nothing.
+- With no spare left, a remap is refused and the block stays in service. The caller decides what to do with its writes.
+- A command with no pages is refused, and so is one whose range crosses a block. A refused call changes nothing.
+- A failed transfer isn't retried. It finishes where it started, and what to tell the host is up to the caller.
+- The table is kept only in memory. After a restart a remapped block looks up as its retired home, unless the caller replays the remaps.
 - Several commands may be in flight on one block. They start in order, and it's up to the flash to serve them in that order.
 - Both reports list the lowest tag first.
