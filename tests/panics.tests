@@ -1,5 +1,6 @@
 // The caller's mistakes that are caught at run time.
 
+import clock { FakeRandom }
 import remapper { Command, Controller, Geometry }
 import runtime
 import sim
@@ -27,6 +28,16 @@ test "a controller knows its own remap from another's of the same blocks" {
   expect first.has_begun(own) and not first.has_begun(foreign)
   expect second.has_begun(foreign) and not second.has_begun(own)
   expect first.is_drained(own) and not second.is_drained(foreign)
+  first.cancel(take own)
+  second.cancel(take foreign)
+}
+
+test "controllers that are replayed from one seed don't accept each other's remaps" {
+  var first = with Random = FakeRandom { seed: 7 } { small_controller() }
+  var second = with Random = FakeRandom { seed: 7 } { small_controller() }
+  own = first.begin_remap(2)
+  foreign = second.begin_remap(2) catch e { panic("{e}") }
+  expect not first.has_begun(foreign)
   first.cancel(take own)
   second.cancel(take foreign)
 }
