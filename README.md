@@ -8,7 +8,7 @@ import flash/remapper { Command, Controller, Geometry }
 
 fn main() {
   geometry = Geometry { blocks: 100, spares: 4, pages_per_block: 64 }
-  var controller = Controller.new(geometry, queue_depth: 8)
+  var controller = Controller.new(geometry, queue_depth: 8, number: 0)
   controller.submit(0, Command { operation: :read, block: 2, first_page: 0, page_count: 16 })
 
   remap = controller.begin_remap(2)

@@ -1,7 +1,7 @@
 // Laws that hold of every controller, whatever calls have been made on it. They use only what a
 // caller can see.
 
-import ./remapper { Controller, LogicalBlock, PhysicalBlock, Tag }
+import ./remapper { Controller, LogicalBlock, PhysicalBlock, Remap, Tag }
 
 pub proof fn no_two_blocks_share_a_location(
   controller: Controller,
@@ -49,4 +49,10 @@ pub proof fn a_block_in_service_is_found(controller: Controller, location: Physi
   claim if controller.state(location) is some(:serving(block) | :failing(block)) {
     controller.lookup(block) == location
   }
+}
+
+// A controller has begun each remap that it returns, and never changes its number. So that remap is
+// foreign to every controller with another number, whatever their geometries and states.
+pub proof fn a_remap_belongs_to_one_number(first: Controller, second: Controller, remap: Remap) {
+  claim if first.has_begun(remap) and second.has_begun(remap) { first.number == second.number }
 }

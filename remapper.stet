@@ -50,7 +50,12 @@ NotInFlight is Shown {
 }
 
 // It can't be copied, since a copy could end one of its remaps and leave that block held for good.
-pub unique type Controller { pub readonly geometry: Geometry, table: RemapTable, queue: Queue }
+pub unique type Controller {
+  pub readonly geometry: Geometry,
+  pub readonly number: u32,
+  table: RemapTable,
+  queue: Queue,
+}
   claim every block: LogicalBlock {
     (@lookup(block) is not none) == (u32(block) < @geometry.blocks)
   }
@@ -84,7 +89,9 @@ pub unique type Controller { pub readonly geometry: Geometry, table: RemapTable,
   // No other call adds, drops, changes or reorders a command.
   claim every method except [submit, dispatch, complete] { @has_same_commands_as(old self) }
   claim every method {
-    @geometry == old @geometry and @queue_depth() == (old self).queue_depth()
+    @geometry == old @geometry
+      and @number == old @number
+      and @queue_depth() == (old self).queue_depth()
   }
   // A retired block never comes back, as a spare or as anything else.
   claim every method {
@@ -125,14 +132,14 @@ spec fn fits_in_block(command: Command, geometry: Geometry) -> Bool {
 
 // Allocates all the memory that the controller will need. It also draws a random id, since nothing
 // else could tell this controller's remaps from those of another with the same geometry.
-pub fn Controller.new(geometry: Geometry, queue_depth: u32) -> Controller uses Random {
+pub fn Controller.new(geometry: Geometry, queue_depth: u32, number: u32) -> Controller uses Random {
   claim every block: LogicalBlock {
     result.lookup(block)
       == if u32(block) < geometry.blocks { PhysicalBlock(u32(block)) } else { none }
   }
 
-  claim every number in 0..geometry.blocks {
-    result.state(PhysicalBlock(number)) == :serving(LogicalBlock(number))
+  claim every home in 0..geometry.blocks {
+    result.state(PhysicalBlock(home)) == :serving(LogicalBlock(home))
   }
 
   claim every block: PhysicalBlock {
@@ -142,13 +149,18 @@ pub fn Controller.new(geometry: Geometry, queue_depth: u32) -> Controller uses R
     }
   }
 
-  claim result.geometry == geometry
+  claim result.geometry == geometry and result.number == number
   claim result.free_spares() == geometry.spares and result.queue_depth() == queue_depth
   claim every tag: Tag { result.stage(tag) == :idle }
   claim result.redirected() == [] and result.paid() == 0
 
   id = random_id(Int.max_value())
-  Controller { geometry, table: RemapTable.new(geometry, id), queue: Queue.new(queue_depth) }
+  Controller {
+    geometry,
+    number,
+    table: RemapTable.new(geometry, id),
+    queue: Queue.new(queue_depth),
+  }
 }
 
 pub fn Controller.queue_depth(self) -> Size { @queue.depth() }

@@ -1,6 +1,6 @@
 // Blocks 0 to 3 hold data, and 4 and 5 are spares.
 fn small_controller() -> Controller {
-  Controller.new(Geometry { blocks: 4, spares: 2, pages_per_block: 8 }, 4)
+  Controller.new(Geometry { blocks: 4, spares: 2, pages_per_block: 8 }, 4, number: 0)
 }
 
 fn write_to(block: LogicalBlock, first_page: u32 = 0, page_count: u32 = 8) -> Command {

@@ -50,7 +50,7 @@ fn time_remaps(edit controller: Controller) -> Text {
 fn time_held_queue(depth: u32, edit rng: random.Rng) -> Text {
   // The block that fails is an extra one, which the random writes never reach.
   extra = geometry.blocks
-  var controller = Controller.new(Geometry { ..geometry, blocks: extra + 1 }, depth)
+  var controller = Controller.new(Geometry { ..geometry, blocks: extra + 1 }, depth, number: 0)
   for tag in 0..depth - 1 { controller.submit(tag, write_to(extra)) }
   controller.submit(depth - 1, any_write(edit rng))
   remap = controller.begin_remap(PhysicalBlock(extra))
@@ -68,7 +68,7 @@ fn per_call(start: MonotonicTime, calls: Int) -> Text {
 fn main() {
   var rng = random.new(1)
   for depth in [u32(32), 1024, 65_536] {
-    var controller = Controller.new(geometry, depth)
+    var controller = Controller.new(geometry, depth, number: 0)
     for tag in 0..depth { controller.submit(tag, any_write(edit rng)) }
     command = time_commands(edit controller, edit rng)
     held = time_held_queue(depth, edit rng)

@@ -28,7 +28,7 @@ fn advance(edit controller: Controller, take remap: Remap) -> Remap? {
 
 fn main() {
   geometry = Geometry { blocks: 100, spares: 4, pages_per_block: 64 }
-  var controller = Controller.new(geometry, queue_depth: 8)
+  var controller = Controller.new(geometry, queue_depth: 8, number: 0)
 
   controller.submit(0, Command { operation: :write, block: 2, first_page: 0, page_count: 16 })
   start_commands(edit controller)

@@ -13,7 +13,8 @@ write_program() {
     echo 'import remapper { Controller, Geometry }'
     echo
     echo 'fn main() {'
-    echo '  var controller = Controller.new(Geometry { blocks: 4, spares: 2, pages_per_block: 8 }, 1)'
+    echo '  geometry = Geometry { blocks: 4, spares: 2, pages_per_block: 8 }'
+    echo '  var controller = Controller.new(geometry, queue_depth: 1, number: 0)'
     echo '  remap = controller.begin_remap(2)'
     printf '  %s\n' "$@"
     echo '}'

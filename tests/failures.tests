@@ -118,7 +118,7 @@ fn Rig.advance(edit self, take repair: Repair) -> Repair? {
 
 // Runs the workload to its end, along with every repair.
 fn replay(workload: [Command], channels: Size, failures: [Failure]) -> Rig {
-  var rig = Rig { workload, channels, controller: Controller.new(geometry, queue_depth) }
+  var rig = Rig { workload, channels, controller: Controller.new(geometry, queue_depth, number: 0) }
   var repairs = List<Repair>()
   rig.fill_queue()
   last_failure = failures.map(failure => Int(failure.tick)).max() else 0

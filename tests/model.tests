@@ -129,7 +129,8 @@ type Step =
   | retire_spare(AnyPhysical)
 
 test "the controller agrees with the model after every step" (steps: List<Step>) {
-  var controller = Controller.new(Geometry { blocks, spares, pages_per_block: 2 }, queue_depth)
+  var controller =
+    Controller.new(Geometry { blocks, spares, pages_per_block: 2 }, queue_depth, number: 0)
   var model = Model {}, remaps = List<Remap>()
   for step in steps {
     match step {

@@ -13,12 +13,12 @@ fn panic_kind(mistake: concurrent fn()) -> Text? {
   none
 }
 
-fn small_controller() -> Controller {
-  Controller.new(Geometry { blocks: 4, spares: 2, pages_per_block: 8 }, 1)
+fn small_controller(number: u32) -> Controller {
+  Controller.new(Geometry { blocks: 4, spares: 2, pages_per_block: 8 }, 1, number)
 }
 
 test "a controller knows its own remap from another's of the same blocks" {
-  var first = small_controller(), second = small_controller()
+  var first = small_controller(0), second = small_controller(1)
   second.submit(0, Command { operation: :write, block: 2, first_page: 0, page_count: 8 })
   _ = second.dispatch()
   own = first.begin_remap(2)
@@ -33,8 +33,8 @@ test "a controller knows its own remap from another's of the same blocks" {
 }
 
 test "controllers that are replayed from one seed don't accept each other's remaps" {
-  var first = with Random = FakeRandom { seed: 7 } { small_controller() }
-  var second = with Random = FakeRandom { seed: 7 } { small_controller() }
+  var first = with Random = FakeRandom { seed: 7 } { small_controller(0) }
+  var second = with Random = FakeRandom { seed: 7 } { small_controller(1) }
   own = first.begin_remap(2)
   foreign = second.begin_remap(2) catch e { panic("{e}") }
   expect not first.has_begun(foreign)
@@ -46,7 +46,7 @@ type Call = is_drained | commit | cancel
 
 // Remaps the same block in two controllers, and passes the second's remap to the first.
 fn pass_foreign_remap(call: Call) {
-  var first = small_controller(), second = small_controller()
+  var first = small_controller(0), second = small_controller(1)
   own = first.begin_remap(2) catch e { panic("{e}") }
   foreign = second.begin_remap(2) catch e { panic("{e}") }
   match call {

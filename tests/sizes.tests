@@ -15,7 +15,8 @@ fn replace_block(edit controller: Controller, failed: PhysicalBlock) {
 }
 
 test "an array with nothing in it refuses everything" {
-  var controller = Controller.new(Geometry { blocks: 0, spares: 0, pages_per_block: 0 }, 0)
+  var controller =
+    Controller.new(Geometry { blocks: 0, spares: 0, pages_per_block: 0 }, 0, number: 0)
   expect controller.lookup(0) is none and controller.state(0) is none
   expect controller.dispatch() is none and controller.waiting_remaps() == []
   expect controller.submit(0, write_to(0)) fails :no_such_tag
@@ -23,14 +24,16 @@ test "an array with nothing in it refuses everything" {
 }
 
 test "a block with no spare stays in service" {
-  var controller = Controller.new(Geometry { blocks: 1, spares: 0, pages_per_block: 1 }, 1)
+  var controller =
+    Controller.new(Geometry { blocks: 1, spares: 0, pages_per_block: 1 }, 1, number: 0)
   controller.submit(0, write_to(0))
   expect replace_block(edit controller, 0) fails :no_spare
   expect controller.dispatch()?.address == 0
 }
 
 test "one block can wear through every spare" {
-  var controller = Controller.new(Geometry { blocks: 1, spares: 1000, pages_per_block: 1 }, 1)
+  var controller =
+    Controller.new(Geometry { blocks: 1, spares: 1000, pages_per_block: 1 }, 1, number: 0)
   controller.submit(0, write_to(0))
   for failed in u32(0)..1000 { replace_block(edit controller, PhysicalBlock(failed)) }
   expect controller.dispatch()?.address == 1000 and controller.free_spares() == 0
@@ -39,7 +42,8 @@ test "one block can wear through every spare" {
 test "a full NVMe queue on a million blocks is redirected in order" {
   blocks: u32 = 1 << 20
   depth: u32 = 65_536
-  var controller = Controller.new(Geometry { blocks, spares: 1, pages_per_block: 1 }, depth)
+  var controller =
+    Controller.new(Geometry { blocks, spares: 1, pages_per_block: 1 }, depth, number: 0)
   for tag in reverse 0..depth { controller.submit(tag, write_to(blocks - 1 - tag % 2)) }
   replace_block(edit controller, PhysicalBlock(blocks - 1))
   expect controller.redirected() == List.filled_by(depth / 2, i => u32(2 * i))
@@ -55,7 +59,8 @@ test "a full NVMe queue on a million blocks is redirected in order" {
 test "commands pass a full NVMe queue of held ones without looking at them" {
   depth: u32 = 65_536
   last = depth - 1
-  var controller = Controller.new(Geometry { blocks: 2, spares: 1, pages_per_block: 1 }, depth)
+  var controller =
+    Controller.new(Geometry { blocks: 2, spares: 1, pages_per_block: 1 }, depth, number: 0)
   for tag in 0..last { controller.submit(tag, write_to(0)) }
   remap = controller.begin_remap(0)
   for _ in 0..2 * depth {
@@ -72,7 +77,8 @@ test "commands pass a full NVMe queue of held ones without looking at them" {
 // the commands that are waiting, this would take minutes, and run into the limit on a test.
 test "commands go through a long, full queue without moving the others" {
   depth: u32 = 1 << 19
-  var controller = Controller.new(Geometry { blocks: 1, spares: 0, pages_per_block: 1 }, depth)
+  var controller =
+    Controller.new(Geometry { blocks: 1, spares: 0, pages_per_block: 1 }, depth, number: 0)
   for tag in 0..depth { controller.submit(tag, write_to(0)) }
   for number in 0..2 * depth {
     tag = number % depth
