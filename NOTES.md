@@ -3,7 +3,6 @@
 ## Open questions about the spec
 - **Should anything stop a copy that's made before the block has drained?** Nothing does, and a copy that's made too early loses the write in flight, with no error. The alternative is for `commit` to take a token that only a drained remap gives, along with the spare's address. That would change every caller, and keep them from erasing the spare while they wait.
 - **Should a reserved spare that fails have an error of its own?** `begin_remap` refuses it as `not_in_service`, as it does a late report of a retired block. A caller that ignores that error can go on to commit onto the bad spare. The alternative is a new case of `RemapError`, which a caller's `match` would have to handle.
-- **May the package use random numbers?** Two controllers with the same geometry can't otherwise tell their remaps apart, so `Controller.new` draws an id, and a program has to grant `Random`. Controllers that draw from the same seed get the same id, and accept each other's remaps. The alternative is for every caller to number its controllers.
 
 ## Rules that must always hold
 1. After a remap completes, no queued command addresses the retired block.
@@ -13,7 +12,8 @@
 5. Looking up a block that was never remapped returns the block itself.
 6. The host doesn't notice a remap. No command is lost or run twice, each block's commands start in the order they came, and none starts on a block whose data is being moved.
 7. Lookups, dispatch and redirection never touch the heap.
-8. A remap ends exactly once, in the controller that began it.
+8. A remap ends exactly once. No controller acts on a remap that a differently numbered controller began.
+9. The package needs no grant.
 
 ## Other rules
 - A remap takes the lowest free spare. A canceled remap's spare may be used again, so erase a spare before copying to it.

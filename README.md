@@ -1,7 +1,7 @@
 # remapper
 A bad-block remap table and command queue for a flash controller. When a block fails, it reserves a spare, lets the commands in flight finish where they started, and redirects the queued ones to the spare. It holds only addresses, so your code talks to the flash and copies the data.
 
-Add it to a project with `stet add DIR flash/remapper`, where DIR is this folder. Then write `may use Random` below its entry in your package.stet. Each controller draws one random id, by which it knows its own remaps.
+Add it to a project with `stet add DIR flash/remapper`, where DIR is this folder. It needs no grant.
 
 ```stet
 import flash/remapper { Command, Controller, Geometry }
@@ -33,6 +33,8 @@ demo/main.stet has a remap that waits for a write in flight. Build it with `stet
 
 ## Calls
 The host sees logical blocks `0..blocks`, and the spares are the physical blocks after those. The host gives each command a tag in `0..queue_depth`, which is free again once the command completes.
+
+Give each controller its own 32-bit number, by which it knows its own remaps. A remap from a controller with a different number panics. Controllers with the same number can't be told apart.
 
 | Call | What it does |
 |-|-|
@@ -68,6 +70,7 @@ The table takes 5 bytes a block. A command takes constant time, amortized, howev
 - No two logical blocks share a physical one. A remap gets the lowest free spare, and is refused only if there is none, or the block holds no data or is already being remapped. A retired block stays retired.
 - A block that was never remapped looks up as itself.
 - Every valid command is accepted, and none is lost or started twice. Dispatch starts the oldest one that isn't held, so each block's commands start in the order they came. A remap changes neither the commands nor their order.
+- No controller takes a remap for its own if a differently numbered controller began it.
 - `redirected()` has exactly the commands that the latest commit moved, until the next commit goes through. `waiting_remaps()` has exactly those in flight on a failing block. Both list each tag once, lowest first.
 - A refused call changes nothing, and its error is a true reason for the refusal.
 - Redirecting the queue in one pass gives the same result as redirecting its commands one at a time.
@@ -80,6 +83,6 @@ A step adds, removes, skips or moves one queued command. line.stet counts them b
 ## What's only tested or checked
 - The proofs are about addresses. That the host reads the right data depends on your copy, and nothing stops you from copying before the block has drained, which can lose a write with no error. It's tested on simulated flash, with failures at every position in the queue (tests/failures.tests).
 - The compiler refuses code that drops, copies or changes a `Remap`, ends one twice, or copies a `Controller` (test/misuse.sh).
-- Two mistakes are checked at run time, and panic (tests/panics.tests): a `Geometry` of more than 2³² blocks in all, and another controller's `Remap`. The second check goes by the controllers' random ids, which have a chance of 1 in 2⁶³ of being the same. It can't tell two controllers apart if you give each a `Random` with the same seed.
+- Two mistakes are checked at run time, and panic (tests/panics.tests): a `Geometry` of more than 2³² blocks in all, and the `Remap` of a controller with a different number.
 - The errors' messages and the example above are only tested.
 - That nothing else slows a command down is tested behind 65,535 held ones, and in a full queue of half a million (tests/sizes.tests). The other times and the table's size are only measured.

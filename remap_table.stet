@@ -17,7 +17,7 @@ pub unique type Remap {
   pub readonly block: LogicalBlock,
   pub readonly failed: PhysicalBlock,
   pub readonly spare: PhysicalBlock,
-  table_id: Int,
+  table_id: u32,
 } must finish
 
 pub type RemapError = no_such_block | not_in_service | already_remapping | no_spare
@@ -43,7 +43,7 @@ type Spare = free | reserved(LogicalBlock) | used(LogicalBlock) | retired
 
 pub type RemapTable {
   // Tells this table's remaps from another's, which may well have the same three blocks.
-  id: Int,
+  pub readonly id: u32,
   // These two are flat lists by logical block, so that a command needs just one load from each.
   locations: List<PhysicalBlock>,
   remapping: List<Bool>,
@@ -75,7 +75,7 @@ pub type RemapTable {
     }
   }
 
-pub fn RemapTable.new(geometry: Geometry, id: Int) -> RemapTable {
+pub fn RemapTable.new(geometry: Geometry, id: u32) -> RemapTable {
   claim every block: LogicalBlock {
     result.lookup(block)
       == if u32(block) < geometry.blocks { PhysicalBlock(u32(block)) } else { none }

@@ -4,7 +4,6 @@ pub module
 
 must only panic explicitly
 
-import clock { random_id }
 import ./blocks
 import ./line
 import ./queue { Queue }
@@ -56,6 +55,7 @@ pub unique type Controller {
   table: RemapTable,
   queue: Queue,
 }
+  claim @table.id == @number
   claim every block: LogicalBlock {
     (@lookup(block) is not none) == (u32(block) < @geometry.blocks)
   }
@@ -130,9 +130,10 @@ spec fn fits_in_block(command: Command, geometry: Geometry) -> Bool {
   command.first_page < command.first_page + command.page_count <= geometry.pages_per_block
 }
 
-// Allocates all the memory that the controller will need. It also draws a random id, since nothing
-// else could tell this controller's remaps from those of another with the same geometry.
-pub fn Controller.new(geometry: Geometry, queue_depth: u32, number: u32) -> Controller uses Random {
+// Allocates all the memory that the controller will need. Give each controller its own number,
+// since nothing else tells its remaps from those of another with the same geometry.
+pub fn Controller.new(geometry: Geometry, queue_depth: u32, number: u32) -> Controller
+    uses nothing {
   claim every block: LogicalBlock {
     result.lookup(block)
       == if u32(block) < geometry.blocks { PhysicalBlock(u32(block)) } else { none }
@@ -154,11 +155,10 @@ pub fn Controller.new(geometry: Geometry, queue_depth: u32, number: u32) -> Cont
   claim every tag: Tag { result.stage(tag) == :idle }
   claim result.redirected() == [] and result.paid() == 0
 
-  id = random_id(Int.max_value())
   Controller {
     geometry,
     number,
-    table: RemapTable.new(geometry, id),
+    table: RemapTable.new(geometry, number),
     queue: Queue.new(queue_depth),
   }
 }

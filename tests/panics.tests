@@ -1,6 +1,5 @@
 // The caller's mistakes that are caught at run time.
 
-import clock { FakeRandom }
 import remapper { Command, Controller, Geometry }
 import runtime
 import sim
@@ -13,17 +12,19 @@ fn panic_kind(mistake: concurrent fn()) -> Text? {
   none
 }
 
-fn small_controller(number: u32) -> Controller {
-  Controller.new(Geometry { blocks: 4, spares: 2, pages_per_block: 8 }, 1, number)
+const last_number: u32 = 4_294_967_295
+
+fn new_controller(number: u32) -> Controller {
+  Controller.new(Geometry { blocks: 100, spares: 4, pages_per_block: 64 }, 8, number)
 }
 
 test "a controller knows its own remap from another's of the same blocks" {
-  var first = small_controller(0), second = small_controller(1)
+  var first = new_controller(0), second = new_controller(last_number)
   second.submit(0, Command { operation: :write, block: 2, first_page: 0, page_count: 8 })
   _ = second.dispatch()
   own = first.begin_remap(2)
   foreign = second.begin_remap(2) catch e { panic("{e}") }
-  expect own.block == foreign.block and own.spare == foreign.spare
+  expect own.block == foreign.block and own.spare == 100 and foreign.spare == 100
 
   expect first.has_begun(own) and not first.has_begun(foreign)
   expect second.has_begun(foreign) and not second.has_begun(own)
@@ -32,21 +33,11 @@ test "a controller knows its own remap from another's of the same blocks" {
   second.cancel(take foreign)
 }
 
-test "controllers that are replayed from one seed don't accept each other's remaps" {
-  var first = with Random = FakeRandom { seed: 7 } { small_controller(0) }
-  var second = with Random = FakeRandom { seed: 7 } { small_controller(1) }
-  own = first.begin_remap(2)
-  foreign = second.begin_remap(2) catch e { panic("{e}") }
-  expect not first.has_begun(foreign)
-  first.cancel(take own)
-  second.cancel(take foreign)
-}
-
 type Call = is_drained | commit | cancel
 
 // Remaps the same block in two controllers, and passes the second's remap to the first.
 fn pass_foreign_remap(call: Call) {
-  var first = small_controller(0), second = small_controller(1)
+  var first = new_controller(0), second = new_controller(last_number)
   own = first.begin_remap(2) catch e { panic("{e}") }
   foreign = second.begin_remap(2) catch e { panic("{e}") }
   match call {
