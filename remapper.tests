@@ -109,6 +109,24 @@ test "a remap waits for a command in flight, while other blocks carry on" {
   expect controller.dispatch_all() == [(1, 4)]
 }
 
+test "a caller that copies at once, and retries just the commit, loses no write" {
+  var controller = controller_with_writes([2]), flash = List.filled(6, "old")
+  _ = controller.dispatch()
+  remap = controller.begin_remap(2)
+  flash[Int(remap.spare)] = flash[Int(remap.failed)]
+  :waiting(unfinished) = controller.commit(take remap) else panic("tag 0 is in flight")
+
+  flash[2] = "new"
+  controller.complete(0) catch e { panic("{e}") }
+  match controller.commit(take unfinished) {
+    :committed => {}
+    :waiting(refused) => controller.cancel(take refused)
+  }
+
+  location = controller.lookup(2) else panic("no such block")
+  expect flash[Int(location)] == "new"
+}
+
 test "a command that comes during a remap is held, and then redirected" {
   var controller = small_controller()
   remap = controller.begin_remap(2)
