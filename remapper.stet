@@ -25,6 +25,27 @@ pub type NotAFreeSpare = remap_table.NotAFreeSpare
 // A remap that isn't ready to commit is handed back, and still has to be committed or canceled.
 pub unique type Commit = committed | waiting(Remap)
 
+// A remap whose data is safe to copy. Only start_copy makes one. It holds the remap itself, so it
+// can't serve another, or outlast its own.
+pub unique type GoAhead { pub readonly remap: Remap } must finish
+
+// The addresses to copy from and to.
+pub fn GoAhead.from(self) -> PhysicalBlock { @remap.failed }
+pub fn GoAhead.to(self) -> PhysicalBlock { @remap.spare }
+
+// Gives up the go-ahead, so that the remap can be canceled.
+pub fn GoAhead.into_remap(take self) -> Remap {
+  claim never allocates
+  claim never frees
+  claim identical(result, old @remap)
+
+  GoAhead { remap } = take self
+  take remap
+}
+
+// A remap whose block hasn't drained is handed back, to ask again later or to cancel.
+pub unique type CopyAnswer = go_ahead(GoAhead) | waiting(Remap)
+
 // A command in flight on a block that's being remapped. The remap can't commit until it completes.
 pub data Wait { failed: PhysicalBlock, tag: Tag }
 
@@ -123,6 +144,14 @@ pub unique type Controller {
   claim every method except [commit, cancel] {
     every remap: Remap {
       if (old self).has_begun(remap) { @has_begun(remap) }
+    }
+  }
+  // Nothing runs on a failed block from its go-ahead until its remap ends.
+  claim every method {
+    every remap: Remap {
+      if (old self).has_begun(remap) and (old self).is_quiet(remap.failed) {
+        @is_quiet(remap.failed)
+      }
     }
   }
 
@@ -307,8 +336,8 @@ pub fn Controller.begin_remap(edit self, failed: PhysicalBlock) -> Remap fails R
   @table.begin(failed)
 }
 
-// Whether a remap is under way in this controller. Passing any other to is_drained, commit or
-// cancel is the caller's bug, and panics.
+// Whether a remap is under way in this controller. Passing any other to is_drained, start_copy,
+// commit or cancel is the caller's bug, and panics.
 pub fn Controller.has_begun(self, remap: Remap) -> Bool { @table.has_begun(remap) }
 
 // Whether no command is in flight on the failed block. None can start there during the remap, so
@@ -319,11 +348,28 @@ pub fn Controller.is_drained(self, remap: Remap) -> Bool {
   claim never frees
   claim never panics
   claim terminates
-  claim result == every tag: Tag {
-    if @stage(tag) == :in_flight { @transfer(tag)?.address != remap.failed }
-  }
+  claim result == @is_quiet(remap.failed)
 
   not @queue.has_in_flight(remap.failed)
+}
+
+// Asks to start copying the failed block's data to its spare. The block's commands stay held,
+// whatever the answer.
+pub fn Controller.start_copy(self, take remap: Remap) -> CopyAnswer {
+  require @has_begun(remap)
+  claim never allocates
+  claim never frees
+  claim never panics
+  claim terminates
+  claim (result is :go_ahead(_)) == @is_quiet(old remap.failed)
+  claim if result is :waiting(unfinished) { identical(unfinished, old remap) }
+  claim if result is :go_ahead(given) {
+    identical(given.remap, old remap)
+      and given.from() == old remap.failed
+      and given.to() == old remap.spare
+  }
+
+  if @is_drained(remap) { :go_ahead(GoAhead { remap: take remap }) } else { :waiting(take remap) }
 }
 
 // Says which remaps are waiting, with one entry for each command that they wait for, lowest tag
@@ -449,6 +495,13 @@ pub spec fn Controller.paid(self) -> Int {
 // Whether a command addresses a block that's being remapped.
 pub spec fn Controller.is_held(self, tag: Tag) -> Bool {
   @transfer(tag) is some(transfer) and @state(transfer.address) is some(:failing(_))
+}
+
+// Whether no command is in flight on a block.
+pub spec fn Controller.is_quiet(self, block: PhysicalBlock) -> Bool {
+  every tag: Tag {
+    if @stage(tag) == :in_flight { @transfer(tag)?.address != block }
+  }
 }
 
 // Whether nothing that the host can see has changed. The addresses may have.

@@ -127,6 +127,20 @@ test "a caller that copies at once, and retries just the commit, loses no write"
   expect flash[Int(location)] == "new"
 }
 
+test "the go-ahead is given once the block has drained, and its commands stay held" {
+  var controller = controller_with_writes([2, 2])
+  _ = controller.dispatch()
+  remap = controller.begin_remap(2)
+  :waiting(unfinished) = controller.start_copy(take remap) else panic("tag 0 is in flight")
+
+  controller.complete(0) catch e { panic("{e}") }
+  :go_ahead(go_ahead) = controller.start_copy(take unfinished) else panic("tag 0 is done")
+  expect go_ahead.from() == 2 and go_ahead.to() == 4
+  expect controller.dispatch() is none
+  controller.cancel(go_ahead.into_remap())
+  expect controller.dispatch_all() == [(1, 2)]
+}
+
 test "a command that comes during a remap is held, and then redirected" {
   var controller = small_controller()
   remap = controller.begin_remap(2)

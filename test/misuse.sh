@@ -46,6 +46,10 @@ expect_refused use-after-move 'controller.cancel(take remap)' 'controller.cancel
 expect_refused unmet-trait 'controller.cancel(copy remap)' 'controller.cancel(take remap)'
 expect_refused private-field 'var other = take remap' 'other.spare = 5' 'controller.cancel(take other)'
 
+# A commit needs a go-ahead. Asking whether the block has drained isn't one.
+expect_refused type-mismatch 'controller.commit(take remap)'
+expect_refused type-mismatch '_ = controller.is_drained(remap)' 'controller.commit(take remap)'
+
 # A copy of the controller could end the remap, and leave the original's block held for good.
 expect_refused unmet-trait 'var other = copy controller' 'other.cancel(take remap)'
 expect_refused use-after-move \

@@ -33,7 +33,7 @@ test "a controller knows its own remap from another's of the same blocks" {
   second.cancel(take foreign)
 }
 
-type Call = is_drained | commit | cancel
+type Call = is_drained | start_copy | commit | cancel
 
 // Remaps the same block in two controllers, and passes the second's remap to the first.
 fn pass_foreign_remap(call: Call) {
@@ -45,6 +45,10 @@ fn pass_foreign_remap(call: Call) {
       _ = first.is_drained(foreign)
       second.cancel(take foreign)
     }
+    :start_copy => match first.start_copy(take foreign) {
+      :go_ahead(go_ahead) => second.cancel(go_ahead.into_remap())
+      :waiting(_) => panic("nothing is in flight")
+    }
     :commit => match first.commit(take foreign) {
       :committed => {}
       :waiting(_) => panic("nothing is in flight")
@@ -52,7 +56,7 @@ fn pass_foreign_remap(call: Call) {
     :cancel => first.cancel(take foreign)
   }
 
-  if call != :is_drained { panic("another controller's remap was ended") }
+  if call is :commit | :cancel { panic("another controller's remap was ended") }
   first.cancel(take own)
 }
 
