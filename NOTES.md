@@ -1,7 +1,6 @@
 # Notes
 
 ## Open questions about the spec
-- **Should anything stop a copy that's made before the block has drained?** Nothing does, and a copy that's made too early loses the write in flight, with no error. The alternative is for `commit` to take a token that only a drained remap gives, along with the spare's address. That would change every caller, and keep them from erasing the spare while they wait.
 - **Should a reserved spare that fails have an error of its own?** `begin_remap` refuses it as `not_in_service`, as it does a late report of a retired block. A caller that ignores that error can go on to commit onto the bad spare. The alternative is a new case of `RemapError`, which a caller's `match` would have to handle.
 
 ## Rules that must always hold
@@ -11,14 +10,15 @@
 4. A retired block is never handed out as a spare.
 5. Looking up a block that was never remapped returns the block itself.
 6. The host doesn't notice a remap. No command is lost or run twice, each block's commands start in the order they came, and none starts on a block whose data is being moved.
-7. Lookups, dispatch and redirection never touch the heap.
+7. Lookups, dispatch, asking to copy and redirection never touch the heap.
 8. A remap ends exactly once. No controller acts on a remap that a differently numbered controller began.
-9. The package needs no grant.
+9. A remap commits only after a go-ahead that was given for it, and nothing runs on the failed block between the two.
+10. The package needs no grant.
 
 ## Other rules
 - A remap takes the lowest free spare. A canceled remap's spare may be used again, so erase a spare before copying to it.
 - The caller copies a failed block's data to its spare.
-- A remap can be canceled at any time, even before its block has drained.
+- A remap can be canceled at any time, before or after its go-ahead. The go-ahead ends with it.
 - A failure is reported by physical address. A second report of a block that's failing or retired is refused, and costs no spare.
 - A reserved spare can't be retired until its remap is canceled.
 - With no spare left, a remap is refused and the block stays in service. The caller decides what to do with its writes.

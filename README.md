@@ -12,14 +12,14 @@ fn main() {
   controller.submit(0, Command { operation: :read, block: 2, first_page: 0, page_count: 16 })
 
   remap = controller.begin_remap(2)
-  if controller.is_drained(remap) {
-    // Copy the data only here. An earlier copy could miss a write that's in flight.
-    Console.print("copying {remap.failed} to {remap.spare}")  // copying 2 to 100
-  }
-
-  match controller.commit(take remap) {
-    :committed => Console.print("redirected {controller.redirected()}")  // redirected [0]
-    :waiting(unfinished) => controller.cancel(take unfinished)  // Or go back to is_drained later.
+  match controller.start_copy(take remap) {
+    :go_ahead(go_ahead) => {
+      // Copy the data only here. An earlier copy could miss a write that's in flight.
+      Console.print("copying {go_ahead.from()} to {go_ahead.to()}")  // copying 2 to 100
+      controller.commit(take go_ahead)
+      Console.print("redirected {controller.redirected()}")  // redirected [0]
+    }
+    :waiting(unfinished) => controller.cancel(take unfinished)  // Or keep it, and ask again later.
   }
 
   if controller.dispatch() is some(transfer) {
@@ -42,47 +42,51 @@ Give each controller its own 32-bit number, by which it knows its own remaps. A 
 | `submit(tag, command)` | Queues a read or a write of some pages within one block. |
 | `dispatch()` | Starts the oldest command whose block isn't being remapped, and returns it with its address. |
 | `complete(tag)` | Ends a command that's in flight. |
-| `begin_remap(physical)` | Reserves a spare, holds the block's commands, and returns a `Remap`. |
-| `is_drained(remap)` | Says whether the block has nothing in flight, so that its data is safe to copy. |
-| `commit(remap)` | Retires the block and redirects its commands, or hands the remap back if it hasn't drained. |
-| `cancel(remap)` | Keeps the block in service, and frees the spare. |
+| `begin_remap(physical)` | Reserves a spare, holds the block's commands, and returns a `Remap`. You can erase `remap.spare` while you wait. |
+| `is_drained(remap)` | Says whether the block has nothing in flight. |
+| `start_copy(remap)` | Returns a `GoAhead` with the addresses to copy `from()` and `to()`, or hands the remap back if the block hasn't drained. Its commands stay held. |
+| `commit(go_ahead)` | Retires the block and redirects its commands. |
+| `cancel(remap)` | Keeps the block in service, and frees the spare. After the go-ahead, pass `go_ahead.into_remap()`. |
 | `redirected()` | Returns the tags that the latest commit redirected. |
 | `waiting_remaps()` | Lists each failed block that's waiting, with each tag that it waits for. |
 | `retire_spare(physical)` | Retires a free spare that has gone bad. |
 | `state(physical)`, `free_spares()`, `stage(tag)`, `transfer(tag)` | Describe the blocks and the commands. |
 
-Several remaps can be under way at once, and a spare that's in use can be remapped in its turn. Code that drops a `Remap` without committing or canceling it doesn't compile, and nor does code that copies a `Controller`.
+Several remaps can be under way at once, and a spare that's in use can be remapped in its turn. Code that drops a `Remap` or a `GoAhead` doesn't compile, and nor does code that commits without a `GoAhead`, or copies a `Controller`.
+
+The package can't see a copy that's made without asking. One that you make before the go-ahead can still lose a write, with no error.
 
 If a spare fails while you're copying to it, cancel the remap, call `retire_spare` and begin again, all before the next `dispatch`. Don't report it by `begin_remap`, which refuses it as `not_in_service`, just as it does a harmless late report of a retired block. `state` tells the two apart.
 
 ## Speed
-The table takes 5 bytes a block. A command takes constant time, amortized, however many are held ahead of it. `is_drained`, `commit`, `cancel` and `waiting_remaps` each take time in proportion to the queue's depth, and `free_spares` to the number of spares, as `begin_remap` does at worst. These times are from bench/main.stet, on a million blocks with the queue full.
+The table takes 5 bytes a block. A command takes constant time, amortized, however many are held ahead of it. `is_drained`, `start_copy`, `commit`, `cancel` and `waiting_remaps` each take time in proportion to the queue's depth, and `free_spares` to the number of spares, as `begin_remap` does at worst. These times are from bench/main.stet, on a million blocks with the queue full.
 
-| Queue depth | Submit, dispatch and complete | Begin and commit a remap |
+| Queue depth | Submit, dispatch and complete | Begin, start the copy and commit |
 |-:|-:|-:|
-| 32 | 25 ns | 80 ns |
-| 1,024 | 20 ns | 320 ns |
-| 65,536 | 30 ns | 16 µs |
+| 32 | 5 ns | 50 ns |
+| 1,024 | 5 ns | 205 ns |
+| 65,536 | 7 ns | 9 µs |
 
 ## What's proved
 - No command, queued or in flight, ever addresses a retired block.
-- A command's pages lie in one physical block, and once it has started its address doesn't change. A commit goes through exactly when nothing is in flight on the failed block, and nothing starts there during the remap.
+- A command's pages lie in one physical block, and once it has started its address doesn't change. Nothing starts on a failed block during its remap.
+- The go-ahead is given exactly when nothing is in flight on the failed block, and has that block's and its spare's addresses. Nothing runs on the block from then until the remap ends.
 - No two logical blocks share a physical one. A remap gets the lowest free spare, and is refused only if there is none, or the block holds no data or is already being remapped. A retired block stays retired.
 - A block that was never remapped looks up as itself.
 - Every valid command is accepted, and none is lost or started twice. Dispatch starts the oldest one that isn't held, so each block's commands start in the order they came. A remap changes neither the commands nor their order.
 - No controller takes a remap for its own if a differently numbered controller began it.
-- `redirected()` has exactly the commands that the latest commit moved, until the next commit goes through. `waiting_remaps()` has exactly those in flight on a failing block. Both list each tag once, lowest first.
+- `redirected()` has exactly the commands that the latest commit moved, until the next commit. `waiting_remaps()` has exactly those in flight on a failing block. Both list each tag once, lowest first.
 - A refused call changes nothing, and its error is a true reason for the refusal.
 - Redirecting the queue in one pass gives the same result as redirecting its commands one at a time.
-- `lookup`, `submit`, `dispatch`, `complete`, `begin_remap`, `is_drained`, `commit`, `cancel` and `retire_spare` never allocate or free. They never panic either, unless they're given another controller's `Remap`.
-- `dispatch`, `is_drained` and `commit` always return.
+- `lookup`, `submit`, `dispatch`, `complete`, `begin_remap`, `is_drained`, `start_copy`, `commit`, `cancel` and `retire_spare` never allocate or free. They never panic either, unless they're given another controller's `Remap` or `GoAhead`.
+- `dispatch`, `is_drained`, `start_copy` and `commit` always return.
 - Keeping the queue in order takes at most 2 steps for a `submit` and 1 for a `dispatch`, amortized, however many commands are held. A `commit` or a `cancel` pays at most 2 for each place in the queue, which includes dispatch's second look at held commands.
 
 A step adds, removes, skips or moves one queued command. line.stet counts them by hand, so that proof doesn't see any other work. The limit is on the total, so a single `submit` or `dispatch` may still pass over the whole queue.
 
 ## What's only tested or checked
-- The proofs are about addresses. That the host reads the right data depends on your copy, and nothing stops you from copying before the block has drained, which can lose a write with no error. It's tested on simulated flash, with failures at every position in the queue (tests/failures.tests).
-- The compiler refuses code that drops, copies or changes a `Remap`, ends one twice, or copies a `Controller` (test/misuse.sh).
-- Two mistakes are checked at run time, and panic (tests/panics.tests): a `Geometry` of more than 2³² blocks in all, and the `Remap` of a controller with a different number.
+- The proofs are about addresses. That the host reads the right data depends on your copy. It's tested on simulated flash, with failures at every position in the queue (tests/failures.tests).
+- The compiler refuses code that drops, copies or changes a `Remap` or a `GoAhead`, ends one twice, forges a `GoAhead`, commits without one, or copies a `Controller` (test/misuse.sh).
+- Three mistakes are checked at run time, and panic (tests/panics.tests): a `Geometry` of more than 2³² blocks in all, the `Remap` or `GoAhead` of a controller with a different number, and the `GoAhead` of one with the same number while a command is in flight on the block here.
 - The errors' messages and the example above are only tested.
 - That nothing else slows a command down is tested behind 65,535 held ones, and in a full queue of half a million (tests/sizes.tests). The other times and the table's size are only measured.

@@ -22,9 +22,6 @@ pub type Remap = remap_table.Remap
 pub type RemapError = remap_table.RemapError
 pub type NotAFreeSpare = remap_table.NotAFreeSpare
 
-// A remap that isn't ready to commit is handed back, and still has to be committed or canceled.
-pub unique type Commit = committed | waiting(Remap)
-
 // A remap whose data is safe to copy. Only start_copy makes one. It holds the remap itself, so it
 // can't serve another, or outlast its own.
 pub unique type GoAhead { pub readonly remap: Remap } must finish
@@ -46,7 +43,7 @@ pub fn GoAhead.into_remap(take self) -> Remap {
 // A remap whose block hasn't drained is handed back, to ask again later or to cancel.
 pub unique type CopyAnswer = go_ahead(GoAhead) | waiting(Remap)
 
-// A command in flight on a block that's being remapped. The remap can't commit until it completes.
+// A command in flight on a block that's being remapped. The copy can't start until it completes.
 pub data Wait { failed: PhysicalBlock, tag: Tag }
 
 pub type SubmitError = no_such_tag | tag_in_use | no_such_block | empty_range | range_leaves_block
@@ -304,7 +301,7 @@ pub fn Controller.complete(edit self, tag: Tag) fails NotInFlight {
 }
 
 // Reserves a spare for a block that has failed, and holds the block's queued commands, including
-// any that come later. Wait until is_drained, then copy the data to the spare, and then commit.
+// any that come later. Get a go-ahead from start_copy, copy the data to the spare, and then commit.
 //
 // It takes the address that the flash reported, so that a late report about a block that's already
 // retired can't cost a second spare.
@@ -341,7 +338,7 @@ pub fn Controller.begin_remap(edit self, failed: PhysicalBlock) -> Remap fails R
 pub fn Controller.has_begun(self, remap: Remap) -> Bool { @table.has_begun(remap) }
 
 // Whether no command is in flight on the failed block. None can start there during the remap, so
-// from then on its data stays the same, and is safe to copy.
+// from then on start_copy gives the go-ahead.
 pub fn Controller.is_drained(self, remap: Remap) -> Bool {
   require @has_begun(remap)
   claim never allocates
@@ -398,33 +395,25 @@ pub fn Controller.waiting_remaps(self) -> List<Wait> {
   waits
 }
 
-// Retires the failed block, and redirects its queued commands to the spare. If the block hasn't
-// drained, nothing changes, and any copy of its data that was made so far may be out of date.
-pub fn Controller.commit(edit self, take remap: Remap) -> Commit {
-  require @has_begun(remap)
+// Retires the failed block, and redirects its queued commands to the spare.
+// allow(slow-guard): redirecting passes over the whole queue anyway
+pub fn Controller.commit(edit self, take go_ahead: GoAhead) {
+  // A block stays drained after its go-ahead, so the second check can fail only for a go-ahead from
+  // another controller with the same number.
+  require @has_begun(go_ahead.remap), @is_drained(go_ahead.remap)
   spec before = old self
-  spec block = old remap.block
-  spec failed = old remap.failed
-  spec spare = old remap.spare
+  spec block = old go_ahead.remap.block
+  spec failed = old go_ahead.from()
+  spec spare = old go_ahead.to()
   claim never allocates
   claim never frees
   claim never panics
   claim terminates
   claim @paid() <= before.paid() + 2 * @queue_depth()
-  claim (result is :committed) == before.is_drained(old remap)
-  claim if result is :waiting(unfinished) {
-    identical(self, before) and identical(unfinished, old remap)
-  }
-
-  claim if result is :committed {
-    @lookup(block) == spare and @state(spare) == :serving(block) and @state(failed) == :retired
-  }
-
-  claim if result is :committed {
-    every tag: Tag {
-      @transfer(tag)?.address != failed
-        and @redirected().count_of(tag) == Int(@transfer(tag) != before.transfer(tag))
-    }
+  claim @lookup(block) == spare and @state(spare) == :serving(block) and @state(failed) == :retired
+  claim every tag: Tag {
+    @transfer(tag)?.address != failed
+      and @redirected().count_of(tag) == Int(@transfer(tag) != before.transfer(tag))
   }
 
   claim every other: LogicalBlock { other == block or @lookup(other) == before.lookup(other) }
@@ -432,11 +421,10 @@ pub fn Controller.commit(edit self, take remap: Remap) -> Commit {
   claim @free_spares() == before.free_spares()
   claim @has_other_remaps_of(before, failed)
 
-  if not @is_drained(remap) { return :waiting(take remap) }
+  remap = go_ahead.into_remap()
   @queue.redirect(remap.failed, remap.spare)
   @queue.rewind()
   @table.commit(take remap)
-  :committed
 }
 
 // The commands that the latest commit redirected, lowest tag first.

@@ -53,10 +53,8 @@ fn controller_with_writes(targets: [LogicalBlock]) -> Controller {
 }
 
 fn Controller.must_commit(edit self, take remap: Remap) {
-  match @commit(take remap) {
-    :committed => {}
-    :waiting(_) => panic("the block should have drained")
-  }
+  :go_ahead(go_ahead) = @start_copy(take remap) else panic("the block should have drained")
+  @commit(take go_ahead)
 }
 
 // Starts every command that can start, and returns each one's tag and address.
@@ -84,7 +82,7 @@ test "the report of what was redirected stands until the next commit" {
   _ = controller.dispatch_all()
   controller.complete(0)
   second = controller.begin_remap(1)
-  :waiting(unfinished) = controller.commit(take second) else panic("tag 1 is in flight")
+  :waiting(unfinished) = controller.start_copy(take second) else panic("tag 1 is in flight")
   controller.cancel(take unfinished)
   expect controller.redirected() == [0]
 
@@ -98,7 +96,7 @@ test "a remap waits for a command in flight, while other blocks carry on" {
   _ = controller.dispatch()
   remap = controller.begin_remap(2)
   expect not controller.is_drained(remap)
-  :waiting(unfinished) = controller.commit(take remap) else panic("tag 0 is in flight")
+  :waiting(unfinished) = controller.start_copy(take remap) else panic("tag 0 is in flight")
   expect controller.transfer(0)?.address == 2 and controller.lookup(2) == 2
   expect controller.dispatch_all() == [(2, 1)]
 
@@ -107,24 +105,6 @@ test "a remap waits for a command in flight, while other blocks carry on" {
   controller.must_commit(take unfinished)
   expect controller.redirected() == [1]
   expect controller.dispatch_all() == [(1, 4)]
-}
-
-test "a caller that copies at once, and retries just the commit, loses no write" {
-  var controller = controller_with_writes([2]), flash = List.filled(6, "old")
-  _ = controller.dispatch()
-  remap = controller.begin_remap(2)
-  flash[Int(remap.spare)] = flash[Int(remap.failed)]
-  :waiting(unfinished) = controller.commit(take remap) else panic("tag 0 is in flight")
-
-  flash[2] = "new"
-  controller.complete(0) catch e { panic("{e}") }
-  match controller.commit(take unfinished) {
-    :committed => {}
-    :waiting(refused) => controller.cancel(take refused)
-  }
-
-  location = controller.lookup(2) else panic("no such block")
-  expect flash[Int(location)] == "new"
 }
 
 test "the go-ahead is given once the block has drained, and its commands stay held" {

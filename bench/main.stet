@@ -13,10 +13,8 @@ fn write_to(block: u32) -> Command {
 fn any_write(edit rng: random.Rng) -> Command { write_to(u32(rng.below(geometry.blocks))) }
 
 fn commit(edit controller: Controller, take remap: Remap) {
-  match controller.commit(take remap) {
-    :committed => {}
-    :waiting(_) => panic("nothing is in flight")
-  }
+  :go_ahead(go_ahead) = controller.start_copy(take remap) else panic("nothing is in flight")
+  controller.commit(take go_ahead)
 }
 
 // Dispatches and completes a command, and submits another in its place, over and over.

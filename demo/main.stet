@@ -13,13 +13,12 @@ fn start_commands(edit controller: Controller) {
 
 // Finishes a remap if its block has drained, and otherwise returns it.
 fn advance(edit controller: Controller, take remap: Remap) -> Remap? {
-  if not controller.is_drained(remap) { return take remap }
-
-  // The data has to be copied here: after the block has drained, and before the commit.
-  Console.print("copying block {remap.failed} to spare {remap.spare}")
-  match controller.commit(take remap) {
+  match controller.start_copy(take remap) {
     :waiting(unfinished) => take unfinished
-    :committed => {
+    :go_ahead(go_ahead) => {
+      // The data has to be copied here: after the go-ahead, and before the commit.
+      Console.print("copying block {go_ahead.from()} to spare {go_ahead.to()}")
+      controller.commit(take go_ahead)
       Console.print("redirected tags {controller.redirected()}")
       none
     }

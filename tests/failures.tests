@@ -1,7 +1,9 @@
 // Replays a workload on a simulated flash array while its blocks fail, and checks that the host
 // reads just what it would have read from a perfect array.
 
-import remapper { Command, Controller, Geometry, LogicalBlock, PhysicalBlock, Remap, Tag, Transfer }
+import remapper {
+  Command, Controller, Geometry, GoAhead, LogicalBlock, PhysicalBlock, Remap, Tag, Transfer,
+}
 
 const geometry = Geometry { blocks: 3, spares: 2, pages_per_block: 4 }
 const queue_depth: u32 = 6
@@ -94,23 +96,32 @@ type Ending = commit | cancel
 
 data Failure { tick: u8, block: LogicalBlock, ending: Ending }
 
-unique type Repair { remap: Remap, ending: Ending, pages_copied: u32 }
+unique type Progress = draining(Remap) | copying(GoAhead, u32)
 
-// Copies one page once the block has drained, and returns the repair if it isn't over.
+unique type Repair { progress: Progress, ending: Ending }
+
+// Copies one page once there's a go-ahead, and returns the repair if it isn't over.
 fn Rig.advance(edit self, take repair: Repair) -> Repair? {
-  Repair { remap, ending, pages_copied } = take repair
-  if not @controller.is_drained(remap) { return Repair { remap: take remap, ending, pages_copied } }
-  if pages_copied < geometry.pages_per_block {
-    @pages[Int(remap.spare)][pages_copied] = @pages[Int(remap.failed)][pages_copied]
-    return Repair { remap: take remap, ending, pages_copied: pages_copied + 1 }
+  Repair { progress, ending } = take repair
+  match take progress {
+    :copying(go_ahead, page) => @copy_page(take go_ahead, page, ending)
+    :draining(remap) => match @controller.start_copy(take remap) {
+      :go_ahead(go_ahead) => @copy_page(take go_ahead, 0, ending)
+      :waiting(unfinished) => Repair { progress: :draining(take unfinished), ending }
+    }
+  }
+}
+
+// Ends the remap instead, if the page is past the last one.
+fn Rig.copy_page(edit self, take go_ahead: GoAhead, page: u32, ending: Ending) -> Repair? {
+  if page < geometry.pages_per_block {
+    @pages[Int(go_ahead.to())][page] = @pages[Int(go_ahead.from())][page]
+    return Repair { progress: :copying(take go_ahead, page + 1), ending }
   }
 
   match ending {
-    :cancel => @controller.cancel(take remap)
-    :commit => match @controller.commit(take remap) {
-      :committed => {}
-      :waiting(_) => panic("a command started during the copy")
-    }
+    :cancel => @controller.cancel(go_ahead.into_remap())
+    :commit => @controller.commit(take go_ahead)
   }
 
   none
@@ -130,7 +141,7 @@ fn replay(workload: [Command], channels: Size, failures: [Failure]) -> Rig {
         panic("{e}")
       }
 
-      repairs.push(Repair { remap: take remap, ending: failure.ending, pages_copied: 0 })
+      repairs.push(Repair { progress: :draining(take remap), ending: failure.ending })
     }
 
     rig.tick()

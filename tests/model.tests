@@ -2,7 +2,7 @@
 // it looks a command's block up when the command starts.
 
 import remapper {
-  Command, Controller, Geometry, LogicalBlock, PhysicalBlock, Remap, Tag, Transfer, Wait,
+  Command, Controller, Geometry, GoAhead, LogicalBlock, PhysicalBlock, Remap, Tag, Transfer, Wait,
 }
 
 const blocks: u32 = 2
@@ -67,15 +67,16 @@ fn Model.begin(edit self, failed: PhysicalBlock) -> Move? {
   move
 }
 
-// Returns false if the remap has to wait.
-fn Model.commit(edit self, at: Size) -> Bool {
-  if @started.any(each => each.address == @moves[at].failed) { return false }
+fn Model.may_copy(self, at: Size) -> Bool {
+  not @started.any(each => each.address == @moves[at].failed)
+}
+
+fn Model.commit(edit self, at: Size) {
   move = @moves.remove(at)
   @moved[move.block] = move.spare
   @retired.push(move.failed)
   @redirected =
     @pending.filter(each => each.command.block == move.block).map(each => each.tag).sorted()
-  true
 }
 
 fn Model.cancel(edit self, at: Size) {
@@ -118,20 +119,49 @@ type AnyTag = u32 where it <= queue_depth
 type AnyLogical = u32 where it <= blocks
 type AnyPhysical = u32 where it <= blocks + spares
 
-// A commit's or a cancel's number picks one of the remaps that are under way.
+// A remap that's under way, before or after its go-ahead.
+unique type Open = draining(Remap) | copying(GoAhead)
+
+fn Open.into_remap(take self) -> Remap {
+  match take self {
+    :draining(remap) => take remap
+    :copying(go_ahead) => go_ahead.into_remap()
+  }
+}
+
+// A u8 picks one of the remaps that are under way. A commit first asks for any go-ahead that it
+// lacks.
 type Step =
   | submit(AnyTag, AnyLogical, remapper.Operation)
   | dispatch
   | complete(AnyTag)
   | begin(AnyPhysical)
+  | start_copy(u8)
   | commit(u8)
   | cancel(u8)
   | retire_spare(AnyPhysical)
 
+// Asks to start a remap's copy, unless it already has its go-ahead.
+fn start_copy(controller: Controller, model: Model, at: Size, take open: Open) -> Open {
+  answer = match take open {
+    :draining(remap) => controller.start_copy(take remap)
+    :copying(go_ahead) => :go_ahead(take go_ahead)
+  }
+
+  expect (answer is :go_ahead(_)) == model.may_copy(at)
+  match take answer {
+    :waiting(remap) => :draining(take remap)
+    :go_ahead(go_ahead) => {
+      expect go_ahead.from() == model.moves[at].failed and go_ahead.to() == model.moves[at].spare
+      :copying(take go_ahead)
+    }
+  }
+}
+
 test "the controller agrees with the model after every step" (steps: List<Step>) {
   var controller =
     Controller.new(Geometry { blocks, spares, pages_per_block: 2 }, queue_depth, number: 0)
-  var model = Model {}, remaps = List<Remap>()
+  var model = Model {}, remaps = List<Open>()
   for step in steps {
     match step {
       :submit(tag, block, operation) => {
@@ -161,26 +191,30 @@ test "the controller agrees with the model after every step" (steps: List<Step>)
         {
           remap = controller.begin_remap(PhysicalBlock(number))
           expect expected == Move { block: remap.block, failed: remap.failed, spare: remap.spare }
-          remaps.push(take remap)
+          remaps.push(:draining(take remap))
         } catch _ {
           expect expected is none
         }
       }
+      :start_copy(pick) => if not remaps.is_empty() {
+        at = Int(pick) % remaps.size
+        open = start_copy(controller, model, at, remaps.remove(at))
+        remaps.insert(at, take open)
+      }
       :commit(pick) => if not remaps.is_empty() {
         at = Int(pick) % remaps.size
-        is_committed = model.commit(at)
-        match controller.commit(remaps.remove(at)) {
-          :committed => expect is_committed
-          :waiting(remap) => {
-            expect not is_committed
-            remaps.insert(at, take remap)
+        match start_copy(controller, model, at, remaps.remove(at)) {
+          :draining(remap) => remaps.insert(at, :draining(take remap))
+          :copying(go_ahead) => {
+            model.commit(at)
+            controller.commit(take go_ahead)
           }
         }
       }
       :cancel(pick) => if not remaps.is_empty() {
         at = Int(pick) % remaps.size
         model.cancel(at)
-        controller.cancel(remaps.remove(at))
+        controller.cancel(remaps.remove(at).into_remap())
       }
       :retire_spare(number) => {
         is_accepted = {
@@ -197,5 +231,5 @@ test "the controller agrees with the model after every step" (steps: List<Step>)
     expect_same_state(controller, model)
   }
 
-  for remap in take remaps { controller.cancel(take remap) }
+  for open in take remaps { controller.cancel(open.into_remap()) }
 }

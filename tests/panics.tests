@@ -49,9 +49,9 @@ fn pass_foreign_remap(call: Call) {
       :go_ahead(go_ahead) => second.cancel(go_ahead.into_remap())
       :waiting(_) => panic("nothing is in flight")
     }
-    :commit => match first.commit(take foreign) {
-      :committed => {}
-      :waiting(_) => panic("nothing is in flight")
+    :commit => {
+      :go_ahead(go_ahead) = second.start_copy(take foreign) else panic("nothing is in flight")
+      first.commit(take go_ahead)
     }
     :cancel => first.cancel(take foreign)
   }
@@ -63,6 +63,24 @@ fn pass_foreign_remap(call: Call) {
 test "another controller's remap panics" {
   call = each(Call.all)
   expect panic_kind(() => pass_foreign_remap(call)) == "Requires"
+}
+
+// The two can't be told apart, but a transfer still has to finish where it started.
+fn commit_twins_go_ahead() {
+  var first = new_controller(7), second = new_controller(7)
+  write = Command { operation: :write, block: 2, first_page: 0, page_count: 8 }
+  first.submit(0, write) catch e { panic("{e}") }
+  _ = first.dispatch()
+  own = first.begin_remap(2) catch e { panic("{e}") }
+  foreign = second.begin_remap(2) catch e { panic("{e}") }
+  if not first.has_begun(foreign) { panic("the twins were told apart") }
+  :go_ahead(go_ahead) = second.start_copy(take foreign) else panic("nothing is in flight")
+  first.commit(take go_ahead)
+  panic("a block was retired under a write")
+}
+
+test "a go-ahead from a controller with the same number can't retire a block under a write" {
+  expect panic_kind(() => commit_twins_go_ahead()) == "Requires"
 }
 
 fn last_block(blocks: u32, spares: u32) -> Int {

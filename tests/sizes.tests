@@ -8,10 +8,8 @@ fn write_to(block: u32) -> Command {
 
 fn replace_block(edit controller: Controller, failed: PhysicalBlock) {
   remap = controller.begin_remap(failed)
-  match controller.commit(take remap) {
-    :committed => {}
-    :waiting(_) => panic("nothing is in flight")
-  }
+  :go_ahead(go_ahead) = controller.start_copy(take remap) else panic("nothing is in flight")
+  controller.commit(take go_ahead)
 }
 
 test "an array with nothing in it refuses everything" {

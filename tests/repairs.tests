@@ -1,0 +1,57 @@
+// Takes a failed block through each step of its repair, as a caller would.
+
+import remapper { Command, Controller, Geometry, GoAhead, LogicalBlock, Remap }
+
+// Blocks 0 to 99 hold data, and the spares start at 100.
+fn new_controller(spares: u32 = 4) -> Controller {
+  Controller.new(Geometry { blocks: 100, spares, pages_per_block: 64 }, queue_depth: 8, number: 0)
+}
+
+fn write_to(block: LogicalBlock) -> Command {
+  Command { operation: :write, block, first_page: 0, page_count: 16 }
+}
+
+fn go_ahead_for(controller: Controller, take remap: Remap) -> GoAhead {
+  :go_ahead(go_ahead) = controller.start_copy(take remap) else panic("the block hasn't drained")
+  take go_ahead
+}
+
+test "the copy waits for a write in flight, and a queued read then goes to the spare" {
+  var controller = new_controller()
+  controller.submit(0, write_to(2))
+  _ = controller.dispatch()
+  controller.submit(1, Command { operation: :read, block: 2, first_page: 0, page_count: 16 })
+  remap = controller.begin_remap(2)
+  expect remap.spare == 100
+  :waiting(unfinished) = controller.start_copy(take remap) else panic("tag 0 is in flight")
+
+  controller.complete(0) catch e { panic("{e}") }
+  go_ahead = go_ahead_for(controller, take unfinished)
+  expect go_ahead.from() == 2 and go_ahead.to() == 100
+  expect controller.dispatch() is none
+
+  controller.commit(take go_ahead)
+  expect controller.redirected() == [1]
+  started = controller.dispatch() else panic("tag 1 is still held")
+  expect started.tag == 1 and started.address == 100
+}
+
+// test/misuse.sh shows that the first go-ahead can't be used again.
+test "a remap that's begun again after a cancel needs its own go-ahead" {
+  var controller = new_controller()
+  canceled = controller.begin_remap(2)
+  first = go_ahead_for(controller, take canceled)
+  controller.cancel(first.into_remap())
+  expect controller.state(2) == :serving(2) and controller.free_spares() == 4
+
+  controller.submit(0, write_to(2))
+  expect controller.dispatch()?.address == 2
+  remap = controller.begin_remap(2)
+  expect remap.spare == 100
+  :waiting(unfinished) = controller.start_copy(take remap) else panic("tag 0 is in flight")
+
+  controller.complete(0) catch e { panic("{e}") }
+  second = go_ahead_for(controller, take unfinished)
+  controller.commit(take second)
+  expect controller.lookup(2) == 100
+}
