@@ -1,6 +1,8 @@
 // Takes a failed block through each step of its repair, as a caller would.
 
-import remapper { Command, Controller, Geometry, GoAhead, LogicalBlock, Remap }
+import remapper {
+  Command, Controller, Geometry, GoAhead, LogicalBlock, PhysicalBlock, Remap, RemapError,
+}
 
 // Blocks 0 to 99 hold data, and the spares start at 100.
 fn new_controller(spares: u32 = 4) -> Controller {
@@ -54,4 +56,24 @@ test "a remap that's begun again after a cancel needs its own go-ahead" {
   second = go_ahead_for(controller, take unfinished)
   controller.commit(take second)
   expect controller.lookup(2) == 100
+}
+
+// Reports a block as bad, and returns the reason why no remap began.
+fn refusal(edit controller: Controller, failed: PhysicalBlock) -> RemapError {
+  _remap = controller.begin_remap(failed) catch e { return e }
+  panic("the report should have been refused")
+}
+
+test "a bad spare doesn't look like a late report" {
+  var controller = new_controller()
+  done = controller.begin_remap(1)
+  go_ahead = go_ahead_for(controller, take done)
+  controller.commit(take go_ahead)
+  remap = controller.begin_remap(2)
+
+  late = refusal(edit controller, 1)
+  reserved = refusal(edit controller, 101)
+  free = refusal(edit controller, 102)
+  expect reserved != late and free != late and reserved != free
+  controller.cancel(take remap)
 }
