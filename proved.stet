@@ -1,7 +1,7 @@
 // Laws that hold of every controller, whatever calls have been made on it. They use only what a
 // caller can see.
 
-import ./remapper { Controller, LogicalBlock, PhysicalBlock, Remap, Tag }
+import ./remapper { Controller, LogicalBlock, PhysicalBlock, Remap, RemapError, Tag }
 
 pub proof fn no_two_blocks_share_a_location(
   controller: Controller,
@@ -55,4 +55,24 @@ pub proof fn a_block_in_service_is_found(controller: Controller, location: Physi
 // foreign to every controller with another number, whatever their geometries and states.
 pub proof fn a_remap_belongs_to_one_number(first: Controller, second: Controller, remap: Remap) {
   claim if first.has_begun(remap) and second.has_begun(remap) { first.number == second.number }
+}
+
+// Whatever the errors are called, a caller that ignores late reports doesn't ignore a bad spare.
+pub fn a_bad_spare_is_not_taken_for_a_late_report(
+  edit first: Controller,
+  spare: PhysicalBlock,
+  edit second: Controller,
+  retired: PhysicalBlock,
+) -> Bool {
+  require first.state(spare) is some(:free | :reserved(_)), second.state(retired) == :retired
+  claim result
+
+  refusal(edit first, spare) != refusal(edit second, retired)
+}
+
+// Reports a block as bad, and returns the error if that's refused.
+fn refusal(edit controller: Controller, failed: PhysicalBlock) -> RemapError? {
+  remap = controller.begin_remap(failed) catch e { return e }
+  controller.cancel(take remap)
+  none
 }
