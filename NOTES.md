@@ -1,7 +1,7 @@
 # Notes
 
 ## Open questions about the spec
-- **Should a reserved spare that fails have an error of its own?** `begin_remap` refuses it as `not_in_service`, as it does a late report of a retired block. A caller that ignores that error can go on to commit onto the bad spare. The alternative is a new case of `RemapError`, which a caller's `match` would have to handle.
+- **Should `retire_spare` also tell a reserved spare from a retired block?** A report is taken to be a call of `begin_remap`. `retire_spare` refuses both as `NotAFreeSpare`, so a caller that sends a bad spare straight there, and ignores the refusal, can commit onto it. The alternative is to give it the same errors, which would change its callers.
 
 ## Rules that must always hold
 1. After a remap completes, no queued command addresses the retired block.
@@ -13,13 +13,15 @@
 7. Lookups, dispatch, asking to copy and redirection never touch the heap.
 8. A remap ends exactly once. No controller acts on a remap that a differently numbered controller began.
 9. A remap commits only after a go-ahead that was given for it, and nothing runs on the failed block between the two.
-10. The package needs no grant.
+10. A report of a bad spare never gets the same answer as a report of a retired block.
+11. The package needs no grant.
 
 ## Other rules
 - A remap takes the lowest free spare. A canceled remap's spare may be used again, so erase a spare before copying to it.
 - The caller copies a failed block's data to its spare.
 - A remap can be canceled at any time, before or after its go-ahead. The go-ahead ends with it.
 - A failure is reported by physical address. A second report of a block that's failing or retired is refused, and costs no spare.
+- The error for a retired block, a reserved spare or a free spare doesn't depend on how many spares are free.
 - A reserved spare can't be retired until its remap is canceled.
 - With no spare left, a remap is refused and the block stays in service. The caller decides what to do with its writes.
 - A command with no pages is refused, and so is one whose range crosses a block. A refused call changes nothing.

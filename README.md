@@ -56,7 +56,17 @@ Several remaps can be under way at once, and a spare that's in use can be remapp
 
 The package can't see a copy that's made without asking. One that you make before the go-ahead can still lose a write, with no error.
 
-If a spare fails while you're copying to it, cancel the remap, call `retire_spare` and begin again, all before the next `dispatch`. Don't report it by `begin_remap`, which refuses it as `not_in_service`, just as it does a harmless late report of a retired block. `state` tells the two apart.
+## When a report is refused
+Report every bad block by `begin_remap`, even a spare. A refusal changes nothing, so a bad spare will still be put into service unless you act on its error.
+
+| Error | The block is | What to do |
+|-|-|-|
+| `already_retired` | Retired | Nothing. The report is late. |
+| `reserved_spare(failed)` | The spare that's reserved for the physical block `failed` | Cancel that block's remap, even if it has its go-ahead. Then call `retire_spare`, and then `begin_remap(failed)`, all before the next `dispatch`. |
+| `free_spare` | A free spare | Call `retire_spare`, before the next `begin_remap`. |
+| `already_remapping` | Being remapped | Carry on with that remap. |
+| `no_spare` | In service, with no free spare to replace it | It stays in service, so decide what to do with its writes. |
+| `no_such_block` | Not in the array | Check the address. |
 
 ## Speed
 The table takes 5 bytes a block. A command takes constant time, amortized, however many are held ahead of it. `is_drained`, `start_copy`, `commit`, `cancel` and `waiting_remaps` each take time in proportion to the queue's depth, and `free_spares` to the number of spares, as `begin_remap` does at worst. These times are from bench/main.stet, on a million blocks with the queue full.
@@ -77,6 +87,7 @@ The table takes 5 bytes a block. A command takes constant time, amortized, howev
 - No controller takes a remap for its own if a differently numbered controller began it.
 - `redirected()` has exactly the commands that the latest commit moved, until the next commit. `waiting_remaps()` has exactly those in flight on a failing block. Both list each tag once, lowest first.
 - A refused call changes nothing, and its error is a true reason for the refusal.
+- `begin_remap` gives a retired block, a reserved spare and a free spare each its own error, however many spares are free. A reserved spare's error names the block that it's reserved to replace.
 - Redirecting the queue in one pass gives the same result as redirecting its commands one at a time.
 - `lookup`, `submit`, `dispatch`, `complete`, `begin_remap`, `is_drained`, `start_copy`, `commit`, `cancel` and `retire_spare` never allocate or free. They never panic either, unless they're given another controller's `Remap` or `GoAhead`.
 - `dispatch`, `is_drained`, `start_copy` and `commit` always return.

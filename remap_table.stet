@@ -20,13 +20,23 @@ pub unique type Remap {
   table_id: u32,
 } must finish
 
-pub type RemapError = no_such_block | not_in_service | already_remapping | no_spare
+// A report of a retired block is just late, but a spare that's reported would still be put into
+// service. A reserved spare's error has the failed block whose remap holds it.
+pub type RemapError =
+  | no_such_block
+  | already_retired
+  | reserved_spare(PhysicalBlock)
+  | free_spare
+  | already_remapping
+  | no_spare
 
 RemapError is Shown {
   fn text(self) -> Text {
     match self {
       :no_such_block => "the array has no such block"
-      :not_in_service => "the block is retired or is an unused spare, so it holds no data"
+      :already_retired => "the block is already retired"
+      :reserved_spare(failed) => "the block is the spare that's reserved for block {failed}"
+      :free_spare => "the block is a free spare"
       :already_remapping => "the block is already being remapped"
       :no_spare => "there are no free spares left"
     }
@@ -64,6 +74,15 @@ pub type RemapTable {
   claim every i, spare in @spares {
     if spare is :used(user) {
       Int(user) < @locations.size and Int(@locations[Int(user)]) == @locations.size + i
+    }
+  }
+  // A spare is reserved only for a block that's being remapped, and no block has two.
+  claim every spare in @spares {
+    if spare is :reserved(user) { @is_remapping(user) }
+  }
+  claim every i, spare in @spares {
+    if spare is :reserved(_) {
+      every j in 0..i { @spares[j] != spare }
     }
   }
   // A table never disowns a remap that it began.
@@ -148,7 +167,9 @@ pub fn RemapTable.begin(edit self, failed: PhysicalBlock) -> Remap fails RemapEr
   block = match state {
     :serving(user) => user
     :failing(_) => fail :already_remapping
-    :reserved(_) | :free | :retired => fail :not_in_service
+    :retired => fail :already_retired
+    :reserved(user) => fail :reserved_spare(@locations[Int(user)])
+    :free => fail :free_spare
   }
 
   offset = @spares[@first_free..].find(:free) else fail :no_spare

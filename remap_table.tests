@@ -51,12 +51,12 @@ test "a failure that's reported twice costs one spare" {
   remap = remaps.begin(2)
   expect remaps.replace(2) fails :already_remapping
   remaps.commit(take remap)
-  expect remaps.replace(2) fails :not_in_service
+  expect remaps.replace(2) fails :already_retired
   expect remaps.free_spares() == 1
 }
 
 test "only a block that holds data can be remapped" {
   var remaps = small_table()
-  expect remaps.replace(5) fails :not_in_service
+  expect remaps.replace(5) fails :free_spare
   expect remaps.replace(6) fails :no_such_block
 }

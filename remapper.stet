@@ -313,7 +313,13 @@ pub fn Controller.begin_remap(edit self, failed: PhysicalBlock) -> Remap fails R
   claim succeeds == (before.state(failed) is some(:serving(_)) and before.free_spares() > 0)
   claim if fails { identical(self, before) }
   claim if fails :no_such_block { @state(failed) is none }
-  claim if fails :not_in_service { @state(failed) is some(:free | :reserved(_) | :retired) }
+  claim (fails :already_retired) == (before.state(failed) == :retired)
+  claim (fails :free_spare) == (before.state(failed) == :free)
+  claim (fails :reserved_spare(_)) == (before.state(failed) is some(:reserved(_)))
+  claim if fails :reserved_spare(named) {
+    @state(named) is some(:failing(block)) and @state(failed) == :reserved(block)
+  }
+
   claim if fails :already_remapping { @state(failed) is some(:failing(_)) }
   claim if fails :no_spare { @state(failed) is some(:serving(_)) and @free_spares() == 0 }
   claim if succeeds {

@@ -196,9 +196,19 @@ test "each refusal says what was wrong" {
     "the command has no pages",
     "the command's pages run past the end of its block",
   ]
-  expect RemapError.all.map(e => "{e}") == [
+  refusals: List<RemapError> = [
+    :no_such_block,
+    :already_retired,
+    :reserved_spare(2),
+    :free_spare,
+    :already_remapping,
+    :no_spare,
+  ]
+  expect refusals.map(e => "{e}") == [
     "the array has no such block",
-    "the block is retired or is an unused spare, so it holds no data",
+    "the block is already retired",
+    "the block is the spare that's reserved for block 2",
+    "the block is a free spare",
     "the block is already being remapped",
     "there are no free spares left",
   ]

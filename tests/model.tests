@@ -2,7 +2,8 @@
 // it looks a command's block up when the command starts.
 
 import remapper {
-  Command, Controller, Geometry, GoAhead, LogicalBlock, PhysicalBlock, Remap, Tag, Transfer, Wait,
+  Command, Controller, Geometry, GoAhead, LogicalBlock, PhysicalBlock, Remap, RemapError, Tag,
+  Transfer, Wait,
 }
 
 const blocks: u32 = 2
@@ -65,6 +66,19 @@ fn Model.begin(edit self, failed: PhysicalBlock) -> Move? {
   move = Move { block, failed, spare }
   @moves.push(move)
   move
+}
+
+// Why begin has refused a report.
+fn Model.refusal(self, failed: PhysicalBlock) -> RemapError {
+  if u32(failed) >= blocks + spares { return :no_such_block }
+  if @retired.has(failed) { return :already_retired }
+  if @free.has(failed) { return :free_spare }
+  for move in @moves {
+    if move.spare == failed { return :reserved_spare(move.failed) }
+    if move.failed == failed { return :already_remapping }
+  }
+
+  :no_spare
 }
 
 fn Model.may_copy(self, at: Size) -> Bool {
@@ -192,8 +206,8 @@ test "the controller agrees with the model after every step" (steps: List<Step>)
           remap = controller.begin_remap(PhysicalBlock(number))
           expect expected == Move { block: remap.block, failed: remap.failed, spare: remap.spare }
           remaps.push(:draining(take remap))
-        } catch _ {
-          expect expected is none
+        } catch e {
+          expect expected is none and e == model.refusal(PhysicalBlock(number))
         }
       }
       :start_copy(pick) => if not remaps.is_empty() {

@@ -64,16 +64,47 @@ fn refusal(edit controller: Controller, failed: PhysicalBlock) -> RemapError {
   panic("the report should have been refused")
 }
 
-test "a bad spare doesn't look like a late report" {
-  var controller = new_controller()
-  done = controller.begin_remap(1)
-  go_ahead = go_ahead_for(controller, take done)
+fn replace_block(edit controller: Controller, failed: PhysicalBlock) {
+  remap = controller.begin_remap(failed)
+  go_ahead = go_ahead_for(controller, take remap)
   controller.commit(take go_ahead)
-  remap = controller.begin_remap(2)
+}
 
-  late = refusal(edit controller, 1)
-  reserved = refusal(edit controller, 101)
-  free = refusal(edit controller, 102)
-  expect reserved != late and free != late and reserved != free
+test "a bad spare doesn't look like a late report, and isn't put into service" {
+  var controller = new_controller()
+  remap = controller.begin_remap(2)
+  expect remap.spare == 100
+  expect refusal(edit controller, 100) == :reserved_spare(2)
+  expect refusal(edit controller, 101) == :free_spare
+  expect controller.free_spares() == 3
+
+  controller.cancel(take remap)
+  controller.retire_spare(100)
+  controller.retire_spare(101)
+  replace_block(edit controller, 2)
+  expect controller.lookup(2) == 102
+  for late in [PhysicalBlock(2), 100, 101] {
+    expect refusal(edit controller, late) == :already_retired
+  }
+}
+
+test "a reserved spare's error names the physical block that failed" {
+  var controller = new_controller()
+  replace_block(edit controller, 2)
+  remap = controller.begin_remap(100)
+  expect remap.spare == 101
+  expect refusal(edit controller, 101) == :reserved_spare(100)
+  controller.cancel(take remap)
+}
+
+test "a reserved spare is still named when no spare is free" {
+  var controller = new_controller(spares: 1)
+  remap = controller.begin_remap(2)
+  expect remap.spare == 100
+  expect refusal(edit controller, 100) == :reserved_spare(2)
+  expect refusal(edit controller, 3) == :no_spare
+
+  controller.submit(0, write_to(3)) catch e { panic("{e}") }
+  expect controller.dispatch()?.address == 3
   controller.cancel(take remap)
 }
