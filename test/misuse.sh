@@ -61,13 +61,15 @@ expect_refused type-mismatch \
 # A go-ahead can't be forged, dropped, copied, or given another remap.
 expect_refused private-field 'controller.commit(GoAhead { remap: take remap })'
 expect_refused not-finished "$ask"
-expect_refused unmet-trait "$ask" 'controller.commit(copy go_ahead)' 'controller.commit(take go_ahead)'
+expect_refused unmet-trait "$ask" \
+  'controller.commit(copy go_ahead)' 'controller.commit(take go_ahead)'
 expect_refused private-field "$ask" "$begin_again" \
   'var given = take go_ahead, other = take again' 'swap(edit given.remap, edit other)' \
   'controller.commit(take given)' 'controller.cancel(take other)'
 
 # It ends with its remap, so it can't commit a later one of the same block.
-expect_refused use-after-move "$ask" 'controller.cancel(take remap)' 'controller.commit(take go_ahead)'
+expect_refused use-after-move "$ask" \
+  'controller.cancel(take remap)' 'controller.commit(take go_ahead)'
 expect_refused use-after-move "$ask" 'controller.cancel(go_ahead.into_remap())' "$begin_again" \
   'controller.commit(take go_ahead)' 'controller.cancel(take again)'
 
