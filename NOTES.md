@@ -1,7 +1,8 @@
 # Notes
 
 ## Open questions about the spec
-- **Should `retire_spare` also tell a reserved spare from a retired block?** A report is taken to be a call of `begin_remap`. `retire_spare` refuses both as `NotAFreeSpare`, so a caller that sends a bad spare straight there, and ignores the refusal, can commit onto it. The alternative is to give it the same errors, which would change its callers.
+- **Is a slot blank if it starts with 0xFF, but has other bytes past where an image would end?** It's taken to be damaged, since a blank slot has no image to end, and a caller may answer "blank" with a first boot. The alternative is to look only at as many bytes as this geometry's image has.
+- **Should a receipt panic if it has the controller's number, but is from before a restart?** It's ignored, so it releases nothing. The ticket only has a different number panic.
 
 ## Rules that must always hold
 1. After a remap completes, no queued command addresses the retired block.
@@ -15,6 +16,12 @@
 9. A remap commits only after a go-ahead that was given for it, and nothing runs on the failed block between the two.
 10. A report of a bad spare never gets the same answer as a report of a retired block.
 11. The package needs no grant.
+12. While the newest confirmed image survives, a power cut at any moment loses no completed write. So on a lasting controller no command starts on a block until an image with its latest move is confirmed, and after a first boot none starts until any image is.
+13. Confirming never releases a block with an open remap, and canceling never releases one whose move is unconfirmed.
+14. Loading a saved image gives back exactly the table that was saved.
+15. No bytes make loading panic, or give two blocks one place. Loading never falls back to a fresh table.
+16. A receipt can't be forged, and no controller acts on one from a differently numbered controller.
+17. Saving and confirming never touch the heap, and make no command dearer, however many are held.
 
 ## Other rules
 - A remap takes the lowest free spare. A canceled remap's spare may be used again, so erase a spare before copying to it.
@@ -26,6 +33,14 @@
 - With no spare left, a remap is refused and the block stays in service. The caller decides what to do with its writes.
 - A command with no pages is refused, and so is one whose range crosses a block. A refused call changes nothing.
 - A failed transfer isn't retried. It finishes where it started, and what to tell the host is up to the caller.
-- The table is kept only in memory. After a restart a remapped block looks up as its retired home, unless the caller replays the remaps.
+- A refusal to retire a spare says why: no such block, already retired, reserved (naming the failed physical block), or holding data. A failing block holds data.
+- A controller from `Controller.new` keeps its table only in memory. It refuses to save, never has a save due, and releases a block's commands at the commit.
+- A first boot retires the listed spares, and then gives each other listed block, lowest first, the lowest free spare. Repeats are ignored. A list is refused for its lowest block outside the array, or else for the number of good spares that are missing.
+- A save is due from first boot, and from any begin, commit, cancel or retirement that succeeds, until an image saved after that is confirmed.
+- An image takes at most 64 bytes, plus 8 a spare. A save takes time in proportion to the spares, leaves the rest of a longer buffer alone, and refuses a shorter one untouched.
+- A receipt may be dropped, or handed in late or twice.
+- Loading takes the sound image with the newest table, or the first of equals, and that image counts as confirmed. Two images are equals if no change came between their saves, even if a restart did. A change after a restart is newer than every image of the boot that was loaded.
+- Loading hands back the open remaps by their failed physical blocks, lowest first.
+- An unsound image is blank, intact but for another geometry, or else damaged. A load of no images is refused, with no reasons.
 - Several commands may be in flight on one block. They start in order, and it's up to the flash to serve them in that order.
 - Both reports list the lowest tag first.
