@@ -49,7 +49,7 @@ Give each controller its own 32-bit number, by which it knows its own remaps. A 
 | `cancel(remap)` | Keeps the block in service, and frees the spare. After the go-ahead, pass `go_ahead.into_remap()`. |
 | `redirected()` | Returns the tags that the latest commit redirected. |
 | `waiting_remaps()` | Lists each failed block that's waiting, with each tag that it waits for. |
-| `retire_spare(physical)` | Retires a free spare that has gone bad. |
+| `retire_spare(physical)` | Retires a free spare that has gone bad. It refuses any other block as `no_such_block`, `already_retired`, `reserved_spare(failed)` or `holds_data`. |
 | `state(physical)`, `free_spares()`, `stage(tag)`, `transfer(tag)` | Describe the blocks and the commands. |
 
 Several remaps can be under way at once, and a spare that's in use can be remapped in its turn. Code that drops a `Remap` or a `GoAhead` doesn't compile, and nor does code that commits without a `GoAhead`, or copies a `Controller`.

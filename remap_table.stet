@@ -43,10 +43,18 @@ RemapError is Shown {
   }
 }
 
-pub data NotAFreeSpare { block: PhysicalBlock }
+// As in a RemapError, a reserved spare's error has the failed block whose remap holds it.
+pub type RetireError = no_such_block | already_retired | reserved_spare(PhysicalBlock) | holds_data
 
-NotAFreeSpare is Shown {
-  fn text(self) -> Text { "block {@block} isn't a free spare" }
+RetireError is Shown {
+  fn text(self) -> Text {
+    match self {
+      :no_such_block => "the array has no such block"
+      :already_retired => "the block is already retired"
+      :reserved_spare(failed) => "the block is the spare that's reserved for block {failed}"
+      :holds_data => "the block holds data"
+    }
+  }
 }
 
 type Spare = free | reserved(LogicalBlock) | used(LogicalBlock) | retired
@@ -223,7 +231,12 @@ pub fn RemapTable.cancel(edit self, take remap: Remap) {
   @remapping[Int(block)] = false
 }
 
-pub fn RemapTable.retire_spare(edit self, spare: PhysicalBlock) fails NotAFreeSpare {
-  if @state(spare) != :free { fail NotAFreeSpare { block: spare } }
-  @spares[Int(spare) - @locations.size] = :retired
+pub fn RemapTable.retire_spare(edit self, spare: PhysicalBlock) fails RetireError {
+  state = @state(spare) else fail :no_such_block
+  match state {
+    :free => @spares[Int(spare) - @locations.size] = :retired
+    :retired => fail :already_retired
+    :reserved(user) => fail :reserved_spare(@locations[Int(user)])
+    :serving(_) | :failing(_) => fail :holds_data
+  }
 }

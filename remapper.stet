@@ -20,7 +20,7 @@ pub type Stage = queue.Stage
 pub type BlockState = remap_table.BlockState
 pub type Remap = remap_table.Remap
 pub type RemapError = remap_table.RemapError
-pub type NotAFreeSpare = remap_table.NotAFreeSpare
+pub type RetireError = remap_table.RetireError
 
 // A remap whose data is safe to copy. Only start_copy makes one. It holds the remap itself, so it
 // can't serve another, or outlast its own.
@@ -460,13 +460,19 @@ pub fn Controller.cancel(edit self, take remap: Remap) {
 
 // Retires a spare that has gone bad before it was used. If it failed while a block was being copied
 // to it, cancel that remap, retire the spare and begin again, all before the next dispatch.
-pub fn Controller.retire_spare(edit self, spare: PhysicalBlock) fails NotAFreeSpare {
+pub fn Controller.retire_spare(edit self, spare: PhysicalBlock) fails RetireError {
   claim never allocates
   claim never frees
   claim never panics
   claim succeeds == ((old self).state(spare) == :free)
   claim if fails { identical(self, old self) } else { @state(spare) == :retired }
-  claim if fails NotAFreeSpare { block: named } { named == spare }
+  claim (fails :no_such_block) == ((old self).state(spare) is none)
+  claim (fails :already_retired) == ((old self).state(spare) == :retired)
+  claim (fails :holds_data) == ((old self).state(spare) is some(:serving(_) | :failing(_)))
+  claim if fails :reserved_spare(named) {
+    @state(named) is some(:failing(block)) and @state(spare) == :reserved(block)
+  }
+
   claim every other: PhysicalBlock { other == spare or @state(other) == (old self).state(other) }
   claim if succeeds { @free_spares() == (old self).free_spares() - 1 }
   claim identical(@queue, old @queue)

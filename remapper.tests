@@ -172,7 +172,7 @@ test "the report names each waiting remap, and the commands that it waits for" {
 test "a spare that fails during the copy gives way to the next" {
   var controller = controller_with_writes([2])
   first = controller.begin_remap(2)
-  expect controller.retire_spare(4) fails NotAFreeSpare { .. }
+  expect controller.retire_spare(4) fails :reserved_spare(2)
   controller.cancel(take first)
   controller.retire_spare(4)
   second = controller.begin_remap(2)
@@ -185,7 +185,9 @@ test "a block that holds data can't be retired as a spare" {
   var controller = small_controller()
   remap = controller.begin_remap(2)
   controller.must_commit(take remap)
-  expect controller.retire_spare(each(PhysicalBlock(1), 4, 6)) fails NotAFreeSpare { .. }
+  expect controller.retire_spare(each(PhysicalBlock(1), 4)) fails :holds_data
+  expect controller.retire_spare(2) fails :already_retired
+  expect controller.retire_spare(6) fails :no_such_block
 }
 
 test "each refusal says what was wrong" {
@@ -213,5 +215,16 @@ test "each refusal says what was wrong" {
     "there are no free spares left",
   ]
   expect NotInFlight { tag: 3 }.text() == "no command with the tag 3 is in flight"
-  expect NotAFreeSpare { block: 5 }.text() == "block 5 isn't a free spare"
+  not_retired: List<RetireError> = [
+    :no_such_block,
+    :already_retired,
+    :reserved_spare(2),
+    :holds_data,
+  ]
+  expect not_retired.map(e => "{e}") == [
+    "the array has no such block",
+    "the block is already retired",
+    "the block is the spare that's reserved for block 2",
+    "the block holds data",
+  ]
 }

@@ -2,8 +2,8 @@
 // it looks a command's block up when the command starts.
 
 import remapper {
-  Command, Controller, Geometry, GoAhead, LogicalBlock, PhysicalBlock, Remap, RemapError, Tag,
-  Transfer, Wait,
+  Command, Controller, Geometry, GoAhead, LogicalBlock, PhysicalBlock, Remap, RemapError,
+  RetireError, Tag, Transfer, Wait,
 }
 
 const blocks: u32 = 2
@@ -98,10 +98,17 @@ fn Model.cancel(edit self, at: Size) {
   @free.push(move.spare)
 }
 
-fn Model.retire_spare(edit self, spare: PhysicalBlock) -> Bool {
-  at = @free.find(spare) else return false
+// Returns the reason, if it's refused.
+fn Model.retire_spare(edit self, spare: PhysicalBlock) -> RetireError? {
+  if u32(spare) >= blocks + spares { return :no_such_block }
+  if @retired.has(spare) { return :already_retired }
+  if @moves.first_where(move => move.spare == spare) is some(move) {
+    return :reserved_spare(move.failed)
+  }
+
+  at = @free.find(spare) else return :holds_data
   @retired.push(@free.remove(at))
-  true
+  none
 }
 
 fn Model.waits(self) -> List<Wait> {
@@ -231,14 +238,13 @@ test "the controller agrees with the model after every step" (steps: List<Step>)
         controller.cancel(remaps.remove(at).into_remap())
       }
       :retire_spare(number) => {
-        is_accepted = {
+        expected = model.retire_spare(PhysicalBlock(number))
+        {
           controller.retire_spare(PhysicalBlock(number))
-          true
-        } catch _ {
-          false
+          expect expected is none
+        } catch e {
+          expect expected == e
         }
-
-        expect is_accepted == model.retire_spare(PhysicalBlock(number))
       }
     }
 

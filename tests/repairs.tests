@@ -94,6 +94,7 @@ test "a reserved spare's error names the physical block that failed" {
   remap = controller.begin_remap(100)
   expect remap.spare == 101
   expect refusal(edit controller, 101) == :reserved_spare(100)
+  expect controller.retire_spare(101) fails :reserved_spare(100)
   controller.cancel(take remap)
 }
 
