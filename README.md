@@ -68,6 +68,21 @@ Report every bad block by `begin_remap`, even a spare. A refusal changes nothing
 | `no_spare` | In service, with no free spare to replace it | It stays in service, so decide what to do with its writes. |
 | `no_such_block` | Not in the array | Check the address. |
 
+## An image's layout
+An image takes 40 bytes, plus 8 a spare. Numbers are unsigned and little-endian, and the CRC-32 is zlib's.
+
+| Offset | Bytes | What's there |
+|-:|-:|-|
+| 0 | 4 | `RMP1`, in ASCII |
+| 4, 8, 12 | 4 each | The geometry's `blocks`, `spares` and `pages_per_block` |
+| 16 | 8 | The number of the boot that last changed the table |
+| 24 | 8 | The table's revision within that boot |
+| 32 | 4 | The CRC-32 of all the entries |
+| 36 | 4 | The CRC-32 of the 36 bytes above |
+| 40 | 8 each | An entry for each spare, lowest first: a 4-byte state, and then a 4-byte logical block |
+
+The state is 0 for a free spare, 1 if it's reserved for the block, 2 if it holds the block, and 3 if it's retired. The block is 0 in states 0 and 3. In the others it has to be in the array, and no two such entries may be alike. A block that no spare holds is at home.
+
 ## Speed
 The table takes 5 bytes a block. A command takes constant time, amortized, however many are held ahead of it. `is_drained`, `start_copy`, `commit`, `cancel` and `waiting_remaps` each take time in proportion to the queue's depth, and `free_spares` to the number of spares, as `begin_remap` does at worst. These times are from bench/main.stet, on a million blocks with the queue full.
 

@@ -57,7 +57,21 @@ RetireError is Shown {
   }
 }
 
-type Spare = free | reserved(LogicalBlock) | used(LogicalBlock) | retired
+pub type Spare = free | reserved(LogicalBlock) | used(LogicalBlock) | retired
+
+// Whether a table could have these spares: each block that they name is in the array, and is in at
+// most one of them, with at most one more reserved for it.
+pub fn keeps_rules(spares: [Spare], blocks: u32) -> Bool {
+  var seen = Set<Spare>()
+  for spare in spares {
+    if spare is :reserved(block) | :used(block) {
+      if u32(block) >= blocks or seen.has(spare) { return false }
+      seen.add(spare)
+    }
+  }
+
+  true
+}
 
 pub type RemapTable {
   // Tells this table's remaps from another's, which may well have the same three blocks.

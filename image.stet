@@ -1,0 +1,120 @@
+// The bytes that a table is saved as. README.md gives their layout.
+
+import crc
+import ./blocks { Geometry, LogicalBlock }
+import ./remap_table { Spare }
+
+// Orders the tables that an array has had. Each boot is numbered after the one that it loaded, so
+// its tables are newer than all of that one's, even any that the load wasn't shown.
+pub data Version { boot: u64, revision: u64 }
+
+// The spares are the whole table, since a block is at home unless a spare has it.
+pub data Contents { version: Version, spares: List<Spare> }
+
+// Why an image can't be loaded.
+pub type Unsound = blank | other_geometry | damaged
+
+Unsound is Shown {
+  fn text(self) -> Text {
+    match self {
+      :blank => "blank"
+      :other_geometry => "for another geometry"
+      :damaged => "damaged"
+    }
+  }
+}
+
+// "RMP1", as a little-endian number.
+const magic: u32 = 0x3150_4d52
+
+// Where each of the header's fields starts. The header has its own checksum, so that its count of
+// spares is checked before it's used to find the image's end.
+const blocks_at = 4
+const spares_at = 8
+const pages_at = 12
+const boot_at = 16
+const revision_at = 24
+const entries_crc_at = 32
+const header_crc_at = 36
+const header_size = 40
+
+const entry_size = 8
+
+// Where a spare's entry starts, and so the size of an image with that many spares.
+fn entry_at(position: u32) -> Size { header_size + entry_size * Int(position) }
+
+pub fn size(geometry: Geometry) -> Size { entry_at(geometry.spares) }
+
+pub fn write(edit buffer: [u8], geometry: Geometry, version: Version, spares: [Spare]) {
+  require spares.size == geometry.spares, buffer.size >= size(geometry)
+
+  for position in 0..geometry.spares {
+    (state, block) = encode(spares[position])
+    buffer.store_le32(entry_at(position), state)
+    buffer.store_le32(entry_at(position) + 4, block)
+  }
+
+  buffer.store_le32(0, magic)
+  buffer.store_le32(blocks_at, geometry.blocks)
+  buffer.store_le32(spares_at, geometry.spares)
+  buffer.store_le32(pages_at, geometry.pages_per_block)
+  buffer.store_le64(boot_at, version.boot)
+  buffer.store_le64(revision_at, version.revision)
+  buffer.store_le32(entries_crc_at, crc.crc32(0, buffer[header_size..size(geometry)]))
+  buffer.store_le32(header_crc_at, crc.crc32(0, buffer[..header_crc_at]))
+}
+
+pub fn read(bytes: [u8], geometry: Geometry) -> Contents fails Unsound {
+  if not is_intact(bytes) {
+    fail if not bytes.is_empty() and bytes.all(byte => byte == 0xff) { :blank } else { :damaged }
+  }
+
+  if not is_for(bytes, geometry) { fail :other_geometry }
+  var spares = List<Spare>()
+  for position in 0..geometry.spares { spares.push(entry(bytes, position) else fail :damaged) }
+  if not remap_table.keeps_rules(spares, geometry.blocks) { fail :damaged }
+  Contents { version: version_of(bytes), spares }
+}
+
+fn is_intact(bytes: [u8]) -> Bool {
+  if bytes.size < header_size or bytes.load_le32(0) != magic { return false }
+  if bytes.load_le32(header_crc_at) != crc.crc32(0, bytes[..header_crc_at]) { return false }
+  end = entry_at(bytes.load_le32(spares_at))
+  end <= bytes.size and bytes.load_le32(entries_crc_at) == crc.crc32(0, bytes[header_size..end])
+}
+
+fn is_for(bytes: [u8], geometry: Geometry) -> Bool {
+  require bytes.size >= header_size
+
+  bytes.load_le32(blocks_at) == geometry.blocks
+    and bytes.load_le32(spares_at) == geometry.spares
+    and bytes.load_le32(pages_at) == geometry.pages_per_block
+}
+
+fn version_of(bytes: [u8]) -> Version {
+  require bytes.size >= header_size
+
+  Version { boot: bytes.load_le64(boot_at), revision: bytes.load_le64(revision_at) }
+}
+
+fn encode(spare: Spare) -> (u32, u32) {
+  match spare {
+    :free => (0, 0)
+    :reserved(block) => (1, u32(block))
+    :used(block) => (2, u32(block))
+    :retired => (3, 0)
+  }
+}
+
+// Returns none if no spare is written that way.
+fn entry(bytes: [u8], position: u32) -> Spare? {
+  require entry_at(position) + entry_size <= bytes.size
+
+  match (bytes.load_le32(entry_at(position)), bytes.load_le32(entry_at(position) + 4)) {
+    (0, 0) => :free
+    (1, block) => :reserved(LogicalBlock(block))
+    (2, block) => :used(LogicalBlock(block))
+    (3, 0) => :retired
+    else => none
+  }
+}
