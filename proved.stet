@@ -35,12 +35,14 @@ pub proof fn each_queued_command_is_in_line_once(controller: Controller, tag: Ta
   claim controller.order().count_of(tag) == Int(controller.stage(tag) == :queued)
 }
 
-// A command is never held up by another block's remap, and never let through during its own.
-pub proof fn a_command_is_held_while_its_own_block_is_failing(controller: Controller, tag: Tag) {
+// A command is never held up by another block's remap, and never let through during its own, or
+// before its block's move is confirmed.
+pub proof fn a_command_is_held_only_for_its_own_block(controller: Controller, tag: Tag) {
   claim if controller.transfer(tag) is some(transfer) {
     controller.lookup(transfer.command.block) == transfer.address
       and controller.is_held(tag)
-        == (controller.state(transfer.address) == :failing(transfer.command.block))
+        == (controller.state(transfer.address) == :failing(transfer.command.block)
+          or controller.awaits_image(transfer.command.block))
   }
 }
 

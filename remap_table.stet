@@ -80,7 +80,7 @@ pub type RemapTable {
   locations: List<PhysicalBlock>,
   remapping: List<Bool>,
   // The first of these is the physical block whose number is locations.size.
-  spares: List<Spare>,
+  pub readonly spares: List<Spare>,
   // The search for a free spare starts here.
   first_free: Size,
 }

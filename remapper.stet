@@ -5,6 +5,8 @@ pub module
 must only panic explicitly
 
 import ./blocks
+import ./image
+import ./ledger { Ledger }
 import ./line
 import ./queue { Queue }
 import ./remap_table { RemapTable }
@@ -21,6 +23,7 @@ pub type BlockState = remap_table.BlockState
 pub type Remap = remap_table.Remap
 pub type RemapError = remap_table.RemapError
 pub type RetireError = remap_table.RetireError
+pub type Receipt = ledger.Receipt
 
 // A remap whose data is safe to copy. Only start_copy makes one. It holds the remap itself, so it
 // can't serve another, or outlast its own.
@@ -66,12 +69,26 @@ NotInFlight is Shown {
   fn text(self) -> Text { "no command with the tag {@tag} is in flight" }
 }
 
+// A buffer that's too short has the size that's needed.
+pub type SaveError = not_lasting | buffer_too_short(Size)
+
+SaveError is Shown {
+  fn text(self) -> Text {
+    match self {
+      :not_lasting => "the controller keeps its table only in memory"
+      :buffer_too_short(needed) => "the buffer is shorter than the image's {needed} bytes"
+    }
+  }
+}
+
 // It can't be copied, since a copy could end one of its remaps and leave that block held for good.
 pub unique type Controller {
   pub readonly geometry: Geometry,
   pub readonly number: u32,
   table: RemapTable,
   queue: Queue,
+  // Only a lasting controller has one.
+  ledger: Ledger?,
 }
   claim @table.id == @number
   claim every block: LogicalBlock {
@@ -84,9 +101,9 @@ pub unique type Controller {
         and fits_in_block(transfer.command, @geometry)
     }
   }
-  // Dispatch passes over a command only while its block is being remapped.
+  // Dispatch passes over a command only while its block is held.
   claim every tag in @queue.skipped() {
-    @queue.transfer(tag) is some(transfer) and @table.is_remapping(transfer.command.block)
+    @queue.transfer(tag) is some(transfer) and holds(@table, @ledger, transfer.command.block)
   }
   // A transfer that has started stays as it is until it completes.
   claim every method except [complete] {
@@ -128,7 +145,9 @@ pub unique type Controller {
   // The report stands until the next commit.
   claim every method except [commit] { @redirected() == (old self).redirected() }
   // No other call works on the line, or leaves work for a later one.
-  claim every method except [submit, dispatch, commit, cancel] { @paid() <= (old self).paid() }
+  claim every method except [submit, dispatch, commit, cancel, confirm] {
+    @paid() <= (old self).paid()
+  }
   // Only a commit or a cancel ends a remap.
   claim every method except [commit, cancel] {
     every block: PhysicalBlock {
@@ -156,8 +175,22 @@ spec fn fits_in_block(command: Command, geometry: Geometry) -> Bool {
   command.first_page < command.first_page + command.page_count <= geometry.pages_per_block
 }
 
-// Allocates all the memory that the controller will need. Give each controller its own number,
-// since nothing else tells its remaps from those of another with the same geometry.
+// Whether a block's commands have to wait.
+fn holds(table: RemapTable, history: Ledger?, block: LogicalBlock) -> Bool {
+  table.is_remapping(block) or has_unconfirmed_move(table, history, block)
+}
+
+fn has_unconfirmed_move(table: RemapTable, history: Ledger?, block: LogicalBlock) -> Bool {
+  // The first test is nearly always false, and saves dispatch a lookup.
+  history is some(kept)
+    and kept.has_unconfirmed_move()
+    and table.lookup(block) is some(place)
+    and kept.is_unconfirmed(place)
+}
+
+// Makes a controller whose table is kept only in memory, and allocates all that it will need. Give
+// each controller its own number, since nothing else tells its remaps from those of another with
+// the same geometry.
 pub fn Controller.new(geometry: Geometry, queue_depth: u32, number: u32) -> Controller
     uses nothing {
   claim every block: LogicalBlock {
@@ -186,6 +219,19 @@ pub fn Controller.new(geometry: Geometry, queue_depth: u32, number: u32) -> Cont
     number,
     table: RemapTable.new(geometry, number),
     queue: Queue.new(queue_depth),
+    ledger: none,
+  }
+}
+
+// Makes a lasting controller for a new array. No command starts until an image is confirmed.
+pub fn Controller.first_boot(geometry: Geometry, queue_depth: u32, number: u32) -> Controller
+    uses nothing {
+  Controller {
+    geometry,
+    number,
+    table: RemapTable.new(geometry, number),
+    queue: Queue.new(queue_depth),
+    ledger: Ledger.first_boot(geometry),
   }
 }
 
@@ -252,7 +298,7 @@ pub fn Controller.submit(edit self, tag: Tag, command: Command) fails SubmitErro
   @queue.add(Transfer { tag, command, address })
 }
 
-// Starts the oldest command whose block isn't being remapped, or returns none if there isn't one.
+// Starts the oldest command whose block isn't held, or returns none if there isn't one.
 pub fn Controller.dispatch(edit self) -> Transfer? {
   spec before = old self
   claim never allocates
@@ -283,7 +329,7 @@ pub fn Controller.dispatch(edit self) -> Transfer? {
       and (result?.tag == tag or @stage(tag) == before.stage(tag))
   }
 
-  @queue.start_next(block => @table.is_remapping(block))
+  @queue.start_next(block => holds(@table, @ledger, block))
 }
 
 // Records that a transfer has ended, which frees its tag.
@@ -336,7 +382,9 @@ pub fn Controller.begin_remap(edit self, failed: PhysicalBlock) -> Remap fails R
   claim if succeeds { @free_spares() == before.free_spares() - 1 }
   claim identical(@queue, before.queue)
 
-  @table.begin(failed)
+  remap = @table.begin(failed)
+  if edit @ledger is some(kept) { kept.note_change() }
+  take remap
 }
 
 // Whether a remap is under way in this controller. Passing any other to is_drained, start_copy,
@@ -401,7 +449,8 @@ pub fn Controller.waiting_remaps(self) -> List<Wait> {
   waits
 }
 
-// Retires the failed block, and redirects its queued commands to the spare.
+// Retires the failed block, and redirects its queued commands to the spare. On a lasting
+// controller they stay held, until an image that's saved after this is confirmed.
 // allow(slow-guard): redirecting passes over the whole queue anyway
 pub fn Controller.commit(edit self, take go_ahead: GoAhead) {
   // A block stays drained after its go-ahead, so the second check can fail only for a go-ahead from
@@ -430,6 +479,7 @@ pub fn Controller.commit(edit self, take go_ahead: GoAhead) {
   remap = go_ahead.into_remap()
   @queue.redirect(remap.failed, remap.spare)
   @queue.rewind()
+  if edit @ledger is some(kept) { kept.note_move(remap.spare) }
   @table.commit(take remap)
 }
 
@@ -442,7 +492,8 @@ pub fn Controller.redirected(self) -> [Tag] {
   @queue.redirected()
 }
 
-// Keeps the failed block in service, lets its commands start there, and frees the spare.
+// Keeps the failed block in service, and frees the spare. Its commands can start there, unless an
+// earlier move of the block is still unconfirmed.
 pub fn Controller.cancel(edit self, take remap: Remap) {
   require @has_begun(remap)
   claim never allocates
@@ -456,6 +507,7 @@ pub fn Controller.cancel(edit self, take remap: Remap) {
 
   @queue.rewind()
   @table.cancel(take remap)
+  if edit @ledger is some(kept) { kept.note_change() }
 }
 
 // Retires a spare that has gone bad before it was used. If it failed while a block was being copied
@@ -478,6 +530,40 @@ pub fn Controller.retire_spare(edit self, spare: PhysicalBlock) fails RetireErro
   claim identical(@queue, old @queue)
 
   @table.retire_spare(spare)
+  if edit @ledger is some(kept) { kept.note_change() }
+}
+
+// The number of bytes that save writes.
+pub fn image_size(geometry: Geometry) -> Size {
+  claim result <= 64 + 8 * geometry.spares
+
+  image.size(geometry)
+}
+
+// Whether the table has changed since the newest confirmed image was saved, or there's none yet.
+pub fn Controller.is_save_due(self) -> Bool { @ledger is some(kept) and kept.is_save_due() }
+
+// Writes an image of the table to the start of the buffer. Store it, and then confirm the receipt.
+pub fn Controller.save(edit self, edit buffer: [u8]) -> Receipt fails SaveError {
+  claim never allocates
+  claim never frees
+
+  edit kept = @ledger else fail :not_lasting
+  if buffer.size < image_size(@geometry) { fail :buffer_too_short(image_size(@geometry)) }
+  image.write(edit buffer, @geometry, kept.version(), @table.spares)
+  kept.note_save(@number)
+}
+
+// Records that the receipt's image is safely stored, which releases the blocks whose latest moves
+// are in it. A receipt from a controller with another number is the caller's bug, and panics.
+pub fn Controller.confirm(edit self, receipt: Receipt) {
+  require receipt.number == @number
+  claim never allocates
+  claim never frees
+  claim never panics
+
+  // A rewind has dispatch look at every held command again, so it's only for a confirmed move.
+  if edit @ledger is some(kept) and kept.confirm(receipt) { @queue.rewind() }
 }
 
 // The tags of the queued commands, oldest first.
@@ -492,9 +578,15 @@ pub spec fn Controller.paid(self) -> Int {
   @queue.paid()
 }
 
-// Whether a command addresses a block that's being remapped.
+// Whether a command addresses a block that's being remapped, or that waits for an image.
 pub spec fn Controller.is_held(self, tag: Tag) -> Bool {
-  @transfer(tag) is some(transfer) and @state(transfer.address) is some(:failing(_))
+  @transfer(tag) is some(transfer)
+    and (@state(transfer.address) is some(:failing(_)) or @awaits_image(transfer.command.block))
+}
+
+// Whether no confirmed image has the block where it is now, on a lasting controller.
+pub spec fn Controller.awaits_image(self, block: LogicalBlock) -> Bool {
+  @ledger is some(kept) and @lookup(block) is some(place) and kept.is_unconfirmed(place)
 }
 
 // Whether no command is in flight on a block.

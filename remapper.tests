@@ -227,4 +227,6 @@ test "each refusal says what was wrong" {
     "the block is the spare that's reserved for block 2",
     "the block holds data",
   ]
+  expect SaveError.not_lasting.text() == "the controller keeps its table only in memory"
+  expect SaveError.buffer_too_short(72).text() == "the buffer is shorter than the image's 72 bytes"
 }

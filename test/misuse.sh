@@ -1,6 +1,6 @@
 #!/bin/sh
-# Checks that each misuse of a Remap, a GoAhead or a Controller is refused by the compiler, and for
-# the right reason. It runs in the package's folder.
+# Checks that each misuse of a Remap, a GoAhead, a Receipt or a Controller is refused by the
+# compiler, and for the right reason. It runs in the package's folder.
 set -eu
 
 mkdir -p tmp
@@ -77,3 +77,13 @@ expect_refused use-after-move "$ask" 'controller.cancel(go_ahead.into_remap())' 
 expect_refused unmet-trait 'var other = copy controller' 'other.cancel(take remap)'
 expect_refused use-after-move \
   'var other = controller' 'other.cancel(take remap)' '_ = controller.dispatch()'
+
+# A receipt can't be forged, or changed to suit another controller or a later table.
+end='controller.cancel(take remap)'
+buffer='var buffer = List.filled(remapper.image_size(geometry), u8(0))'
+save='var receipt = controller.save(edit buffer)'
+expect_refused private-field "$end" 'controller.confirm(remapper.Receipt { number: 0 })'
+expect_refused private-field "$end" "$buffer" "$save" \
+  'receipt.number = 1' 'controller.confirm(receipt)'
+expect_refused private-field "$end" "$buffer" "$save" \
+  'receipt.saved.move += 1' 'controller.confirm(receipt)'

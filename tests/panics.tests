@@ -83,6 +83,20 @@ test "a go-ahead from a controller with the same number can't retire a block und
   expect panic_kind(() => commit_twins_go_ahead()) == "Requires"
 }
 
+fn confirm_foreign_receipt(is_lasting: Bool) {
+  geometry = Geometry { blocks: 100, spares: 4, pages_per_block: 64 }
+  var first = if is_lasting { Controller.first_boot(geometry, 8, 0) } else { new_controller(0) }
+  var second = Controller.first_boot(geometry, 8, last_number)
+  var buffer = List.filled(remapper.image_size(geometry), u8(0))
+  receipt = second.save(edit buffer) catch e { panic("{e}") }
+  first.confirm(receipt)
+}
+
+test "another controller's receipt panics" {
+  is_lasting = each(true, false)
+  expect panic_kind(() => confirm_foreign_receipt(is_lasting)) == "Requires"
+}
+
 fn last_block(blocks: u32, spares: u32) -> Int {
   geometry = Geometry { blocks, spares, pages_per_block: 1 }
   Int(geometry.blocks) + geometry.spares - 1

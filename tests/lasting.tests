@@ -1,0 +1,180 @@
+// Takes a lasting controller through its saves and restarts, as a caller would.
+
+import remapper {
+  Command, Controller, Geometry, GoAhead, LogicalBlock, PhysicalBlock, Receipt, Remap, Tag,
+}
+
+// Blocks 0 to 99 hold data, and the spares start at 100.
+const geometry = Geometry { blocks: 100, spares: 4, pages_per_block: 64 }
+
+data Image { bytes: List<u8>, receipt: Receipt }
+
+fn save(edit controller: Controller) -> Image {
+  var bytes = List.filled(remapper.image_size(controller.geometry), u8(0))
+  receipt = controller.save(edit bytes) catch e { panic("{e}") }
+  Image { bytes, receipt }
+}
+
+fn save_and_confirm(edit controller: Controller) {
+  image = save(edit controller)
+  controller.confirm(image.receipt)
+}
+
+fn running_controller() -> Controller {
+  var controller = Controller.first_boot(geometry, queue_depth: 8, number: 0)
+  save_and_confirm(edit controller)
+  controller
+}
+
+fn submit(
+  edit controller: Controller,
+  tag: Tag,
+  operation: remapper.Operation,
+  block: LogicalBlock,
+) {
+  command = Command { operation, block, first_page: 0, page_count: 16 }
+  controller.submit(tag, command) catch e { panic("{e}") }
+}
+
+// Starts every command that can start, and returns each one's tag and address.
+fn dispatch_all(edit controller: Controller) -> List<(Tag, PhysicalBlock)> {
+  var started = List<(Tag, PhysicalBlock)>()
+  while controller.dispatch() is some(transfer) { started.push((transfer.tag, transfer.address)) }
+  started
+}
+
+fn begin(edit controller: Controller, failed: PhysicalBlock) -> Remap {
+  controller.begin_remap(failed) catch e { panic("{e}") }
+}
+
+fn go_ahead_for(controller: Controller, take remap: Remap) -> GoAhead {
+  :go_ahead(go_ahead) = controller.start_copy(take remap) else panic("the block hasn't drained")
+  take go_ahead
+}
+
+fn commit(edit controller: Controller, take remap: Remap) {
+  go_ahead = go_ahead_for(controller, take remap)
+  controller.commit(take go_ahead)
+}
+
+fn move(edit controller: Controller, from: PhysicalBlock, to: PhysicalBlock) {
+  remap = begin(edit controller, from)
+  expect remap.spare == to
+  commit(edit controller, take remap)
+}
+
+test "after a first boot, no command starts until an image is confirmed" {
+  var controller = Controller.first_boot(geometry, queue_depth: 8, number: 0)
+  submit(edit controller, 0, :read, 5)
+  expect controller.is_save_due() and controller.dispatch() is none
+  image = save(edit controller)
+  expect controller.is_save_due() and controller.dispatch() is none
+  controller.confirm(image.receipt)
+  expect not controller.is_save_due() and dispatch_all(edit controller) == [(0, 5)]
+}
+
+test "a moved block's commands wait for a confirmed image, while other blocks carry on" {
+  var controller = running_controller()
+  submit(edit controller, 0, :write, 2)
+  submit(edit controller, 1, :read, 5)
+  submit(edit controller, 2, :read, 2)
+  move(edit controller, 2, to: 100)
+  expect controller.redirected() == [0, 2]
+  expect dispatch_all(edit controller) == [(1, 5)]
+
+  image = save(edit controller)
+  expect controller.dispatch() is none and controller.is_save_due()
+  controller.confirm(image.receipt)
+  expect not controller.is_save_due()
+  expect dispatch_all(edit controller) == [(0, 100), (2, 100)]
+}
+
+test "a receipt releases only the moves in its image, and a late one undoes nothing" {
+  var controller = running_controller()
+  move(edit controller, 2, to: 100)
+  a = save(edit controller)
+  b = save(edit controller)
+  move(edit controller, 3, to: 101)
+  controller.confirm(a.receipt)
+  submit(edit controller, 0, :write, 2)
+  submit(edit controller, 1, :write, 3)
+  expect dispatch_all(edit controller) == [(0, 100)] and controller.is_save_due()
+
+  save_and_confirm(edit controller)
+  expect dispatch_all(edit controller) == [(1, 101)]
+  controller.confirm(b.receipt)
+  submit(edit controller, 2, :write, 3)
+  expect not controller.is_save_due() and dispatch_all(edit controller) == [(2, 101)]
+}
+
+test "a block that's moved twice waits for its latest move, even through a cancel" {
+  var controller = running_controller()
+  submit(edit controller, 0, :write, 2)
+  move(edit controller, 2, to: 100)
+  a = save(edit controller)
+  canceled = begin(edit controller, 100)
+  controller.cancel(take canceled)
+  expect controller.dispatch() is none
+
+  move(edit controller, 100, to: 101)
+  controller.confirm(a.receipt)
+  expect controller.dispatch() is none
+  b = save(edit controller)
+  controller.confirm(b.receipt)
+  expect dispatch_all(edit controller) == [(0, 101)]
+}
+
+test "confirming doesn't release a block with an open remap" {
+  var controller = running_controller()
+  submit(edit controller, 0, :write, 2)
+  move(edit controller, 2, to: 100)
+  remap = begin(edit controller, 100)
+  save_and_confirm(edit controller)
+  expect not controller.is_save_due() and controller.dispatch() is none
+
+  // The cancel makes a save due, but it moves nothing, so the write needn't wait.
+  controller.cancel(take remap)
+  expect controller.is_save_due() and dispatch_all(edit controller) == [(0, 100)]
+}
+
+test "a buffer that's one byte too short is refused, and left as it was" {
+  large = Geometry { blocks: 16_777_216, spares: 1000, pages_per_block: 64 }
+  size = remapper.image_size(large)
+  expect size <= 8064
+  var controller = Controller.first_boot(large, queue_depth: 8, number: 0)
+  var buffer = List.filled(size - 1, u8(0xaa))
+  expect controller.save(edit buffer) fails :buffer_too_short(8040)
+  expect buffer == List.filled(size - 1, u8(0xaa))
+
+  buffer.extend([0xaa, 0xaa])
+  _ = controller.save(edit buffer)
+  expect buffer[size - 1] == 0 and buffer[size] == 0xaa
+}
+
+test "a refusal to retire a spare says why, on any controller" {
+  var controller = if each(true, false) {
+    running_controller()
+  } else {
+    Controller.new(geometry, 8, 0)
+  }
+
+  remap = begin(edit controller, 2)
+  expect remap.spare == 100
+  expect controller.retire_spare(101) succeeds
+  expect controller.retire_spare(101) fails :already_retired
+  expect controller.retire_spare(100) fails :reserved_spare(2)
+  expect controller.retire_spare(2) fails :holds_data
+  expect controller.retire_spare(5) fails :holds_data
+  expect controller.retire_spare(104) fails :no_such_block
+  controller.cancel(take remap)
+}
+
+test "a controller that's only in memory waits for no image, and can't be saved" {
+  var controller = Controller.new(geometry, queue_depth: 8, number: 0)
+  submit(edit controller, 0, :write, 2)
+  move(edit controller, 2, to: 100)
+  expect dispatch_all(edit controller) == [(0, 100)] and not controller.is_save_due()
+  var buffer = List.filled(4096, u8(0xaa))
+  expect controller.save(edit buffer) fails :not_lasting
+  expect buffer == List.filled(4096, u8(0xaa))
+}
