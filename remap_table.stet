@@ -57,6 +57,19 @@ RetireError is Shown {
   }
 }
 
+// Why a first boot's list is refused: its lowest block outside the array, or else how many more
+// good spares it would take.
+pub type FirstBootError = no_such_block(PhysicalBlock) | too_few_spares(Size)
+
+FirstBootError is Shown {
+  fn text(self) -> Text {
+    match self {
+      :no_such_block(block) => "the array has no block {block}"
+      :too_few_spares(missing) => "the array is short of good spares by {missing}"
+    }
+  }
+}
+
 pub type Spare = free | reserved(LogicalBlock) | used(LogicalBlock) | retired
 
 // Whether a table could have these spares: each block that they name is in the array, and is in at
@@ -129,6 +142,33 @@ pub fn RemapTable.new(geometry: Geometry, id: u32) -> RemapTable {
     spares: List.filled(geometry.spares, Spare.free),
     first_free: 0,
   }
+}
+
+// Retires each listed block. Those that aren't spares get the good spares, both lowest first.
+pub fn RemapTable.without(listed: [PhysicalBlock], geometry: Geometry, id: u32) -> RemapTable
+    fails FirstBootError {
+  var bad = copy listed
+  bad.sort()
+  bad.dedup()
+  if bad.first_where(block => Int(block) >= Int(geometry.blocks) + geometry.spares) is some(block) {
+    fail :no_such_block(block)
+  }
+
+  // Each one costs a spare, whether it is one or needs one.
+  if bad.size > geometry.spares { fail :too_few_spares(bad.size - geometry.spares) }
+
+  var remaps = RemapTable.new(geometry, id)
+  homes = bad.partition_point(block => u32(block) < geometry.blocks)
+  for spare in bad[homes..] {
+    remaps.retire_spare(spare) catch _ { panic("each spare is listed once") }
+  }
+
+  for home in bad[..homes] {
+    remap = remaps.begin(home) catch _ { panic("each block is listed once, and has a spare") }
+    remaps.commit(take remap)
+  }
+
+  remaps
 }
 
 // Returns none if the array has no such block.

@@ -23,6 +23,7 @@ pub type BlockState = remap_table.BlockState
 pub type Remap = remap_table.Remap
 pub type RemapError = remap_table.RemapError
 pub type RetireError = remap_table.RetireError
+pub type FirstBootError = remap_table.FirstBootError
 pub type Receipt = ledger.Receipt
 
 // A remap whose data is safe to copy. Only start_copy makes one. It holds the remap itself, so it
@@ -223,13 +224,18 @@ pub fn Controller.new(geometry: Geometry, queue_depth: u32, number: u32) -> Cont
   }
 }
 
-// Makes a lasting controller for a new array. No command starts until an image is confirmed.
-pub fn Controller.first_boot(geometry: Geometry, queue_depth: u32, number: u32) -> Controller
-    uses nothing {
+// Makes a lasting controller for a new array, whose bad blocks may be listed in any order. No
+// command starts until an image is confirmed.
+pub fn Controller.first_boot(
+  geometry: Geometry,
+  queue_depth: u32,
+  number: u32,
+  bad_blocks: [PhysicalBlock],
+) -> Controller fails FirstBootError uses nothing {
   Controller {
     geometry,
     number,
-    table: RemapTable.new(geometry, number),
+    table: RemapTable.without(bad_blocks, geometry, number),
     queue: Queue.new(queue_depth),
     ledger: Ledger.first_boot(geometry),
   }

@@ -20,8 +20,12 @@ fn save_and_confirm(edit controller: Controller) {
   controller.confirm(image.receipt)
 }
 
+fn first_boot(bad_blocks: [PhysicalBlock]) -> Controller {
+  Controller.first_boot(geometry, queue_depth: 8, number: 0, bad_blocks)
+}
+
 fn running_controller() -> Controller {
-  var controller = Controller.first_boot(geometry, queue_depth: 8, number: 0)
+  var controller = first_boot([])
   save_and_confirm(edit controller)
   controller
 }
@@ -63,8 +67,22 @@ fn move(edit controller: Controller, from: PhysicalBlock, to: PhysicalBlock) {
   commit(edit controller, take remap)
 }
 
+test "a first boot retires the listed spares, and gives the other listed blocks the rest" {
+  controller = first_boot([7, 100, 3, 7])
+  expect controller.lookup(3) == 101 and controller.lookup(7) == 102 and controller.lookup(5) == 5
+  expect controller.free_spares() == 1
+  expect controller.state(each(PhysicalBlock(3), 7, 100)) == :retired
+}
+
+test "a first boot is refused for a block outside the array, or else for too few spares" {
+  expect first_boot([1, 2, 3, 4, 100]) fails :too_few_spares(1)
+  expect first_boot([1, 2, 2, 100, 101, 102, 103, 103]) fails :too_few_spares(2)
+  expect first_boot([200, 1, 2, 3, 4, 5, 104]) fails :no_such_block(104)
+  expect first_boot([103, 0, 99, 0, 101, 103]).lookup(99) == 102
+}
+
 test "after a first boot, no command starts until an image is confirmed" {
-  var controller = Controller.first_boot(geometry, queue_depth: 8, number: 0)
+  var controller = if each(true, false) { first_boot([7, 100, 3, 7]) } else { first_boot([]) }
   submit(edit controller, 0, :read, 5)
   expect controller.is_save_due() and controller.dispatch() is none
   image = save(edit controller)
@@ -141,7 +159,7 @@ test "a buffer that's one byte too short is refused, and left as it was" {
   large = Geometry { blocks: 16_777_216, spares: 1000, pages_per_block: 64 }
   size = remapper.image_size(large)
   expect size <= 8064
-  var controller = Controller.first_boot(large, queue_depth: 8, number: 0)
+  var controller = Controller.first_boot(large, queue_depth: 8, number: 0, bad_blocks: [])
   var buffer = List.filled(size - 1, u8(0xaa))
   expect controller.save(edit buffer) fails :buffer_too_short(8040)
   expect buffer == List.filled(size - 1, u8(0xaa))

@@ -83,11 +83,15 @@ test "a go-ahead from a controller with the same number can't retire a block und
   expect panic_kind(() => commit_twins_go_ahead()) == "Requires"
 }
 
-fn confirm_foreign_receipt(is_lasting: Bool) {
+fn lasting_controller(number: u32) -> Controller {
   geometry = Geometry { blocks: 100, spares: 4, pages_per_block: 64 }
-  var first = if is_lasting { Controller.first_boot(geometry, 8, 0) } else { new_controller(0) }
-  var second = Controller.first_boot(geometry, 8, last_number)
-  var buffer = List.filled(remapper.image_size(geometry), u8(0))
+  Controller.first_boot(geometry, 8, number, bad_blocks: []) catch e { panic("{e}") }
+}
+
+fn confirm_foreign_receipt(is_lasting: Bool) {
+  var first = if is_lasting { lasting_controller(0) } else { new_controller(0) }
+  var second = lasting_controller(last_number)
+  var buffer = List.filled(remapper.image_size(second.geometry), u8(0))
   receipt = second.save(edit buffer) catch e { panic("{e}") }
   first.confirm(receipt)
 }
