@@ -8,6 +8,13 @@ import ./remap_table { Spare }
 // its tables are newer than all of that one's, even any that the load wasn't shown.
 pub data Version { boot: u64, revision: u64 }
 
+// Boot numbers go around, as serial numbers do, so that every image has a next one.
+pub fn Version.next_boot(self) -> u64 { @boot +% 1 }
+
+fn Version.is_newer_than(self, other: Version) -> Bool {
+  if @boot == other.boot { @revision > other.revision } else { @boot -% other.boot < 1 << 63 }
+}
+
 // The spares are the whole table, since a block is at home unless a spare has it.
 pub data Contents { version: Version, spares: List<Spare> }
 
@@ -21,6 +28,15 @@ Unsound is Shown {
       :other_geometry => "for another geometry"
       :damaged => "damaged"
     }
+  }
+}
+
+// Has each image's reason, in the order that they were given.
+pub data NoSoundImage { reasons: List<Unsound> }
+
+NoSoundImage is Shown {
+  fn text(self) -> Text {
+    "no image is sound: [{@reasons.map(reason => reason.text()).join(", ")}]"
   }
 }
 
@@ -64,7 +80,23 @@ pub fn write(edit buffer: [u8], geometry: Geometry, version: Version, spares: [S
   buffer.store_le32(header_crc_at, crc.crc32(0, buffer[..header_crc_at]))
 }
 
-pub fn read(bytes: [u8], geometry: Geometry) -> Contents fails Unsound {
+// Returns the sound image with the newest table, or the first of equals, and its position.
+pub fn read_newest(images: [[u8]], geometry: Geometry) -> (Size, Contents) fails NoSoundImage {
+  var newest: (Size, Contents)? = none, reasons = List<Unsound>()
+  for position, bytes in images {
+    contents = read(bytes, geometry) catch reason {
+      reasons.push(reason)
+      continue
+    }
+
+    if newest is some((_, best)) and not contents.version.is_newer_than(best.version) { continue }
+    newest = (position, contents)
+  }
+
+  newest else fail NoSoundImage { reasons }
+}
+
+fn read(bytes: [u8], geometry: Geometry) -> Contents fails Unsound {
   if not is_intact(bytes) {
     fail if not bytes.is_empty() and bytes.all(byte => byte == 0xff) { :blank } else { :damaged }
   }

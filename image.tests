@@ -88,3 +88,9 @@ test "bytes that no save writes are damaged, though the checksums are right" {
   reseal(edit bytes)
   expect read(bytes, geometry) fails :damaged
 }
+
+test "the boot after any other is newer, even after the last number" {
+  last = Version { boot: each(u64(0), 1 << 63, u64.max_value()), revision: u64.max_value() }
+  next = Version { boot: last.next_boot(), revision: 0 }
+  expect next.is_newer_than(last) and not last.is_newer_than(next) and not last.is_newer_than(last)
+}

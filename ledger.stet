@@ -42,6 +42,16 @@ pub fn Ledger.first_boot(geometry: Geometry) -> Ledger {
   }
 }
 
+// The image that was loaded counts as confirmed.
+pub fn Ledger.loaded(geometry: Geometry, version: Version) -> Ledger {
+  Ledger {
+    ..Ledger.first_boot(geometry),
+    boot: version.next_boot(),
+    first_version: version,
+    confirmed: Mark { change: first_revision, move: first_revision },
+  }
+}
+
 pub fn Ledger.version(self) -> Version {
   if @latest.change == first_revision { return @first_version }
   Version { boot: @boot, revision: @latest.change }

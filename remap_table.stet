@@ -171,6 +171,36 @@ pub fn RemapTable.without(listed: [PhysicalBlock], geometry: Geometry, id: u32) 
   remaps
 }
 
+// Rebuilds the table that had these spares.
+pub fn RemapTable.restore(take spares: List<Spare>, blocks: u32, id: u32) -> RemapTable {
+  var locations = List.filled_by(blocks, block => PhysicalBlock(u32(block)))
+  var remapping = List.filled(blocks, false)
+  for position, spare in spares {
+    match spare {
+      :used(block) => locations[Int(block)] = PhysicalBlock(u32(blocks + position))
+      :reserved(block) => remapping[Int(block)] = true
+      :free | :retired => {}
+    }
+  }
+
+  RemapTable { id, locations, remapping, spares, first_free: 0 }
+}
+
+// Makes a Remap for each reserved spare, lowest failed block first. Call it just once, on a table
+// that's been restored, or a remap could be ended twice.
+pub fn RemapTable.reopen_remaps(self) -> List<Remap> {
+  var remaps = List<Remap>()
+  for position, spare in @spares {
+    if spare is :reserved(block) {
+      reserved = PhysicalBlock(u32(@locations.size + position))
+      remaps.push(Remap { block, failed: @locations[Int(block)], spare: reserved, table_id: @id })
+    }
+  }
+
+  remaps.sort_by(remap => remap.failed)
+  take remaps
+}
+
 // Returns none if the array has no such block.
 pub fn RemapTable.lookup(self, block: LogicalBlock) -> PhysicalBlock? {
   try @locations.get(Int(block))

@@ -25,6 +25,8 @@ pub type RemapError = remap_table.RemapError
 pub type RetireError = remap_table.RetireError
 pub type FirstBootError = remap_table.FirstBootError
 pub type Receipt = ledger.Receipt
+pub type Unsound = image.Unsound
+pub type NoSoundImage = image.NoSoundImage
 
 // A remap whose data is safe to copy. Only start_copy makes one. It holds the remap itself, so it
 // can't serve another, or outlast its own.
@@ -239,6 +241,32 @@ pub fn Controller.first_boot(
     queue: Queue.new(queue_depth),
     ledger: Ledger.first_boot(geometry),
   }
+}
+
+pub unique type Loaded {
+  pub controller: Controller,
+  // The position of the image that was taken. Store the next one over some other.
+  pub taken: Size,
+  // The remaps that were open, lowest failed block first. Each has to be committed or canceled.
+  pub remaps: List<Remap>,
+}
+
+// Makes a lasting controller from the sound image with the newest table, or the first of equals.
+// Pass every image that's stored.
+pub fn Controller.load(geometry: Geometry, queue_depth: u32, number: u32, images: [[u8]]) -> Loaded
+    fails NoSoundImage uses nothing {
+  (taken, contents) = image.read_newest(images, geometry)
+  restored = RemapTable.restore(contents.spares, geometry.blocks, number)
+  remaps = restored.reopen_remaps()
+  controller = Controller {
+    geometry,
+    number,
+    table: restored,
+    queue: Queue.new(queue_depth),
+    ledger: Ledger.loaded(geometry, contents.version),
+  }
+
+  Loaded { controller, taken, remaps: take remaps }
 }
 
 pub fn Controller.queue_depth(self) -> Size { @queue.depth() }

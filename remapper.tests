@@ -229,6 +229,8 @@ test "each refusal says what was wrong" {
   ]
   expect FirstBootError.no_such_block(104).text() == "the array has no block 104"
   expect FirstBootError.too_few_spares(1).text() == "the array is short of good spares by 1"
+  expect NoSoundImage { reasons: Unsound.all }.text()
+    == "no image is sound: [blank, for another geometry, damaged]"
   expect SaveError.not_lasting.text() == "the controller keeps its table only in memory"
   expect SaveError.buffer_too_short(72).text() == "the buffer is shorter than the image's 72 bytes"
 }

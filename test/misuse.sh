@@ -87,3 +87,7 @@ expect_refused private-field "$end" "$buffer" "$save" \
   'receipt.number = 1' 'controller.confirm(receipt)'
 expect_refused private-field "$end" "$buffer" "$save" \
   'receipt.saved.move += 1' 'controller.confirm(receipt)'
+
+# The remaps that a load hands back have to be ended too.
+expect_refused not-finished "$end" 'loaded = Controller.load(geometry, 1, 0, [])' \
+  'remapper.Loaded { taken, .. } = take loaded' 'Console.print("{taken}")'

@@ -1,7 +1,8 @@
 // Takes a lasting controller through its saves and restarts, as a caller would.
 
 import remapper {
-  Command, Controller, Geometry, GoAhead, LogicalBlock, PhysicalBlock, Receipt, Remap, Tag,
+  Command, Controller, Geometry, GoAhead, Loaded, LogicalBlock, NoSoundImage, PhysicalBlock,
+  Receipt, Remap, Tag,
 }
 
 // Blocks 0 to 99 hold data, and the spares start at 100.
@@ -62,9 +63,19 @@ fn commit(edit controller: Controller, take remap: Remap) {
 }
 
 fn move(edit controller: Controller, from: PhysicalBlock, to: PhysicalBlock) {
-  remap = begin(edit controller, from)
+  remap = controller.begin_remap(from)
   expect remap.spare == to
   commit(edit controller, take remap)
+}
+
+data Restart { controller: Controller, taken: Size }
+
+// Loads a table that has no open remap.
+fn restart(images: [[u8]]) -> Restart {
+  Loaded { controller, taken, remaps } =
+    Controller.load(geometry, queue_depth: 8, number: 0, images)
+  for _ in take remaps { panic("no remap should be open") }
+  Restart { controller, taken }
 }
 
 test "a first boot retires the listed spares, and gives the other listed blocks the rest" {
@@ -140,6 +151,10 @@ test "a block that's moved twice waits for its latest move, even through a cance
   b = save(edit controller)
   controller.confirm(b.receipt)
   expect dispatch_all(edit controller) == [(0, 101)]
+
+  older = restart([a.bytes]).controller
+  expect older.lookup(2) == 100 and older.state(101) == :free
+  expect restart([a.bytes, b.bytes]).taken == 1 and restart([b.bytes, a.bytes]).taken == 0
 }
 
 test "confirming doesn't release a block with an open remap" {
@@ -195,4 +210,128 @@ test "a controller that's only in memory waits for no image, and can't be saved"
   var buffer = List.filled(4096, u8(0xaa))
   expect controller.save(edit buffer) fails :not_lasting
   expect buffer == List.filled(4096, u8(0xaa))
+}
+
+test "a load of a first boot's image has its bad blocks, and counts as confirmed" {
+  var first = first_boot([7, 100, 3, 7])
+  image = save(edit first)
+  var controller = restart([image.bytes]).controller
+  for block in LogicalBlock(0)..100 { expect controller.lookup(block) == first.lookup(block) }
+  expect not controller.is_save_due()
+  expect move(edit controller, each(PhysicalBlock(3), 7, 100), to: 103) fails :already_retired
+  submit(edit controller, 0, :read, 3)
+  expect dispatch_all(edit controller) == [(0, 101)]
+}
+
+test "remaps that were open are handed back, and end like any other" {
+  var before = running_controller()
+  ninth = begin(edit before, 9)
+  go_ahead = go_ahead_for(before, take ninth)
+  other = begin(edit before, 2)
+  a = save(edit before)
+  before.cancel(go_ahead.into_remap())
+  before.cancel(take other)
+
+  Loaded { controller: loaded, remaps: open, .. } =
+    Controller.load(geometry, 16, number: 1, [a.bytes])
+  var controller = loaded, remaps = take open
+  expect remaps.map(remap => (remap.failed, remap.spare)) == [(2, 101), (9, 100)]
+  expect controller.lookup(2) == 2 and controller.lookup(9) == 9 and controller.free_spares() == 2
+  submit(edit controller, 14, :write, 2)
+  submit(edit controller, 15, :write, 9)
+  expect controller.dispatch() is none
+
+  for remap in take remaps {
+    if remap.failed == 2 {
+      commit(edit controller, take remap)
+    } else {
+      controller.cancel(take remap)
+    }
+  }
+
+  expect dispatch_all(edit controller) == [(15, 9)]
+  b = save(edit controller)
+  for (after, at) in [(restart([a.bytes, b.bytes]), 1), (restart([b.bytes, a.bytes]), 0)] {
+    expect after.taken == at
+    expect after.controller.lookup(2) == 101 and after.controller.state(100) == :free
+  }
+
+  expect restart([b.bytes, b.bytes]).taken == 0
+}
+
+test "a load takes the older image if the newer is cut short, or has any bit flipped" {
+  var controller = running_controller()
+  move(edit controller, 2, to: 100)
+  a = save(edit controller).bytes
+  move(edit controller, 3, to: 101)
+  b = save(edit controller).bytes
+
+  var spoiled = List.filled_by(b.size, end => copy b[..end])
+  for bit in 0..8 * b.size {
+    var bytes = b
+    bytes[bit / 8] ^= u8(1) << (bit % 8)
+    spoiled.push(bytes)
+  }
+
+  for bytes in spoiled {
+    after = restart([bytes, a])
+    expect after.taken == 1
+      and after.controller.lookup(2) == 100
+      and after.controller.lookup(3) == 3
+  }
+
+  padded = b + List.filled(4096 - b.size, u8(0xff))
+  after = restart([padded, a])
+  expect after.taken == 0 and after.controller.lookup(3) == 101
+}
+
+test "with no sound image, a load is refused with each one's reason" {
+  var other = Controller.first_boot(Geometry { ..geometry, blocks: 101 }, 8, 0, bad_blocks: [])
+  foreign = save(edit other).bytes
+  erased = List.filled(4096, u8(0xff))
+  zeros = List.filled(4096, u8(0))
+  expect restart([erased, zeros, [], foreign]) fails NoSoundImage {
+    reasons: [:blank, :damaged, :damaged, :other_geometry],
+  }
+
+  expect restart([]) fails NoSoundImage { reasons: [] }
+}
+
+test "images are equals if no change came between them, even across a restart" {
+  var first = running_controller()
+  move(edit first, 2, to: 100)
+  a = save(edit first).bytes
+  b = save(edit first).bytes
+  var second = restart([a]).controller
+  c = save(edit second).bytes
+  expect restart([a, b, c]).taken == 0 and restart([c, b, a]).taken == 0
+}
+
+test "a change after a restart is newer than an image that the load wasn't shown" {
+  var first = running_controller()
+  a = save(edit first).bytes
+  for spare in PhysicalBlock(101)..104 {
+    first.retire_spare(spare)
+    _ = save(edit first)
+  }
+
+  missed = save(edit first).bytes
+  var second = restart([a]).controller
+  move(edit second, 2, to: 100)
+  b = save(edit second).bytes
+  expect restart([missed, a, b]).taken == 2
+}
+
+test "a receipt from before a restart releases nothing" {
+  var first = running_controller()
+  a = save(edit first)
+  move(edit first, 3, to: 100)
+  lost = save(edit first)
+
+  var second = restart([a.bytes]).controller
+  submit(edit second, 0, :write, 2)
+  move(edit second, 2, to: 100)
+  _ = save(edit second)
+  second.confirm(lost.receipt)
+  expect second.is_save_due() and second.dispatch() is none
 }
