@@ -2,13 +2,14 @@
 // it looks a command's block up when the command starts.
 
 import remapper {
-  Command, Controller, Geometry, GoAhead, LogicalBlock, PhysicalBlock, Remap, RemapError,
-  RetireError, Tag, Transfer, Wait,
+  Command, Controller, Geometry, GoAhead, Loaded, LogicalBlock, PhysicalBlock, Receipt, Remap,
+  RemapError, RetireError, Tag, Transfer, Wait,
 }
 
 const blocks: u32 = 2
 const spares: u32 = 3
 const queue_depth: u32 = 4
+const geometry = Geometry { blocks, spares, pages_per_block: 2 }
 
 data Pending { tag: Tag, command: Command }
 data Move { block: LogicalBlock, failed: PhysicalBlock, spare: PhysicalBlock }
@@ -21,6 +22,40 @@ type Model {
   pending: List<Pending> = [],
   started: List<Transfer> = [],
   redirected: List<Tag> = [],
+  is_lasting: Bool = false,
+  changes: Int = 0,
+  // The count of changes in each confirmed image, and every place that one has a block in.
+  confirmed: List<Int> = [],
+  confirmed_places: List<(LogicalBlock, PhysicalBlock)> = [],
+}
+
+fn Model.first_boot(listed: [PhysicalBlock]) -> Model {
+  var model = Model { is_lasting: true }
+  for block in listed { _ = model.retire_spare(block) }
+  for home in PhysicalBlock(0)..PhysicalBlock(blocks) {
+    if listed.has(home) and model.begin(home) is not none { model.commit(0) }
+  }
+
+  model
+}
+
+fn Model.confirm(edit self, saved: Model) {
+  @confirmed.push(saved.changes)
+  for block in LogicalBlock(0)..LogicalBlock(blocks) {
+    @confirmed_places.push((block, saved.lookup(block)))
+  }
+}
+
+// What a load gives, of an image that was saved now.
+fn Model.restarted(self) -> Model {
+  moves = @moves.sorted_by(move => move.failed)
+  var model = Model { ..self, moves, pending: [], started: [], redirected: [] }
+  model.confirm(self)
+  model
+}
+
+fn Model.is_held(self, block: LogicalBlock) -> Bool {
+  @is_moving(block) or (@is_lasting and not @confirmed_places.has((block, @lookup(block))))
 }
 
 fn Model.lookup(self, block: LogicalBlock) -> PhysicalBlock {
@@ -45,7 +80,7 @@ fn Model.submit(edit self, tag: Tag, command: Command) -> Bool {
 }
 
 fn Model.dispatch(edit self) -> Transfer? {
-  at = try @pending.find_where(each => not @is_moving(each.command.block))
+  at = try @pending.find_where(each => not @is_held(each.command.block))
   Pending { tag, command } = @pending.remove(at)
   transfer = Transfer { tag, command, address: @lookup(command.block) }
   @started.push(transfer)
@@ -65,6 +100,7 @@ fn Model.begin(edit self, failed: PhysicalBlock) -> Move? {
   @free.retain(each => each != spare)
   move = Move { block, failed, spare }
   @moves.push(move)
+  @changes += 1
   move
 }
 
@@ -89,6 +125,7 @@ fn Model.commit(edit self, at: Size) {
   move = @moves.remove(at)
   @moved[move.block] = move.spare
   @retired.push(move.failed)
+  @changes += 1
   @redirected =
     @pending.filter(each => each.command.block == move.block).map(each => each.tag).sorted()
 }
@@ -96,6 +133,7 @@ fn Model.commit(edit self, at: Size) {
 fn Model.cancel(edit self, at: Size) {
   move = @moves.remove(at)
   @free.push(move.spare)
+  @changes += 1
 }
 
 // Returns the reason, if it's refused.
@@ -108,6 +146,7 @@ fn Model.retire_spare(edit self, spare: PhysicalBlock) -> RetireError? {
 
   at = @free.find(spare) else return :holds_data
   @retired.push(@free.remove(at))
+  @changes += 1
   none
 }
 
@@ -133,6 +172,7 @@ fn expect_same_state(controller: Controller, model: Model) {
   expect controller.free_spares() == model.free.size
   expect controller.waiting_remaps() == model.waits()
   expect controller.redirected() == model.redirected
+  expect controller.is_save_due() == (model.is_lasting and not model.confirmed.has(model.changes))
 }
 
 // Each range has one value that's too large.
@@ -179,72 +219,153 @@ fn start_copy(controller: Controller, model: Model, at: Size, take open: Open) -
   }
 }
 
+fn take_step(edit controller: Controller, edit model: Model, edit remaps: List<Open>, step: Step) {
+  match step {
+    :submit(tag, block, operation) => {
+      command = Command { operation, block: LogicalBlock(block), first_page: 0, page_count: 2 }
+      is_accepted = {
+        controller.submit(tag, command)
+        true
+      } catch _ {
+        false
+      }
+
+      expect is_accepted == model.submit(tag, command)
+    }
+    :dispatch => expect controller.dispatch() == model.dispatch()
+    :complete(tag) => {
+      is_accepted = {
+        controller.complete(tag)
+        true
+      } catch _ {
+        false
+      }
+
+      expect is_accepted == model.complete(tag)
+    }
+    :begin(number) => {
+      expected = model.begin(PhysicalBlock(number))
+      {
+        remap = controller.begin_remap(PhysicalBlock(number))
+        expect expected == Move { block: remap.block, failed: remap.failed, spare: remap.spare }
+        remaps.push(:draining(take remap))
+      } catch e {
+        expect expected is none and e == model.refusal(PhysicalBlock(number))
+      }
+    }
+    :start_copy(pick) => if not remaps.is_empty() {
+      at = Int(pick) % remaps.size
+      open = start_copy(controller, model, at, remaps.remove(at))
+      remaps.insert(at, take open)
+    }
+    :commit(pick) => if not remaps.is_empty() {
+      at = Int(pick) % remaps.size
+      match start_copy(controller, model, at, remaps.remove(at)) {
+        :draining(remap) => remaps.insert(at, :draining(take remap))
+        :copying(go_ahead) => {
+          model.commit(at)
+          controller.commit(take go_ahead)
+        }
+      }
+    }
+    :cancel(pick) => if not remaps.is_empty() {
+      at = Int(pick) % remaps.size
+      model.cancel(at)
+      controller.cancel(remaps.remove(at).into_remap())
+    }
+    :retire_spare(number) => {
+      expected = model.retire_spare(PhysicalBlock(number))
+      {
+        controller.retire_spare(PhysicalBlock(number))
+        expect expected is none
+      } catch e {
+        expect expected == e
+      }
+    }
+  }
+
+  expect_same_state(controller, model)
+}
+
 test "the controller agrees with the model after every step" (steps: List<Step>) {
-  var controller =
-    Controller.new(Geometry { blocks, spares, pages_per_block: 2 }, queue_depth, number: 0)
+  var controller = Controller.new(geometry, queue_depth, number: 0)
   var model = Model {}, remaps = List<Open>()
-  for step in steps {
-    match step {
-      :submit(tag, block, operation) => {
-        command = Command { operation, block: LogicalBlock(block), first_page: 0, page_count: 2 }
-        is_accepted = {
-          controller.submit(tag, command)
-          true
-        } catch _ {
-          false
-        }
+  for step in steps { take_step(edit controller, edit model, edit remaps, step) }
+  for open in take remaps { controller.cancel(open.into_remap()) }
+}
 
-        expect is_accepted == model.submit(tag, command)
-      }
-      :dispatch => expect controller.dispatch() == model.dispatch()
-      :complete(tag) => {
-        is_accepted = {
-          controller.complete(tag)
-          true
-        } catch _ {
-          false
-        }
+// A u8 picks one of the images that have been saved. A restart loses those after that one.
+type Storing = nothing | save | save_and_confirm | confirm(u8) | restart(u8)
 
-        expect is_accepted == model.complete(tag)
+// The receipt is lost in a restart.
+data Saved { bytes: List<u8>, receipt: Receipt?, model: Model }
+
+fn save(edit controller: Controller, model: Model) -> Saved {
+  var bytes = List.filled(remapper.image_size(geometry), u8(0))
+  receipt = controller.save(edit bytes) catch e { panic("{e}") }
+  Saved { bytes, receipt, model }
+}
+
+fn confirm(edit controller: Controller, edit model: Model, saved: Saved) {
+  receipt = saved.receipt else return
+  controller.confirm(receipt)
+  model.confirm(saved.model)
+}
+
+fn restart(
+  edit controller: Controller,
+  edit model: Model,
+  edit remaps: List<Open>,
+  images: [Saved],
+) {
+  while remaps.pop() is some(open) { controller.cancel(open.into_remap()) }
+  loaded = Controller.load(geometry, queue_depth, 0, images.map(saved => saved.bytes[..])) catch e {
+    panic("{e}")
+  }
+
+  Loaded { controller: restarted, taken, remaps: reopened } = take loaded
+  newest = images[images.size - 1].model
+  expect taken == images.find_where(saved => saved.model.changes == newest.changes)
+
+  controller = restarted
+  model = newest.restarted()
+  expect reopened.map(remap => Move {
+    block: remap.block,
+    failed: remap.failed,
+    spare: remap.spare,
+  }) == model.moves
+
+  for remap in take reopened { remaps.push(:draining(take remap)) }
+}
+
+test "a lasting controller agrees with the model, through saves and restarts" (
+  bad: (AnyPhysical?, AnyPhysical?),
+  steps: List<(Step, Step, Storing)>,
+) {
+  listed = [bad.0, bad.1].filter_map(number => number.map(each => PhysicalBlock(each)))
+  var controller = Controller.first_boot(geometry, queue_depth, 0, listed) catch e {
+    expect e == :no_such_block(PhysicalBlock(blocks + spares))
+      and listed.has(PhysicalBlock(blocks + spares))
+    return
+  }
+
+  var model = Model.first_boot(listed), remaps = List<Open>(), images = List<Saved>()
+  for (first, second, storing) in steps {
+    for step in [first, second] { take_step(edit controller, edit model, edit remaps, step) }
+    match storing {
+      :nothing => {}
+      :save => images.push(save(edit controller, model))
+      :save_and_confirm => {
+        images.push(save(edit controller, model))
+        confirm(edit controller, edit model, images[images.size - 1])
       }
-      :begin(number) => {
-        expected = model.begin(PhysicalBlock(number))
-        {
-          remap = controller.begin_remap(PhysicalBlock(number))
-          expect expected == Move { block: remap.block, failed: remap.failed, spare: remap.spare }
-          remaps.push(:draining(take remap))
-        } catch e {
-          expect expected is none and e == model.refusal(PhysicalBlock(number))
-        }
+      :confirm(pick) => if not images.is_empty() {
+        confirm(edit controller, edit model, images[Int(pick) % images.size])
       }
-      :start_copy(pick) => if not remaps.is_empty() {
-        at = Int(pick) % remaps.size
-        open = start_copy(controller, model, at, remaps.remove(at))
-        remaps.insert(at, take open)
-      }
-      :commit(pick) => if not remaps.is_empty() {
-        at = Int(pick) % remaps.size
-        match start_copy(controller, model, at, remaps.remove(at)) {
-          :draining(remap) => remaps.insert(at, :draining(take remap))
-          :copying(go_ahead) => {
-            model.commit(at)
-            controller.commit(take go_ahead)
-          }
-        }
-      }
-      :cancel(pick) => if not remaps.is_empty() {
-        at = Int(pick) % remaps.size
-        model.cancel(at)
-        controller.cancel(remaps.remove(at).into_remap())
-      }
-      :retire_spare(number) => {
-        expected = model.retire_spare(PhysicalBlock(number))
-        {
-          controller.retire_spare(PhysicalBlock(number))
-          expect expected is none
-        } catch e {
-          expect expected == e
-        }
+      :restart(pick) => if not images.is_empty() {
+        images.truncate(Int(pick) % images.size + 1)
+        for edit saved in images { saved.receipt = none }
+        restart(edit controller, edit model, edit remaps, images)
       }
     }
 
