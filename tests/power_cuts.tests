@@ -1,0 +1,168 @@
+// Runs firmware with two storage slots on a simulated flash array while its blocks fail. After
+// every step, it checks that a power cut there would lose no completed write.
+
+import random
+import remapper { Command, Controller, Geometry, GoAhead, Loaded, LogicalBlock, Receipt, Remap }
+
+const geometry = Geometry { blocks: 3, spares: 8, pages_per_block: 1 }
+const queue_depth: u32 = 4
+const erased_slot: List<u8> = List.filled(remapper.image_size(geometry), u8(0xff))
+
+// An image that's on its way into the slot that isn't the newest.
+data Storing { bytes: List<u8>, receipt: Receipt, written: Size = 0 }
+
+unique type Repair = draining(Remap) | copied(GoAhead)
+
+unique type Rig {
+  controller: Controller,
+  repairs: List<Repair> = [],
+  slots: List<List<u8>> = [erased_slot, erased_slot],
+  newest_slot: Size = 1,
+  storing: Storing? = none,
+  // Each write stores a new number. These are by physical block, and by logical block.
+  flash: List<Int> = List.filled(Int(geometry.blocks) + geometry.spares, 0),
+  last_written: List<Int> = List.filled(geometry.blocks, 0),
+  writes: Int = 0,
+}
+
+type Step = submit | dispatch | complete | fail_block | advance | cancel | store
+
+fn Rig.take_step(edit self, step: Step, edit rng: random.Rng) {
+  tag = u32(rng.below(queue_depth))
+  block = LogicalBlock(u32(rng.below(geometry.blocks)))
+  match step {
+    :submit => if @controller.stage(tag) == :idle {
+      command = Command { operation: :write, block, first_page: 0, page_count: 1 }
+      @controller.submit(tag, command) catch e { panic("{e}") }
+    }
+    :dispatch => _ = @controller.dispatch()
+    :complete => if @controller.stage(tag) == :in_flight { @complete(tag) }
+    :fail_block => if rng.below(4) == 0 { @fail_block(block) }
+    :advance => if not @repairs.is_empty() { @advance(rng.below(@repairs.size)) }
+    :cancel => if rng.below(4) == 0 { @cancel() }
+    :store => @store(1 + rng.below(erased_slot.size))
+  }
+}
+
+fn Rig.complete(edit self, tag: remapper.Tag) {
+  transfer = @controller.transfer(tag) else panic("the tag is idle")
+  @writes += 1
+  @flash[Int(transfer.address)] = @writes
+  @last_written[Int(transfer.command.block)] = @writes
+  @controller.complete(tag) catch e { panic("{e}") }
+}
+
+fn Rig.fail_block(edit self, block: LogicalBlock) {
+  failed = @controller.lookup(block) else panic("no such block")
+  remap = @controller.begin_remap(failed) catch e {
+    if e is :already_remapping | :no_spare { return }
+    panic("{e}")
+  }
+
+  @flash[Int(remap.spare)] = -1  // It's erased.
+  @repairs.push(:draining(take remap))
+}
+
+fn Rig.advance(edit self, at: Size) {
+  match @repairs.remove(at) {
+    :copied(go_ahead) => @controller.commit(take go_ahead)
+    :draining(remap) => match @controller.start_copy(take remap) {
+      :waiting(unfinished) => @repairs.push(:draining(take unfinished))
+      :go_ahead(go_ahead) => {
+        @flash[Int(go_ahead.to())] = @flash[Int(go_ahead.from())]
+        @repairs.push(:copied(take go_ahead))
+      }
+    }
+  }
+}
+
+fn Rig.cancel(edit self) {
+  match @repairs.pop() else return {
+    :draining(remap) => @controller.cancel(take remap)
+    :copied(go_ahead) => @controller.cancel(go_ahead.into_remap())
+  }
+}
+
+// Does the next part of a save: making the image, writing up to count bytes of it, or confirming.
+fn Rig.store(edit self, count: Size) {
+  Storing { bytes, receipt, written } = @storing.take() else {
+    if not @controller.is_save_due() { return }
+    var buffer = copy erased_slot
+    saved = @controller.save(edit buffer) catch e { panic("{e}") }
+    @storing = Storing { bytes: buffer, receipt: saved }
+    return
+  }
+
+  if written == bytes.size {
+    @controller.confirm(receipt)
+    @newest_slot = 1 - @newest_slot
+    return
+  }
+
+  end = min(written + count, bytes.size)
+  @slots[1 - @newest_slot][..end].copy_from(bytes[..end])
+  @storing = Storing { bytes, receipt, written: end }
+}
+
+fn first_boot() -> Controller {
+  Controller.first_boot(geometry, queue_depth, 0, bad_blocks: [1, 4]) catch e { panic("{e}") }
+}
+
+// Returns what would start up if the power were cut now.
+fn Rig.after_power_cut(self) -> Rig {
+  loaded = Controller.load(geometry, queue_depth, 0, [@slots[0], @slots[1]]) catch _ {
+    expect @writes == 0
+    return Rig { controller: first_boot(), slots: @slots }
+  }
+
+  Loaded { controller, taken, remaps } = take loaded
+  for block, number in @last_written {
+    place = controller.lookup(LogicalBlock(u32(block))) else panic("no such block")
+    expect @flash[Int(place)] == number
+  }
+
+  var repairs = List<Repair>()
+  for remap in take remaps { repairs.push(:draining(take remap)) }
+  Rig {
+    controller,
+    repairs: take repairs,
+    slots: @slots,
+    newest_slot: taken,
+    flash: @flash,
+    last_written: @last_written,
+    writes: @writes,
+  }
+}
+
+fn Rig.discard(take self) {
+  Rig { controller, repairs, .. } = take self
+  var ending = controller
+  for repair in take repairs {
+    match take repair {
+      :draining(remap) => ending.cancel(take remap)
+      :copied(go_ahead) => ending.cancel(go_ahead.into_remap())
+    }
+  }
+}
+
+test "a power cut at any moment loses no completed write" {
+  var writes = 0, spares_used = 0
+  for seed in 0..100 {
+    var rng = random.new(seed), rig = Rig { controller: first_boot() }
+    for _ in 0..600 {
+      rig.take_step(Step.all[rng.below(Step.all.size)], edit rng)
+      var other = rig.after_power_cut()
+
+      // Now and then, the power really is cut.
+      if rng.below(60) == 0 { swap(edit rig, edit other) }
+      other.discard()
+    }
+
+    writes += rig.writes
+    spares_used += Int(geometry.spares) - rig.controller.free_spares()
+    rig.discard()
+  }
+
+  // A controller that held everything for good would lose nothing either.
+  expect writes > 500 and spares_used > 500
+}
