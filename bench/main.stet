@@ -5,6 +5,7 @@ import remapper { Command, Controller, Geometry, LogicalBlock, PhysicalBlock, Re
 
 const geometry = Geometry { blocks: 1 << 20, spares: 20_000, pages_per_block: 256 }
 const command_count = 10_000_000
+const save_count = 1000
 
 fn write_to(block: u32) -> Command {
   Command { operation: :write, block: LogicalBlock(block), first_page: 0, page_count: 8 }
@@ -58,6 +59,27 @@ fn time_held_queue(depth: u32, edit rng: random.Rng) -> Text {
   time
 }
 
+// A lasting controller's slow case for dispatch: some other block's move is unconfirmed.
+fn time_lasting(depth: u32, edit rng: random.Rng) -> Text {
+  extra = geometry.blocks
+  larger = Geometry { ..geometry, blocks: extra + 1 }
+  var controller = Controller.first_boot(larger, depth, number: 0, bad_blocks: [])
+  var buffer = List.filled(remapper.image_size(larger), u8(0))
+  start = Clock.monotonic()
+  for _ in 0..save_count {
+    receipt = controller.save(edit buffer)
+    controller.confirm(receipt)
+  }
+
+  save = per_call(start, save_count)
+  for tag in 0..depth { controller.submit(tag, any_write(edit rng)) }
+  command = time_commands(edit controller, edit rng)
+  remap = controller.begin_remap(PhysicalBlock(extra))
+  commit(edit controller, take remap)
+  unconfirmed = time_commands(edit controller, edit rng)
+  "{command} a command, {unconfirmed} with a move unconfirmed, {save} a save"
+}
+
 fn per_call(start: MonotonicTime, calls: Int) -> Text {
   nanoseconds = (Clock.monotonic() - start).float_seconds() * 1e9 / F64(calls)
   "{nanoseconds.to_fixed(0)} ns"
@@ -72,5 +94,6 @@ fn main() {
     held = time_held_queue(depth, edit rng)
     remap = time_remaps(edit controller)
     Console.print("depth {depth}: {command} a command, {held} behind held ones, {remap} a remap")
+    Console.print("  lasting: {time_lasting(depth, edit rng)}")
   }
 }

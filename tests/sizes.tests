@@ -85,3 +85,57 @@ test "commands go through a long, full queue without moving the others" {
     controller.submit(tag, write_to(0))
   }
 }
+
+fn save(edit controller: Controller, edit buffer: [u8]) -> remapper.Receipt {
+  controller.save(edit buffer) catch e { panic("{e}") }
+}
+
+test "an array with nothing in it can be saved and loaded" {
+  geometry = Geometry { blocks: 0, spares: 0, pages_per_block: 0 }
+  expect Controller.first_boot(geometry, 0, 0, bad_blocks: [0]) fails :no_such_block(0)
+  var controller = Controller.first_boot(geometry, 0, 0, bad_blocks: [])
+  var buffer = List.filled(remapper.image_size(geometry), u8(0))
+  _ = save(edit controller, edit buffer)
+  remapper.Loaded { taken, remaps, .. } = Controller.load(geometry, 0, 0, [[], buffer])
+  for _ in take remaps { panic("no remap should be open") }
+  expect taken == 1
+}
+
+// If a save looked at every block, or a confirmation that moves nothing had dispatch look at the
+// held commands again, this would take billions of steps, and run into the limit on a test.
+test "saves and commands stay cheap on a million blocks, behind a full queue that's held" {
+  geometry = Geometry { blocks: 1 << 20, spares: 2, pages_per_block: 1 }
+  depth: u32 = 65_536
+  last = depth - 1
+  var controller = Controller.first_boot(geometry, depth, 0, bad_blocks: [])
+  var buffer = List.filled(remapper.image_size(geometry), u8(0))
+  first = save(edit controller, edit buffer)
+  controller.confirm(first)
+  for tag in 0..last { controller.submit(tag, write_to(0)) }
+  replace_block(edit controller, 0)
+  for _ in 0..2 * depth {
+    _ = save(edit controller, edit buffer)
+    controller.confirm(first)
+    controller.submit(last, write_to(1))
+    expect controller.dispatch()?.tag == last
+    controller.complete(last)
+  }
+
+  latest = save(edit controller, edit buffer)
+  controller.confirm(latest)
+  for tag in 0..last { expect controller.dispatch()?.tag == tag }
+}
+
+test "a first boot and a load keep up with a quarter of a million bad blocks" {
+  count: u32 = 1 << 18
+  geometry = Geometry { blocks: count, spares: count, pages_per_block: 1 }
+  bad_blocks = List.filled_by(count, i => PhysicalBlock(u32(count - 1 - i)))
+  var first = Controller.first_boot(geometry, 1, 0, bad_blocks)
+  var buffer = List.filled(remapper.image_size(geometry), u8(0))
+  _ = save(edit first, edit buffer)
+  remapper.Loaded { controller, remaps, .. } = Controller.load(geometry, 1, 0, [buffer])
+  for _ in take remaps { panic("no remap should be open") }
+  for block in 0..count {
+    expect controller.lookup(LogicalBlock(block)) == PhysicalBlock(count + block)
+  }
+}
