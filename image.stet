@@ -82,8 +82,17 @@ pub fn write(edit buffer: [u8], geometry: Geometry, version: Version, spares: [S
 
 // Returns the sound image with the newest table, or the first of equals, and its position.
 pub fn read_newest(images: [[u8]], geometry: Geometry) -> (Size, Contents) fails NoSoundImage {
+  claim if succeeds {
+    result.1.spares.size == geometry.spares
+      and remap_table.is_valid(result.1.spares, geometry.blocks)
+  }
+
   var newest: (Size, Contents)? = none, reasons = List<Unsound>()
   for position, bytes in images {
+    invariant if newest is some((_, best)) {
+      best.spares.size == geometry.spares and remap_table.is_valid(best.spares, geometry.blocks)
+    }
+
     contents = read(bytes, geometry) catch reason {
       reasons.push(reason)
       continue
@@ -97,6 +106,10 @@ pub fn read_newest(images: [[u8]], geometry: Geometry) -> (Size, Contents) fails
 }
 
 fn read(bytes: [u8], geometry: Geometry) -> Contents fails Unsound {
+  claim if succeeds {
+    result.spares.size == geometry.spares and remap_table.is_valid(result.spares, geometry.blocks)
+  }
+
   if not is_intact(bytes) {
     fail if not bytes.is_empty() and bytes.all(byte => byte == 0xff) { :blank } else { :damaged }
   }

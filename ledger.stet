@@ -28,6 +28,23 @@ pub type Ledger {
   moves: List<Revision>,
   first_spare: u32,
 }
+  claim first_revision <= @latest.move <= @latest.change <= @next
+  claim @confirmed.change < @next and @confirmed.move < @next
+  claim every move in @moves { first_revision <= move <= @latest.move }
+
+pub spec fn Ledger.is_for(self, geometry: Geometry) -> Bool {
+  @first_spare == geometry.blocks and @moves.size == geometry.spares
+}
+
+// Whether the receipt's image has the table as it is now.
+pub spec fn Ledger.has_every_change(self, receipt: Receipt) -> Bool {
+  receipt.saved.change >= @latest.change
+}
+
+// Whether the receipt's image has the block that's stored at this place there.
+pub spec fn Ledger.has_move_to(self, receipt: Receipt, place: PhysicalBlock) -> Bool {
+  receipt.saved.move >= @move_to(place)
+}
 
 // Nothing is confirmed yet, not even the blocks that are at home.
 pub fn Ledger.first_boot(geometry: Geometry) -> Ledger {

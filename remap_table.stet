@@ -74,9 +74,25 @@ pub type Spare = free | reserved(LogicalBlock) | used(LogicalBlock) | retired
 
 // Whether a table could have these spares: each block that they name is in the array, and is in at
 // most one of them, with at most one more reserved for it.
+pub spec fn is_valid(spares: [Spare], blocks: u32) -> Bool {
+  every i, spare in spares {
+    if spare is :reserved(block) | :used(block) {
+      u32(block) < blocks and every j in 0..i { spares[j] != spare }
+    }
+  }
+}
+
 pub fn keeps_rules(spares: [Spare], blocks: u32) -> Bool {
+  require spares.size < 1 << 32
+  claim result == is_valid(spares, blocks)
+
   var seen = Set<Spare>()
-  for spare in spares {
+  for at, spare in spares {
+    invariant is_valid(spares[..at], blocks) and seen.size <= at
+    invariant every other: Spare {
+      seen.has(other) == (other is :reserved(_) | :used(_) and spares[..at].has(other))
+    }
+
     if spare is :reserved(block) | :used(block) {
       if u32(block) >= blocks or seen.has(spare) { return false }
       seen.add(spare)
@@ -173,9 +189,27 @@ pub fn RemapTable.without(listed: [PhysicalBlock], geometry: Geometry, id: u32) 
 
 // Rebuilds the table that had these spares.
 pub fn RemapTable.restore(take spares: List<Spare>, blocks: u32, id: u32) -> RemapTable {
+  proved require is_valid(spares, blocks), blocks + spares.size <= 1 << 32
+  claim result.spares == old spares and result.id == id and result.locations.size == blocks
+
   var locations = List.filled_by(blocks, block => PhysicalBlock(u32(block)))
   var remapping = List.filled(blocks, false)
   for position, spare in spares {
+    invariant every block, location in locations {
+      Int(location) == block
+        or (blocks <= Int(location) < blocks + position
+          and spares[Int(location) - blocks] is :used(user)
+          and Int(user) == block)
+    }
+
+    invariant every i in 0..position {
+      if spares[i] is :used(user) { Int(locations[Int(user)]) == blocks + i }
+    }
+
+    invariant every block, is_set in remapping {
+      is_set == spares[..position].has(:reserved(LogicalBlock(u32(block))))
+    }
+
     match spare {
       :used(block) => locations[Int(block)] = PhysicalBlock(u32(blocks + position))
       :reserved(block) => remapping[Int(block)] = true
@@ -199,6 +233,10 @@ pub fn RemapTable.reopen_remaps(self) -> List<Remap> {
 
   remaps.sort_by(remap => remap.failed)
   take remaps
+}
+
+pub spec fn RemapTable.is_for(self, geometry: Geometry) -> Bool {
+  @locations.size == geometry.blocks and @spares.size == geometry.spares
 }
 
 // Returns none if the array has no such block.

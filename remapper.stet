@@ -93,7 +93,8 @@ pub unique type Controller {
   // Only a lasting controller has one.
   ledger: Ledger?,
 }
-  claim @table.id == @number
+  claim @table.id == @number and @table.is_for(@geometry)
+  claim if @ledger is some(kept) { kept.is_for(@geometry) }
   claim every block: LogicalBlock {
     (@lookup(block) is not none) == (u32(block) < @geometry.blocks)
   }
@@ -108,6 +109,41 @@ pub unique type Controller {
   claim every tag in @queue.skipped() {
     @queue.transfer(tag) is some(transfer) and holds(@table, @ledger, transfer.command.block)
   }
+  // No command runs, and so no write completes, in a place that a power cut could undo.
+  claim every tag: Tag {
+    if @stage(tag) == :in_flight and @transfer(tag) is some(transfer) {
+      not @awaits_image(transfer.command.block)
+    }
+  }
+  // A move starts a wait for an image, and a change makes a save due. Only confirm ends either.
+  claim every method except [confirm] {
+    every block: LogicalBlock {
+      @awaits_image(block)
+        == ((old self).awaits_image(block)
+          or (@is_lasting() and @lookup(block) != (old self).lookup(block)))
+    }
+  }
+  claim every method except [confirm] {
+    @is_save_due()
+      == ((old self).is_save_due() or (@is_lasting() and @spares() != (old self).spares()))
+  }
+  // An image has a block's latest move until the block moves again, and every change until the
+  // next.
+  claim every method {
+    every receipt: Receipt {
+      if (old self).has_issued(receipt) {
+        @has_issued(receipt)
+          and @has_every_change(receipt)
+            == ((old self).has_every_change(receipt) and @spares() == (old self).spares())
+          and every block: LogicalBlock {
+            @has_latest_move(receipt, block)
+              == ((old self).has_latest_move(receipt, block)
+                and @lookup(block) == (old self).lookup(block))
+          }
+      }
+    }
+  }
+  claim every method { @is_lasting() == (old self).is_lasting() }
   // A transfer that has started stays as it is until it completes.
   claim every method except [complete] {
     every tag: Tag {
@@ -215,7 +251,7 @@ pub fn Controller.new(geometry: Geometry, queue_depth: u32, number: u32) -> Cont
   claim result.geometry == geometry and result.number == number
   claim result.free_spares() == geometry.spares and result.queue_depth() == queue_depth
   claim every tag: Tag { result.stage(tag) == :idle }
-  claim result.redirected() == [] and result.paid() == 0
+  claim result.redirected() == [] and result.paid() == 0 and not result.is_lasting()
 
   Controller {
     geometry,
@@ -581,6 +617,22 @@ pub fn Controller.is_save_due(self) -> Bool { @ledger is some(kept) and kept.is_
 pub fn Controller.save(edit self, edit buffer: [u8]) -> Receipt fails SaveError {
   claim never allocates
   claim never frees
+  claim never panics except [ledger.out_of_revisions]
+  claim succeeds == (@is_lasting() and buffer.size >= image_size(@geometry))
+  claim if fails { identical(self, old self) and buffer == old buffer }
+  claim if fails :not_lasting { not @is_lasting() }
+  claim if fails :buffer_too_short(needed) {
+    buffer.size < needed and needed == image_size(@geometry)
+  }
+
+  claim if succeeds { @has_issued(result) and @has_every_change(result) }
+  claim if succeeds {
+    every block: LogicalBlock {
+      @has_latest_move(result, block) == (@lookup(block) is not none)
+    }
+  }
+
+  claim identical(@queue, old @queue)
 
   edit kept = @ledger else fail :not_lasting
   if buffer.size < image_size(@geometry) { fail :buffer_too_short(image_size(@geometry)) }
@@ -595,6 +647,15 @@ pub fn Controller.confirm(edit self, receipt: Receipt) {
   claim never allocates
   claim never frees
   claim never panics
+  claim every block: LogicalBlock {
+    @awaits_image(block)
+      == ((old self).awaits_image(block)
+        and not (@has_issued(receipt) and @has_latest_move(receipt, block)))
+  }
+
+  claim @is_save_due()
+    == ((old self).is_save_due() and not (@has_issued(receipt) and @has_every_change(receipt)))
+  claim @paid() <= (old self).paid() + 2 * @queue_depth()
 
   // A rewind has dispatch look at every held command again, so it's only for a confirmed move.
   if edit @ledger is some(kept) and kept.confirm(receipt) { @queue.rewind() }
@@ -621,6 +682,26 @@ pub spec fn Controller.is_held(self, tag: Tag) -> Bool {
 // Whether no confirmed image has the block where it is now, on a lasting controller.
 pub spec fn Controller.awaits_image(self, block: LogicalBlock) -> Bool {
   @ledger is some(kept) and @lookup(block) is some(place) and kept.is_unconfirmed(place)
+}
+
+pub spec fn Controller.is_lasting(self) -> Bool { @ledger is not none }
+
+// What each spare is used for, which settles the whole table.
+spec fn Controller.spares(self) -> [remap_table.Spare] { @table.spares }
+
+// Whether a receipt is one that this controller could have given, since it last started.
+pub spec fn Controller.has_issued(self, receipt: Receipt) -> Bool {
+  receipt.number == @number and @ledger is some(kept) and kept.has_issued(receipt)
+}
+
+// Whether the table hasn't changed since the receipt's image was saved.
+pub spec fn Controller.has_every_change(self, receipt: Receipt) -> Bool {
+  @ledger is some(kept) and kept.has_every_change(receipt)
+}
+
+// Whether a block hasn't moved since the receipt's image was saved.
+pub spec fn Controller.has_latest_move(self, receipt: Receipt, block: LogicalBlock) -> Bool {
+  @ledger is some(kept) and @lookup(block) is some(place) and kept.has_move_to(receipt, place)
 }
 
 // Whether no command is in flight on a block.
