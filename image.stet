@@ -61,10 +61,23 @@ fn entry_at(position: u32) -> Size { header_size + entry_size * Int(position) }
 
 pub fn size(geometry: Geometry) -> Size { entry_at(geometry.spares) }
 
+// Whether the bytes start with an intact image of these contents.
+pub spec fn describes(bytes: [u8], geometry: Geometry, version: Version, spares: [Spare]) -> Bool {
+  is_intact(bytes)
+    and is_for(bytes, geometry)
+    and version_of(bytes) == version
+    and spares.size == geometry.spares
+    and every position in 0..geometry.spares { entry(bytes, position) == spares[position] }
+}
+
 pub fn write(edit buffer: [u8], geometry: Geometry, version: Version, spares: [Spare]) {
   require spares.size == geometry.spares, buffer.size >= size(geometry)
+  claim describes(buffer, geometry, version, spares)
+  claim every at in size(geometry)..buffer.size { buffer[at] == (old buffer)[at] }
 
   for position in 0..geometry.spares {
+    invariant every done in 0..position { entry(buffer, done) == spares[done] }
+
     (state, block) = encode(spares[position])
     buffer.store_le32(entry_at(position), state)
     buffer.store_le32(entry_at(position) + 4, block)
@@ -80,17 +93,68 @@ pub fn write(edit buffer: [u8], geometry: Geometry, version: Version, spares: [S
   buffer.store_le32(header_crc_at, crc.crc32(0, buffer[..header_crc_at]))
 }
 
+spec fn is_read_from(contents: Contents, bytes: [u8], geometry: Geometry) -> Bool {
+  describes(bytes, geometry, contents.version, contents.spares)
+    and remap_table.is_valid(contents.spares, geometry.blocks)
+}
+
+// Why an image is unsound, or none if it's sound.
+pub spec fn refusal(bytes: [u8], geometry: Geometry) -> Unsound? {
+  if not is_intact(bytes) {
+    return if bytes.size > 0 and every byte in bytes { byte == 0xff } { :blank } else { :damaged }
+  }
+
+  if not is_for(bytes, geometry) { return :other_geometry }
+  is_sound = every position in 0..geometry.spares {
+    entry(bytes, position) is some(spare)
+      and if spare is :reserved(block) | :used(block) {
+        u32(block) < geometry.blocks and every other in 0..position { entry(bytes, other) != spare }
+      }
+  }
+
+  if is_sound { none } else { :damaged }
+}
+
+// Whether the image that's taken is sound, no sound one is newer, and none before it is as new. The
+// order is only given for boot numbers that haven't gone halfway around.
+pub spec fn is_newest(images: [[u8]], geometry: Geometry, taken: Int) -> Bool {
+  if not (0 <= taken < images.size) or refusal(images[taken], geometry) is not none { return false }
+  has_gone_around = any bytes in images {
+    refusal(bytes, geometry) is none and version_of(bytes).boot >= 1 << 63
+  }
+
+  best = version_of(images[taken])
+  has_gone_around or every position, bytes in images {
+    if refusal(bytes, geometry) is none {
+      other = version_of(bytes)
+      other.boot < best.boot
+        or (other.boot == best.boot and other.revision < best.revision)
+        or (other == best and position >= taken)
+    }
+  }
+}
+
 // Returns the sound image with the newest table, or the first of equals, and its position.
 pub fn read_newest(images: [[u8]], geometry: Geometry) -> (Size, Contents) fails NoSoundImage {
+  claim fails == every bytes in images { refusal(bytes, geometry) is not none }
+  claim if fails NoSoundImage { reasons: given } {
+    given.size == images.size
+      and every position, bytes in images { refusal(bytes, geometry) == given[position] }
+  }
+
   claim if succeeds {
-    result.1.spares.size == geometry.spares
-      and remap_table.is_valid(result.1.spares, geometry.blocks)
+    is_newest(images, geometry, result.0) and is_read_from(result.1, images[result.0], geometry)
   }
 
   var newest: (Size, Contents)? = none, reasons = List<Unsound>()
   for position, bytes in images {
-    invariant if newest is some((_, best)) {
-      best.spares.size == geometry.spares and remap_table.is_valid(best.spares, geometry.blocks)
+    invariant if newest is some((at, best)) {
+      is_newest(images[..position], geometry, at) and is_read_from(best, images[at], geometry)
+    }
+
+    invariant if newest is none {
+      reasons.size == position
+        and every at in 0..position { refusal(images[at], geometry) == reasons[at] }
     }
 
     contents = read(bytes, geometry) catch reason {
@@ -106,9 +170,9 @@ pub fn read_newest(images: [[u8]], geometry: Geometry) -> (Size, Contents) fails
 }
 
 fn read(bytes: [u8], geometry: Geometry) -> Contents fails Unsound {
-  claim if succeeds {
-    result.spares.size == geometry.spares and remap_table.is_valid(result.spares, geometry.blocks)
-  }
+  claim succeeds == (refusal(bytes, geometry) is none)
+  claim if fails reason { refusal(bytes, geometry) == reason }
+  claim if succeeds { is_read_from(result, bytes, geometry) }
 
   if not is_intact(bytes) {
     fail if not bytes.is_empty() and bytes.all(byte => byte == 0xff) { :blank } else { :damaged }
@@ -116,7 +180,13 @@ fn read(bytes: [u8], geometry: Geometry) -> Contents fails Unsound {
 
   if not is_for(bytes, geometry) { fail :other_geometry }
   var spares = List<Spare>()
-  for position in 0..geometry.spares { spares.push(entry(bytes, position) else fail :damaged) }
+  for position in 0..geometry.spares {
+    invariant spares.size == position
+    invariant every done in 0..position { entry(bytes, done) == spares[done] }
+
+    spares.push(entry(bytes, position) else fail :damaged)
+  }
+
   if not remap_table.keeps_rules(spares, geometry.blocks) { fail :damaged }
   Contents { version: version_of(bytes), spares }
 }

@@ -59,6 +59,20 @@ pub proof fn a_remap_belongs_to_one_number(first: Controller, second: Controller
   claim if first.has_begun(remap) and second.has_begun(remap) { first.number == second.number }
 }
 
+// A save leaves is_saved_in true of its buffer. So its image is sound, whatever the table.
+pub proof fn a_saved_table_can_be_loaded(saved: Controller, bytes: [u8], depth: u32, number: u32) {
+  require saved.is_saved_in(bytes)
+  claim Controller.load(saved.geometry, depth, number, [bytes]) succeeds
+}
+
+// A load leaves is_saved_in true of the image that it took. So it gives back just what was saved.
+pub proof fn an_image_has_one_table(saved: Controller, loaded: Controller, bytes: [u8]) {
+  require saved.is_saved_in(bytes), loaded.is_saved_in(bytes)
+  claim loaded.geometry == saved.geometry
+  claim every block: LogicalBlock { loaded.lookup(block) == saved.lookup(block) }
+  claim every block: PhysicalBlock { loaded.state(block) == saved.state(block) }
+}
+
 // Whatever the errors are called, a caller that ignores late reports doesn't ignore a bad spare.
 pub fn a_bad_spare_is_not_taken_for_a_late_report(
   edit first: Controller,

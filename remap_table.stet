@@ -136,6 +136,10 @@ pub type RemapTable {
       every j in 0..i { @spares[j] != spare }
     }
   }
+  // So the spares alone say which blocks are being remapped, and an image needs nothing else.
+  claim every block: LogicalBlock {
+    if @is_remapping(block) { @spares.has(:reserved(block)) }
+  }
   // A table never disowns a remap that it began.
   claim every method { @id == old @id }
   // Retirement is for good.
@@ -223,8 +227,30 @@ pub fn RemapTable.restore(take spares: List<Spare>, blocks: u32, id: u32) -> Rem
 // Makes a Remap for each reserved spare, lowest failed block first. Call it just once, on a table
 // that's been restored, or a remap could be ended twice.
 pub fn RemapTable.reopen_remaps(self) -> List<Remap> {
+  claim every remap in result { @has_begun(remap) }
+  claim every i in 1..result.size { result[i - 1].failed < result[i].failed }
+  claim every block: PhysicalBlock {
+    if @state(block) is some(:failing(_)) {
+      any remap in result { remap.failed == block }
+    }
+  }
+
   var remaps = List<Remap>()
   for position, spare in @spares {
+    invariant every remap in remaps {
+      @has_begun(remap) and Int(remap.spare) < @locations.size + position
+    }
+
+    invariant every i, remap in remaps {
+      every j in 0..i { remaps[j].failed != remap.failed }
+    }
+
+    invariant every i in 0..position {
+      if @spares[i] is :reserved(block) {
+        any remap in remaps { remap.block == block }
+      }
+    }
+
     if spare is :reserved(block) {
       reserved = PhysicalBlock(u32(@locations.size + position))
       remaps.push(Remap { block, failed: @locations[Int(block)], spare: reserved, table_id: @id })

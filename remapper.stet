@@ -291,6 +291,46 @@ pub unique type Loaded {
 // Pass every image that's stored.
 pub fn Controller.load(geometry: Geometry, queue_depth: u32, number: u32, images: [[u8]]) -> Loaded
     fails NoSoundImage uses nothing {
+  claim never panics
+  claim terminates
+  claim fails == every bytes in images { image.refusal(bytes, geometry) is not none }
+  claim if fails NoSoundImage { reasons } {
+    reasons.size == images.size
+      and every position, bytes in images { image.refusal(bytes, geometry) == reasons[position] }
+  }
+
+  claim if succeeds {
+    image.is_newest(images, geometry, result.taken)
+      and result.controller.is_saved_in(images[result.taken])
+  }
+
+  claim if succeeds {
+    made = result.controller
+    made.geometry == geometry
+      and made.number == number
+      and made.queue_depth() == queue_depth
+      and made.order() == []
+      and not made.is_save_due()
+      and every block: LogicalBlock { not made.awaits_image(block) }
+  }
+
+  // Each open remap is handed back once.
+  claim if succeeds {
+    every remap in result.remaps { result.controller.has_begun(remap) }
+  }
+
+  claim if succeeds {
+    every i in 1..result.remaps.size { result.remaps[i - 1].failed < result.remaps[i].failed }
+  }
+
+  claim if succeeds {
+    every block: PhysicalBlock {
+      if result.controller.state(block) is some(:failing(_)) {
+        any remap in result.remaps { remap.failed == block }
+      }
+    }
+  }
+
   (taken, contents) = image.read_newest(images, geometry)
   restored = RemapTable.restore(contents.spares, geometry.blocks, number)
   remaps = restored.reopen_remaps()
@@ -625,7 +665,11 @@ pub fn Controller.save(edit self, edit buffer: [u8]) -> Receipt fails SaveError 
     buffer.size < needed and needed == image_size(@geometry)
   }
 
-  claim if succeeds { @has_issued(result) and @has_every_change(result) }
+  claim if succeeds {
+    @is_saved_in(buffer) and @has_issued(result) and @has_every_change(result)
+  }
+
+  claim every at in image_size(@geometry)..buffer.size { buffer[at] == (old buffer)[at] }
   claim if succeeds {
     every block: LogicalBlock {
       @has_latest_move(result, block) == (@lookup(block) is not none)
@@ -688,6 +732,11 @@ pub spec fn Controller.is_lasting(self) -> Bool { @ledger is not none }
 
 // What each spare is used for, which settles the whole table.
 spec fn Controller.spares(self) -> [remap_table.Spare] { @table.spares }
+
+// Whether the bytes start with an image of the table as it is now.
+pub spec fn Controller.is_saved_in(self, bytes: [u8]) -> Bool {
+  @ledger is some(kept) and image.describes(bytes, @geometry, kept.version(), @spares())
+}
 
 // Whether a receipt is one that this controller could have given, since it last started.
 pub spec fn Controller.has_issued(self, receipt: Receipt) -> Bool {
