@@ -164,9 +164,30 @@ pub fn RemapTable.new(geometry: Geometry, id: u32) -> RemapTable {
   }
 }
 
+// Whether each spare that's in use has only retired spares and lower blocks below it.
+pub spec fn RemapTable.is_filled_in_order(self) -> Bool {
+  every i, spare in @spares {
+    if spare is :used(block) {
+      every j in 0..i {
+        @spares[j] is :retired or (@spares[j] is :used(other) and other < block)
+      }
+    }
+  }
+}
+
 // Retires each listed block. Those that aren't spares get the good spares, both lowest first.
 pub fn RemapTable.without(listed: [PhysicalBlock], geometry: Geometry, id: u32) -> RemapTable
     fails FirstBootError {
+  claim if succeeds { result.id == id and result.is_for(geometry) }
+  claim if succeeds {
+    every block: PhysicalBlock {
+      (result.state(block) == :retired) == listed.has(block)
+        and result.state(block) is not some(:failing(_))
+    }
+  }
+
+  claim if succeeds { result.is_filled_in_order() }
+
   var bad = copy listed
   bad.sort()
   bad.dedup()
@@ -179,11 +200,32 @@ pub fn RemapTable.without(listed: [PhysicalBlock], geometry: Geometry, id: u32) 
 
   var remaps = RemapTable.new(geometry, id)
   homes = bad.partition_point(block => u32(block) < geometry.blocks)
-  for spare in bad[homes..] {
+  for at, spare in bad[homes..] {
+    invariant remaps.id == id
+      and remaps.is_for(geometry)
+      and remaps.free_spares() == geometry.spares - at
+    invariant every block: PhysicalBlock {
+      (remaps.state(block) == :retired) == bad[homes..homes + at].has(block)
+    }
+
+    invariant every each in remaps.spares { each is :free | :retired }
+
     remaps.retire_spare(spare) catch _ { panic("each spare is listed once") }
   }
 
-  for home in bad[..homes] {
+  for at, home in bad[..homes] {
+    invariant remaps.id == id and remaps.is_for(geometry) and remaps.free_spares() >= homes - at
+    invariant every block: PhysicalBlock {
+      (remaps.state(block) == :retired) == (bad[homes..].has(block) or bad[..at].has(block))
+    }
+
+    invariant every each in remaps.spares { each is not :reserved(_) }
+    invariant every each in remaps.spares {
+      if each is :used(user) { bad[..at].has(PhysicalBlock(u32(user))) }
+    }
+
+    invariant remaps.is_filled_in_order()
+
     remap = remaps.begin(home) catch _ { panic("each block is listed once, and has a spare") }
     remaps.commit(take remap)
   }

@@ -270,6 +270,34 @@ pub fn Controller.first_boot(
   number: u32,
   bad_blocks: [PhysicalBlock],
 ) -> Controller fails FirstBootError uses nothing {
+  spec end = Int(geometry.blocks) + geometry.spares
+  spec count = bad_blocks.sorted().deduped().size
+  claim never panics
+  claim (fails :no_such_block(_)) == any block in bad_blocks { Int(block) >= end }
+  claim if fails :no_such_block(named) {
+    bad_blocks.has(named)
+      and Int(named) >= end
+      and every block in bad_blocks { Int(block) < end or named <= block }
+  }
+
+  claim if fails :too_few_spares(missing) { missing > 0 and missing == count - geometry.spares }
+  claim if succeeds {
+    every block: PhysicalBlock {
+      (result.state(block) == :retired) == bad_blocks.has(block)
+        and result.state(block) is not some(:failing(_))
+    }
+  }
+
+  claim if succeeds { result.table.is_filled_in_order() }
+  claim if succeeds {
+    result.geometry == geometry
+      and result.number == number
+      and result.queue_depth() == queue_depth
+      and result.order() == []
+      and result.is_save_due()
+      and every block in 0..geometry.blocks { result.awaits_image(LogicalBlock(block)) }
+  }
+
   Controller {
     geometry,
     number,
