@@ -1,5 +1,5 @@
 # remapper
-A bad-block remap table and command queue for a flash controller. When a block fails, it reserves a spare, lets the commands in flight finish where they started, and redirects the queued ones to the spare. It holds only addresses, so your code talks to the flash and copies the data.
+A bad-block remap table and command queue for a flash controller. When a block fails, it reserves a spare, lets the commands in flight finish where they started, and redirects the queued ones to the spare. It holds only addresses, so your code talks to the flash and copies the data. The first example keeps its table only in memory. Firmware needs [one that lasts](#keeping-the-table-through-a-power-cut).
 
 Add it to a project with `stet add DIR flash/remapper`, where DIR is this folder. It needs no grant.
 
@@ -34,18 +34,18 @@ demo/main.stet has a remap that waits for a write in flight. Build it with `stet
 ## Calls
 The host sees logical blocks `0..blocks`, and the spares are the physical blocks after those. The host gives each command a tag in `0..queue_depth`, which is free again once the command completes.
 
-Give each controller its own 32-bit number, by which it knows its own remaps. A remap from a controller with a different number panics. Controllers with the same number can't be told apart.
+Give each controller its own 32-bit number, by which it knows its own remaps and receipts. One from a controller with a different number panics. Controllers with the same number can't be told apart.
 
 | Call | What it does |
 |-|-|
 | `lookup(logical)` | Returns the physical block, or none if there's no such block. |
 | `submit(tag, command)` | Queues a read or a write of some pages within one block. |
-| `dispatch()` | Starts the oldest command whose block isn't being remapped, and returns it with its address. |
+| `dispatch()` | Starts the oldest command whose block isn't held, and returns it with its address. |
 | `complete(tag)` | Ends a command that's in flight. |
 | `begin_remap(physical)` | Reserves a spare, holds the block's commands, and returns a `Remap`. You can erase `remap.spare` while you wait. |
 | `is_drained(remap)` | Says whether the block has nothing in flight. |
 | `start_copy(remap)` | Returns a `GoAhead` with the addresses to copy `from()` and `to()`, or hands the remap back if the block hasn't drained. Its commands stay held. |
-| `commit(go_ahead)` | Retires the block and redirects its commands. |
+| `commit(go_ahead)` | Retires the block and redirects its commands. On a lasting controller they stay held until the move is confirmed. |
 | `cancel(remap)` | Keeps the block in service, and frees the spare. After the go-ahead, pass `go_ahead.into_remap()`. |
 | `redirected()` | Returns the tags that the latest commit redirected. |
 | `waiting_remaps()` | Lists each failed block that's waiting, with each tag that it waits for. |
@@ -68,7 +68,87 @@ Report every bad block by `begin_remap`, even a spare. A refusal changes nothing
 | `no_spare` | In service, with no free spare to replace it | It stays in service, so decide what to do with its writes. |
 | `no_such_block` | Not in the array | Check the address. |
 
-## An image's layout
+## Keeping the table through a power cut
+A lasting controller comes from a first boot or a load. You store images of its table outside the array, and tell it when each one is safe. Until then, a block that has moved stays held, so no write can complete in a place that a restart would forget.
+
+```stet
+import flash/remapper { Command, Controller, Geometry, Remap }
+
+const geometry = Geometry { blocks: 100, spares: 4, pages_per_block: 64 }
+
+// Stands in for two slots outside the array. The spare one never has the newest confirmed image.
+type Storage { slots: List<List<u8>>, spare_slot: Size = 0 }
+
+fn Storage.save_if_due(edit self, edit controller: Controller) {
+  if not controller.is_save_due() { return }
+  receipt = controller.save(edit @slots[@spare_slot])
+  // Real firmware writes the buffer to its slot here, and confirms only once that has succeeded.
+  controller.confirm(receipt)
+  @spare_slot = 1 - @spare_slot
+}
+
+fn Storage.boot(edit self) -> Controller {
+  images = [@slots[0][..], @slots[1][..]]
+  var loaded = Controller.load(geometry, queue_depth: 8, number: 0, images) catch e {
+    // Only a new array gets a fresh table. On any other, it would bring back stale data.
+    if e.reasons.any(reason => reason != :blank) { fail e }
+    return Controller.first_boot(geometry, queue_depth: 8, number: 0, bad_blocks: [7])
+  }
+
+  @spare_slot = 1 - loaded.taken
+  var controller = take loaded.controller
+  for remap in take loaded.remaps { finish(edit controller, take remap) }
+  controller
+}
+
+fn finish(edit controller: Controller, take remap: Remap) {
+  :go_ahead(go_ahead) = controller.start_copy(take remap) else panic("nothing is in flight here")
+  // Erase go_ahead.to() and copy to it here. A copy from before a restart doesn't count.
+  controller.commit(take go_ahead)
+}
+
+fn main() {
+  erased = List.filled(remapper.image_size(geometry), u8(0xff))
+  var storage = Storage { slots: [erased, erased] }
+  var controller = storage.boot()
+  storage.save_if_due(edit controller)
+
+  controller.submit(0, Command { operation: :write, block: 2, first_page: 0, page_count: 16 })
+  remap = controller.begin_remap(2)
+  finish(edit controller, take remap)
+  Console.print("held: {controller.dispatch() is none}")  // held: true
+  storage.save_if_due(edit controller)
+  if controller.dispatch() is some(transfer) {
+    Console.print("writing block {transfer.address}")  // writing block 101
+    controller.complete(transfer.tag)
+  }
+
+  // The power is cut.
+  controller = storage.boot()
+  storage.save_if_due(edit controller)
+  if controller.lookup(2) is some(place) {
+    Console.print("block 2 is at {place}")  // block 2 is at 101
+  }
+}
+```
+
+| Call | What it does |
+|-|-|
+| `Controller.first_boot(geometry, queue_depth, number, bad_blocks)` | Retires the listed blocks, and gives those that aren't spares the lowest good spares, with no copy. It's refused as `no_such_block(lowest)`, or else `too_few_spares(missing)`. No command starts until an image is confirmed. |
+| `Controller.load(geometry, queue_depth, number, images)` | Returns the `controller`, the position of the image that was `taken`, and the `remaps` that were open, which you have to end. With no sound image it fails with each one's reason: `blank`, `other_geometry` or `damaged`. |
+| `image_size(geometry)` | Returns the size of an image. |
+| `is_save_due()` | Says whether the table has changed since the newest confirmed image was saved, or there's none yet. |
+| `save(edit buffer)` | Writes an image at any time, and returns a `Receipt`. It's refused as `buffer_too_short(needed)`, or as `not_lasting` on a controller from `Controller.new`. Commands aren't saved. |
+| `confirm(receipt)` | Releases the blocks whose latest moves are in the image, unless they have open remaps. Receipts may be dropped, or handed in out of order. One from before a restart does nothing. |
+
+### Limits
+- **Losing the newest confirmed image can lose writes.** The load then takes an older one with no error, since that looks just like a power cut during a save. A block that has moved since goes back to its retired place. So never write over the newest confirmed image, and store each image twice if a slot may decay.
+- **Some damage can go unnoticed.** An image that's cut short or has one bit flipped is always caught. Other damage, such as a torn write, passes its CRC-32 about once in 4 billion times, and is then caught only if the table breaks the rules below. Anyone who can write to a slot can forge an image.
+- **An image doesn't name its array.** One from another array of the same geometry loads, and so does one from before a first boot. Erase every slot before a first boot.
+- **A load knows only the images that it's given,** so pass every slot. If one can't be read now but might be later, erase it before you dispatch. It may have a move that this boot knows nothing of.
+- A power cut while the very first image is stored leaves one slot damaged and the rest blank. No command has run, so a first boot is safe, but a load can't tell that from an array whose only image was lost.
+
+### An image's layout
 An image takes 40 bytes, plus 8 a spare. Numbers are unsigned and little-endian, and the CRC-32 is zlib's.
 
 | Offset | Bytes | What's there |
@@ -83,14 +163,18 @@ An image takes 40 bytes, plus 8 a spare. Numbers are unsigned and little-endian,
 
 The state is 0 for a free spare, 1 if it's reserved for the block, 2 if it holds the block, and 3 if it's retired. The block is 0 in states 0 and 3. In the others it has to be in the array, and no two such entries may be alike. A block that no spare holds is at home.
 
+The newer of two tables has the later boot, or in the same boot the higher revision. A first boot is number 0, and a load's is one more than its image's. Boot numbers wrap around, so the later is the one that's less than 2⁶³ ahead.
+
 ## Speed
-The table takes 5 bytes a block. A command takes constant time, amortized, however many are held ahead of it. `is_drained`, `start_copy`, `commit`, `cancel` and `waiting_remaps` each take time in proportion to the queue's depth, and `free_spares` to the number of spares, as `begin_remap` does at worst. These times are from bench/main.stet, on a million blocks with the queue full.
+The table takes 5 bytes a block, and 8 a spare, or 16 if it's lasting. A command takes constant time, amortized, however many are held ahead of it. `is_drained`, `start_copy`, `commit`, `cancel` and `waiting_remaps` each take time in proportion to the queue's depth, as `confirm` does if it confirms a move. `free_spares` and `save` take time in proportion to the number of spares, as `begin_remap` does at worst. These times are from bench/main.stet, on a million blocks with the queue full.
 
 | Queue depth | Submit, dispatch and complete | Begin, start the copy and commit |
 |-:|-:|-:|
 | 32 | 5 ns | 50 ns |
 | 1,024 | 5 ns | 205 ns |
 | 65,536 | 7 ns | 9 µs |
+
+A lasting controller's commands take about as long, and up to a third longer while some move is unconfirmed. On a machine about half as fast as that one, saving and confirming 20,000 spares takes 21 µs.
 
 ## What's proved
 - No command, queued or in flight, ever addresses a retired block.
@@ -101,18 +185,26 @@ The table takes 5 bytes a block. A command takes constant time, amortized, howev
 - Every valid command is accepted, and none is lost or started twice. Dispatch starts the oldest one that isn't held, so each block's commands start in the order they came. A remap changes neither the commands nor their order.
 - No controller takes a remap for its own if a differently numbered controller began it.
 - `redirected()` has exactly the commands that the latest commit moved, until the next commit. `waiting_remaps()` has exactly those in flight on a failing block. Both list each tag once, lowest first.
+- On a lasting controller, no command runs on a block from its move, or from a first boot, until a receipt that was given after that is confirmed. That receipt ends the wait, and nothing else does. A block with an open remap stays held either way. A controller from `Controller.new` waits for no image.
+- A save is due from a first boot or a change to the table until a receipt that was given after that is confirmed, and at no other time.
+- A save is refused only for a short buffer or a controller that isn't lasting. It changes no block or command, and no byte past the image, which takes at most 64 bytes plus 8 a spare.
+- An image that was saved can be loaded, and gives every block the state and lookup that it had. Each open remap is handed back once, lowest failed block first. The loaded controller has no save due, and waits for no image.
+- A load never panics and always returns, whatever the bytes, and the rules above hold of its controller too. It takes the first of the sound images with the highest boot and revision, while boot numbers are under 2⁶³. It's refused only if none is sound, and gives each one's reason.
+- A first boot never panics. It retires exactly the listed blocks, and the lowest gets the lowest good spare.
 - A refused call changes nothing, and its error is a true reason for the refusal.
 - `begin_remap` gives a retired block, a reserved spare and a free spare each its own error, however many spares are free. A reserved spare's error names the block that it's reserved to replace.
 - Redirecting the queue in one pass gives the same result as redirecting its commands one at a time.
-- `lookup`, `submit`, `dispatch`, `complete`, `begin_remap`, `is_drained`, `start_copy`, `commit`, `cancel` and `retire_spare` never allocate or free. They never panic either, unless they're given another controller's `Remap` or `GoAhead`.
+- `lookup`, `submit`, `dispatch`, `complete`, `begin_remap`, `is_drained`, `start_copy`, `commit`, `cancel`, `retire_spare`, `save` and `confirm` never allocate or free. They never panic either, unless they're given another controller's `Remap`, `GoAhead` or `Receipt`, or 2⁶⁴ different tables are saved in one boot.
 - `dispatch`, `is_drained`, `start_copy` and `commit` always return.
-- Keeping the queue in order takes at most 2 steps for a `submit` and 1 for a `dispatch`, amortized, however many commands are held. A `commit` or a `cancel` pays at most 2 for each place in the queue, which includes dispatch's second look at held commands.
+- Keeping the queue in order takes at most 2 steps for a `submit` and 1 for a `dispatch`, amortized, however many commands are held. A `commit`, a `cancel` or a `confirm` pays at most 2 for each place in the queue, which includes dispatch's second look at held commands.
 
 A step adds, removes, skips or moves one queued command. line.stet counts them by hand, so that proof doesn't see any other work. The limit is on the total, so a single `submit` or `dispatch` may still pass over the whole queue.
 
 ## What's only tested or checked
 - The proofs are about addresses. That the host reads the right data depends on your copy. It's tested on simulated flash, with failures at every position in the queue (tests/failures.tests).
-- The compiler refuses code that drops, copies or changes a `Remap` or a `GoAhead`, ends one twice, forges a `GoAhead`, commits without one, or copies a `Controller` (test/misuse.sh).
-- Three mistakes are checked at run time, and panic (tests/panics.tests): a `Geometry` of more than 2³² blocks in all, the `Remap` or `GoAhead` of a controller with a different number, and the `GoAhead` of one with the same number while a command is in flight on the block here.
-- The errors' messages and the example above are only tested.
-- That nothing else slows a command down is tested behind 65,535 held ones, and in a full queue of half a million (tests/sizes.tests). The other times and the table's size are only measured.
+- That a power cut loses no completed write also depends on your storage, and on a later table getting a later boot and revision, which is only tested. It's tested with two slots, and a cut after every step (tests/power_cuts.tests), and against a model (tests/model.tests).
+- The image's layout is only tested, and so is that a cut, a torn write or a flipped bit makes it damaged (image.tests). The proofs take the checksums and the reading of an entry from the code.
+- The compiler refuses code that drops, copies or changes a `Remap` or a `GoAhead`, ends one twice, forges a `GoAhead` or a `Receipt`, commits without one, or copies a `Controller` (test/misuse.sh).
+- Three mistakes are checked at run time, and panic (tests/panics.tests): a `Geometry` of more than 2³² blocks in all, the `Remap`, `GoAhead` or `Receipt` of a controller with a different number, and the `GoAhead` of one with the same number while a command is in flight on the block here.
+- The errors' messages and the examples above are only tested.
+- That nothing else slows a command down is tested behind 65,535 held ones, and in a full queue of half a million (tests/sizes.tests). So is that a save doesn't visit the blocks, and that confirming no move slows nothing. The other times and the table's size are only measured.
