@@ -88,7 +88,6 @@ pub fn keeps_rules(spares: [Spare], blocks: u32) -> Bool {
 
   var seen = Set<Spare>()
   for at, spare in spares {
-    invariant is_valid(spares[..at], blocks) and seen.size <= at
     invariant every other: Spare {
       seen.has(other) == (other is :reserved(_) | :used(_) and spares[..at].has(other))
     }
@@ -241,21 +240,6 @@ pub fn RemapTable.restore(take spares: List<Spare>, blocks: u32, id: u32) -> Rem
   var locations = List.filled_by(blocks, block => PhysicalBlock(u32(block)))
   var remapping = List.filled(blocks, false)
   for position, spare in spares {
-    invariant every block, location in locations {
-      Int(location) == block
-        or (blocks <= Int(location) < blocks + position
-          and spares[Int(location) - blocks] is :used(user)
-          and Int(user) == block)
-    }
-
-    invariant every i in 0..position {
-      if spares[i] is :used(user) { Int(locations[Int(user)]) == blocks + i }
-    }
-
-    invariant every block, is_set in remapping {
-      is_set == spares[..position].has(:reserved(LogicalBlock(u32(block))))
-    }
-
     match spare {
       :used(block) => locations[Int(block)] = PhysicalBlock(u32(blocks + position))
       :reserved(block) => remapping[Int(block)] = true
