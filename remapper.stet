@@ -673,7 +673,7 @@ pub fn Controller.retire_spare(edit self, spare: PhysicalBlock) fails RetireErro
 
 // The number of bytes that save writes.
 pub fn image_size(geometry: Geometry) -> Size {
-  claim result <= 64 + 8 * geometry.spares
+  claim result == 40 + 8 * geometry.spares
 
   image.size(geometry)
 }
