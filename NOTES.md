@@ -2,7 +2,7 @@
 
 ## Open questions about the spec
 - **Is a slot blank if it starts with 0xFF, but has other bytes past where an image would end?** It's taken to be damaged, since a blank slot has no image to end, and a caller may answer "blank" with a first boot. The alternative is to look only at as many bytes as this geometry's image has.
-- **Should a receipt panic if it has the controller's number, but is from before a restart?** It's ignored, so it releases nothing. The ticket only has a different number panic.
+- **Should a receipt panic if it has the controller's number, but is from an earlier boot?** It's ignored, so it releases nothing. The ticket has only a different number panic. Two controllers of one number that started alike, by first boots or from one boot's images, can't be told apart.
 
 ## Rules that must always hold
 1. After a remap completes, no queued command addresses the retired block.

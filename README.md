@@ -139,7 +139,7 @@ fn main() {
 | `image_size(geometry)` | Returns the size of an image. |
 | `is_save_due()` | Says whether the table has changed since the newest confirmed image was saved, or there's none yet. |
 | `save(edit buffer)` | Writes an image at any time, and returns a `Receipt`. It's refused as `buffer_too_short(needed)`, or as `not_lasting` on a controller from `Controller.new`. Commands aren't saved. |
-| `confirm(receipt)` | Releases the blocks whose latest moves are in the image, unless they have open remaps. Receipts may be dropped, or handed in out of order. One from before a restart does nothing. |
+| `confirm(receipt)` | Releases the blocks whose latest moves are in the image, unless they have open remaps. Receipts may be dropped, or handed in out of order. One from an earlier boot does nothing, though two controllers of one number that started alike, by first boots or from one boot's images, can't be told apart. |
 
 ### Limits
 - **Losing the newest confirmed image can lose writes.** The load then takes an older one with no error, since that looks just like a power cut during a save. A block that has moved since goes back to its retired place. So never write over the newest confirmed image, and store each image twice if a slot may decay.

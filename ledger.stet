@@ -105,7 +105,7 @@ pub fn Ledger.note_save(edit self, number: u32) -> Receipt {
 // Each boot counts from the start, so no image can bring this nearer.
 fn out_of_revisions() -> never { panic("a controller has saved 2^64 different tables") }
 
-// False for a receipt from before a restart, whose revisions mean nothing here.
+// False for a receipt from another boot, whose revisions mean nothing here.
 pub fn Ledger.has_issued(self, receipt: Receipt) -> Bool {
   receipt.boot == @boot
     and receipt.saved.change <= @latest.change
