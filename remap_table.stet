@@ -174,18 +174,15 @@ pub spec fn RemapTable.is_filled_in_order(self) -> Bool {
   }
 }
 
-// Retires each listed block. Those that aren't spares get the good spares, both lowest first.
-pub fn RemapTable.without(listed: [PhysicalBlock], geometry: Geometry, id: u32) -> RemapTable
+// Returns a first boot's bad blocks, each once and lowest first, if the array can do without them.
+pub fn check_bad_blocks(listed: [PhysicalBlock], geometry: Geometry) -> List<PhysicalBlock>
     fails FirstBootError {
-  claim if succeeds { result.id == id and result.is_for(geometry) }
+  spec end = Int(geometry.blocks) + geometry.spares
+  claim (fails :no_such_block(_)) == any block in listed { Int(block) >= end }
+  claim if succeeds { can_do_without(result, geometry) }
   claim if succeeds {
-    every block: PhysicalBlock {
-      (result.state(block) == :retired) == listed.has(block)
-        and result.state(block) is not some(:failing(_))
-    }
+    every block: PhysicalBlock { result.has(block) == listed.has(block) }
   }
-
-  claim if succeeds { result.is_filled_in_order() }
 
   var bad = copy listed
   bad.sort()
@@ -196,6 +193,24 @@ pub fn RemapTable.without(listed: [PhysicalBlock], geometry: Geometry, id: u32) 
 
   // Each one costs a spare, whether it is one or needs one.
   if bad.size > geometry.spares { fail :too_few_spares(bad.size - geometry.spares) }
+  bad
+}
+
+pub spec fn can_do_without(bad: [PhysicalBlock], geometry: Geometry) -> Bool {
+  bad.size <= geometry.spares and every i, block in bad {
+    Int(block) < Int(geometry.blocks) + geometry.spares and every j in 0..i { bad[j] < block }
+  }
+}
+
+// Retires each bad block. Those that aren't spares get the good spares, both lowest first.
+pub fn RemapTable.without(bad: [PhysicalBlock], geometry: Geometry, id: u32) -> RemapTable {
+  proved require can_do_without(bad, geometry)
+  claim never panics
+  claim result.id == id and result.is_for(geometry) and result.is_filled_in_order()
+  claim every block: PhysicalBlock {
+    (result.state(block) == :retired) == bad.has(block)
+      and result.state(block) is not some(:failing(_))
+  }
 
   var remaps = RemapTable.new(geometry, id)
   homes = bad.partition_point(block => u32(block) < geometry.blocks)

@@ -298,10 +298,11 @@ pub fn Controller.first_boot(
       and every block in 0..geometry.blocks { result.awaits_image(LogicalBlock(block)) }
   }
 
+  bad = remap_table.check_bad_blocks(bad_blocks, geometry)
   Controller {
     geometry,
     number,
-    table: RemapTable.without(bad_blocks, geometry, number),
+    table: RemapTable.without(bad, geometry, number),
     queue: Queue.new(queue_depth),
     ledger: Ledger.first_boot(geometry),
   }
