@@ -206,5 +206,5 @@ A step adds, removes, skips or moves one queued command. line.stet counts them b
 - The image's layout is only tested, and so is that a cut, a torn write or a flipped bit makes it damaged (image.tests). The proofs take the checksums and the reading of an entry from the code.
 - The compiler refuses code that drops, copies or changes a `Remap` or a `GoAhead`, ends one twice, forges a `GoAhead` or a `Receipt`, commits without one, or copies a `Controller` (test/misuse.sh).
 - Three mistakes are checked at run time, and panic (tests/panics.tests): a `Geometry` of more than 2³² blocks in all, the `Remap`, `GoAhead` or `Receipt` of a controller with a different number, and the `GoAhead` of one with the same number while a command is in flight on the block here.
-- The errors' messages and the examples above are only tested.
+- The errors' messages and the examples above are only tested. slow/install.sh, which you run by hand, also tries the examples in a new project with no grant.
 - That nothing else slows a command down is tested behind 65,535 held ones, and in a full queue of half a million (tests/sizes.tests). So is that a save doesn't visit the blocks, and that confirming no move slows nothing. The other times and the table's size are only measured.

@@ -1,26 +1,25 @@
 #!/bin/sh
-# Follows README.md as a user would: adds the package to a new project, grants it nothing, and runs
-# each example. It runs in the package's folder.
+# Runs each of README.md's examples, in the package's folder. slow/install.sh runs them in a user's
+# project, by passing the README, the file to write them to, and the package's name there.
 set -eu
 
-package=$PWD
-work=$(mktemp -d)
-trap 'rm -rf "$work"' EXIT
-
-stet new "$work/user" tool empty
-cd "$work/user"
-stet add "$package" flash/remapper
+readme=${1:-README.md}
+program=${2:-tmp/readme.stet}
+name=${3:-remapper}
+mkdir -p tmp
+printed=tmp/readme.out
+trap 'rm -f "$program" "$printed"' EXIT
 
 # Takes the example's number, and then the lines that it should print.
 run_example() {
-  awk -v wanted="$1" '/^```/ { inside = /stet$/ && ++seen == wanted; next } inside' \
-    "$package/README.md" > src/main.stet
+  awk -v wanted="$1" '/^```/ { inside = /stet$/ && ++seen == wanted; next } inside' "$readme" |
+    sed "s|^import flash/remapper|import $name|" > "$program"
   shift
-  stet run > printed
-  printf '%s\n' "$@" | diff - printed
+  stet run "$program" > "$printed"
+  printf '%s\n' "$@" | diff - "$printed"
 
   # The example shows each line in a comment beside the call that prints it.
-  sed -n 's|.*Console\.print(.*)  // ||p' src/main.stet | diff - printed
+  sed -n 's|.*Console\.print(.*)  // ||p' "$program" | diff - "$printed"
 }
 
 run_example 1 'copying 2 to 100' 'redirected [0]' 'reading block 100'
