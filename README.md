@@ -186,7 +186,7 @@ A lasting controller's commands take about as long, and up to a third longer whi
 - No controller takes a remap for its own if a differently numbered controller began it.
 - `redirected()` has exactly the commands that the latest commit moved, until the next commit. `waiting_remaps()` has exactly those in flight on a failing block. Both list each tag once, lowest first.
 - On a lasting controller, no command runs on a block from its move, or from a first boot, until a receipt that was given after that is confirmed. That receipt ends the wait, and nothing else does. A block with an open remap stays held either way. A controller from `Controller.new` waits for no image.
-- A save is due from a first boot or a change to the table until a receipt that was given after that is confirmed, and at no other time.
+- On a lasting controller, a save is due from a first boot or a change to the table until a receipt that was given after that is confirmed, and at no other time.
 - A save is refused only for a short buffer or a controller that isn't lasting. It changes no block or command, and no byte past the image, which takes 40 bytes plus 8 a spare.
 - An image that was saved can be loaded, and gives every block the state and lookup that it had. Each open remap is handed back once, lowest failed block first. The loaded controller has no save due, and waits for no image.
 - A load never panics and always returns, whatever the bytes, and the rules above hold of its controller too. It takes the first of the sound images with the highest boot and revision, while boot numbers are under 2⁶³. It's refused only if none is sound, and gives each one's reason.
