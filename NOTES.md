@@ -1,8 +1,7 @@
 # Notes
 
 ## Open questions about the spec
-- **Is a slot blank if it starts with 0xFF, but has other bytes past where an image would end?** It's taken to be damaged, since a blank slot has no image to end, and a caller may answer "blank" with a first boot. The alternative is to look only at as many bytes as this geometry's image has.
-- **Should a receipt panic if it has the controller's number, but is from an earlier boot?** It's ignored, so it releases nothing. The ticket has only a different number panic. Two controllers of one number that started alike, by first boots or from one boot's images, can't be told apart.
+- **What should a hurry do when an older command for the same block is still queued?** Passing it would break rule 6: a read could miss a write, or an older write could land last. So the hurried command takes its block's older commands to the front with it, and starts right after them, even if one of them was hurried before it. The alternative is to stop just behind the last of them. That moves no other command, but can leave an urgent read behind a full queue of other blocks' writes.
 
 ## Rules that must always hold
 1. After a remap completes, no queued command addresses the retired block.
@@ -10,8 +9,8 @@
 3. No two logical blocks share a physical block.
 4. A retired block is never handed out as a spare.
 5. Looking up a block that was never remapped returns the block itself.
-6. The host doesn't notice a remap. No command is lost or run twice, each block's commands start in the order they came, and none starts on a block whose data is being moved.
-7. Lookups, dispatch, asking to copy and redirection never touch the heap.
+6. The host doesn't notice a remap. No command is lost or run twice, each block's commands start in the order they came, hurried or not, and none starts on a block whose data is being moved.
+7. Lookups, dispatch, hurrying, asking to copy and redirection never touch the heap.
 8. A remap ends exactly once. No controller acts on a remap that a differently numbered controller began.
 9. A remap commits only after a go-ahead that was given for it, and nothing runs on the failed block between the two.
 10. A report of a bad spare never gets the same answer as a report of a retired block.
@@ -22,6 +21,8 @@
 15. No bytes make loading panic, or give two blocks one place. Loading never falls back to a fresh table.
 16. A receipt can't be forged, and no controller acts on one from a differently numbered controller.
 17. Saving and confirming never touch the heap, and make no command dearer, however many are held.
+18. Hurrying loses no command, and starts none twice.
+19. With nothing hurried, dispatch starts the oldest command that isn't held.
 
 ## Other rules
 - A remap takes the lowest free spare. A canceled remap's spare may be used again, so erase a spare before copying to it.
@@ -32,6 +33,10 @@
 - A reserved spare can't be retired until its remap is canceled.
 - With no spare left, a remap is refused and the block stays in service. The caller decides what to do with its writes.
 - A command with no pages is refused, and so is one whose range crosses a block. A refused call changes nothing.
+- A hurried command goes to the front of the queue, behind only its own block's older commands. So the one that was hurried last goes first, unless they share a block. The commands that it passes keep their order.
+- A command can be hurried again, or when it's already first. The tag's next command joins the back of the queue.
+- A hurry starts nothing, releases nothing and makes no save due. A held command can be hurried, and keeps its new place until it's released.
+- A hurry is refused if the tag isn't less than the queue's depth, is idle, or is in flight. It takes time in proportion to the queue's depth, and makes no other command dearer.
 - A failed transfer isn't retried. It finishes where it started, and what to tell the host is up to the caller.
 - A refusal to retire a spare says why: no such block, already retired, reserved (naming the failed physical block), or holding data. A failing block holds data.
 - A controller from `Controller.new` keeps its table only in memory. It refuses to save, never has a save due, and releases a block's commands at the commit.
@@ -39,8 +44,10 @@
 - A save is due from first boot, and from any begin, commit, cancel or retirement that succeeds, until an image saved after that is confirmed.
 - An image takes at most 64 bytes, plus 8 a spare. A save takes time in proportion to the spares, leaves the rest of a longer buffer alone, and refuses a shorter one untouched.
 - A receipt may be dropped, or handed in late or twice.
+- A receipt that has the controller's number but is from an earlier boot is ignored. Two controllers of one number that started alike, by first boots or from one boot's images, can't be told apart.
 - Loading takes the sound image with the newest table, or the first of equals, and that image counts as confirmed. Two images are equals if no change came between their saves, even if a restart did. A change after a restart is newer than every image of the boot that was loaded.
 - Loading hands back the open remaps by their failed physical blocks, lowest first.
+- A slot is blank only if it isn't empty and every byte is 0xFF.
 - An unsound image is blank, intact but for another geometry, or else damaged. A load of no images is refused, with no reasons.
 - Several commands may be in flight on one block. They start in order, and it's up to the flash to serve them in that order.
 - Both reports list the lowest tag first.
