@@ -1,5 +1,6 @@
-// The order in which queued commands came. A command that can't start yet is skipped, and keeps its
-// place, so that dispatch looks at it once and not on every call.
+// The order of the queued commands, which is the order they came in unless one is hurried. A
+// command that can't start yet is skipped, and keeps its place, so that dispatch looks at it once
+// and not on every call.
 
 // Names a command from when it's submitted until it completes. The host chooses it, as in SATA's
 // NCQ, from 0 up to the queue's depth.
@@ -8,7 +9,8 @@ pub type Tag = u32
 spec data Steps { count: Int }
 
 // The buffer holds the tags that were skipped, then a gap, and then the tags that are still ahead.
-// It has room for twice as many as the line holds, so that closing the gap is rare.
+// It has room for twice as many as the line holds, so that closing the gap is rare, and a
+// hurry has space to work in.
 pub type Line {
   buffer: List<Tag>,
   skipped_end: Size,
@@ -21,7 +23,7 @@ pub spec fn Line.skipped(self) -> [Tag] { @buffer[..@skipped_end] }
 pub spec fn Line.ahead(self) -> [Tag] { @buffer[@head..@tail] }
 pub spec fn Line.capacity(self) -> Int { @buffer.size / 2 }
 
-// The whole line, oldest first.
+// The whole line, from front to back.
 pub spec fn Line.tags(self) -> [Tag] { @skipped() + @ahead() }
 
 // The work done so far: a step for each time that a tag was added, removed, skipped or moved.
@@ -42,20 +44,21 @@ pub fn Line.push(edit self, tag: Tag) {
   claim @skipped() == (old self).skipped() and @ahead() == (old self).ahead() + [tag]
   claim @capacity() == (old self).capacity() and @paid() <= (old self).paid() + 2
 
-  if @tail == @buffer.size {
-    count = @tail - @head
-    @buffer.copy_items(@head, @skipped_end, count)
-    @head = @skipped_end
-    @tail = @skipped_end + count
-    @taken = proof_only(Steps { count: @steps() + count })
-  }
-
+  if @tail == @buffer.size { @close_gap() }
   @buffer[@tail] = tag
   @tail += 1
   @taken = proof_only(Steps { count: @steps() + 1 })
 }
 
-// Returns the oldest tag that hasn't been skipped.
+fn Line.close_gap(edit self) {
+  count = @tail - @head
+  @buffer.copy_items(@head, @skipped_end, count)
+  @head = @skipped_end
+  @tail = @skipped_end + count
+  @taken = proof_only(Steps { count: @steps() + count })
+}
+
+// Returns the first tag that hasn't been skipped.
 pub fn Line.peek(self) -> Tag? {
   claim result == @ahead().first()
 
@@ -85,7 +88,7 @@ pub fn Line.skip(edit self) {
   @taken = proof_only(Steps { count: @steps() + 1 })
 }
 
-// Goes back to the oldest tag, as if none had been skipped.
+// Goes back to the first tag, as if none had been skipped.
 pub fn Line.rewind(edit self) {
   claim @skipped() == [] and @ahead() == (old self).tags()
   claim @capacity() == (old self).capacity()
@@ -95,4 +98,39 @@ pub fn Line.rewind(edit self) {
   @skipped_end = 0
   @head -= count
   @taken = proof_only(Steps { count: @steps() + count })
+}
+
+// Of the tags up to and including last, moves those that are chosen to the front. Then none counts
+// as skipped.
+pub fn Line.hurry(edit self, last: Tag, is_chosen: pure fn(Tag) -> Bool) {
+  proved require @tags().has(last) and @tags().size <= @capacity()
+
+  @close_gap()
+  @skipped_end = 0
+  @head = 0
+  count = @tail
+  end = (@buffer[..count].find(last) else panic("the tag is in line")) + 1
+  partition(edit @buffer[..count][..end], edit @buffer[count..], is_chosen)
+
+  // Each of those tags was passed over in the search, and then moved at most twice.
+  @taken = proof_only(Steps { count: @steps() + 3 * end })
+}
+
+// Puts the chosen tags before the others, and keeps the order within each group.
+fn partition(edit tags: [Tag], edit scratch: [Tag], is_chosen: pure fn(Tag) -> Bool) {
+  proved require tags.size <= scratch.size
+
+  var chosen: Size = 0, passed: Size = 0
+  for at in 0..tags.size {
+    tag = tags[at]
+    if is_chosen(tag) {
+      tags[chosen] = tag
+      chosen += 1
+    } else {
+      scratch[passed] = tag
+      passed += 1
+    }
+  }
+
+  tags[chosen..].copy_from(scratch[..passed])
 }

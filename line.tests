@@ -32,3 +32,19 @@ test "skipped tags outlast many trips through the buffer" {
   line.rewind()
   expect line.pop_all() == [100, 101, 49]
 }
+
+test "a hurry reorders a full line, wherever it lies in the buffer and however much is skipped" {
+  var line = Line.new(5)
+  for _ in 0..each(0..=10) {
+    line.push(9)
+    line.pop()
+  }
+
+  for tag in [Tag(1), 2, 3, 4, 6] { line.push(tag) }
+  for _ in 0..each(0..=5) { line.skip() }
+  var whole = copy line
+  line.hurry(4, tag => tag % 2 == 0)
+  expect line.pop_all() == [2, 4, 1, 3, 6]
+  whole.hurry(6, tag => tag == 6)
+  expect whole.pop_all() == [6, 1, 2, 3, 4]
+}

@@ -35,10 +35,10 @@ pub type Queue {
   // Each queued command is in line exactly once, and no other is.
   claim every tag: Tag { @order().count_of(tag) == Int(@stage(tag) == :queued) }
 
-// The queued commands, oldest first.
+// The queued commands, from front to back.
 pub spec fn Queue.order(self) -> [Tag] { @line.tags() }
 
-// The oldest few of those, which start_next has found to be held and won't look at again.
+// The first few of those, which start_next has found to be held and won't look at again.
 pub spec fn Queue.skipped(self) -> [Tag] { @line.skipped() }
 
 pub spec fn Queue.steps(self) -> Int { @line.steps() }
@@ -83,7 +83,7 @@ pub fn Queue.add(edit self, transfer: Transfer) {
   @addresses[transfer.tag] = transfer.address
 }
 
-// Starts the oldest command whose block isn't held. Call rewind whenever a block stops being held.
+// Starts the first command whose block isn't held. Call rewind whenever a block stops being held.
 pub fn Queue.start_next(edit self, is_held: pure fn(LogicalBlock) -> Bool) -> Transfer? {
   spec before = old self
   proved require every tag in @skipped() { is_held(@commands[tag].block) }
@@ -129,6 +129,14 @@ pub fn Queue.rewind(edit self) {
   claim @paid() <= (old self).paid() + 2 * @depth()
 
   @line.rewind()
+}
+
+// Moves a command to the front, along with its block's older commands, which it mustn't pass.
+pub fn Queue.hurry(edit self, tag: Tag) {
+  require @stage(tag) == :queued
+
+  block = @commands[tag].block
+  @line.hurry(tag, other => @commands[other].block == block)
 }
 
 pub fn Queue.finish(edit self, tag: Tag) {

@@ -66,6 +66,18 @@ SubmitError is Shown {
   }
 }
 
+pub type HurryError = no_such_tag | idle | in_flight
+
+HurryError is Shown {
+  fn text(self) -> Text {
+    match self {
+      :no_such_tag => "the tag isn't less than the queue's depth"
+      :idle => "the tag has no command"
+      :in_flight => "the tag's command is already in flight"
+    }
+  }
+}
+
 pub data NotInFlight { tag: Tag }
 
 NotInFlight is Shown {
@@ -161,7 +173,7 @@ pub unique type Controller {
     }
   }
   // No other call adds, drops, changes or reorders a command.
-  claim every method except [submit, dispatch, complete] { @has_same_commands_as(old self) }
+  claim every method except [submit, hurry, dispatch, complete] { @has_same_commands_as(old self) }
   claim every method {
     @geometry == old @geometry
       and @number == old @number
@@ -184,7 +196,7 @@ pub unique type Controller {
   // The report stands until the next commit.
   claim every method except [commit] { @redirected() == (old self).redirected() }
   // No other call works on the line, or leaves work for a later one.
-  claim every method except [submit, dispatch, commit, cancel, confirm] {
+  claim every method except [submit, hurry, dispatch, commit, cancel, confirm] {
     @paid() <= (old self).paid()
   }
   // Only a commit or a cancel ends a remap.
@@ -437,7 +449,18 @@ pub fn Controller.submit(edit self, tag: Tag, command: Command) fails SubmitErro
   @queue.add(Transfer { tag, command, address })
 }
 
-// Starts the oldest command whose block isn't held, or returns none if there isn't one.
+// Moves a queued command to the front of the queue. Any older commands for its block go with it,
+// and stay ahead of it, so that it can't read stale data or be overwritten by an older write.
+pub fn Controller.hurry(edit self, tag: Tag) fails HurryError {
+  if tag >= @queue_depth() { fail :no_such_tag }
+  match @stage(tag) {
+    :idle => fail :idle
+    :in_flight => fail :in_flight
+    :queued => @queue.hurry(tag)
+  }
+}
+
+// Starts the first queued command whose block isn't held, or returns none if there isn't one.
 pub fn Controller.dispatch(edit self) -> Transfer? {
   spec before = old self
   claim never allocates
@@ -734,7 +757,7 @@ pub fn Controller.confirm(edit self, receipt: Receipt) {
   if edit @ledger is some(kept) and kept.confirm(receipt) { @queue.rewind() }
 }
 
-// The tags of the queued commands, oldest first.
+// The tags of the queued commands, from front to back. That's oldest first, unless one was hurried.
 pub spec fn Controller.order(self) -> [Tag] { @queue.order() }
 
 // The steps that the calls so far have paid for, where a step adds, removes, skips or moves one

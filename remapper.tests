@@ -198,6 +198,11 @@ test "each refusal says what was wrong" {
     "the command has no pages",
     "the command's pages run past the end of its block",
   ]
+  expect HurryError.all.map(e => "{e}") == [
+    "the tag isn't less than the queue's depth",
+    "the tag has no command",
+    "the tag's command is already in flight",
+  ]
   refusals: List<RemapError> = [
     :no_such_block,
     :already_retired,
