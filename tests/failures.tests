@@ -1,6 +1,7 @@
 // Replays a workload on a simulated flash array while its blocks fail, and checks that the host
 // reads just what it would have read from a perfect array.
 
+import random
 import remapper {
   Command, Controller, Geometry, GoAhead, LogicalBlock, PhysicalBlock, Remap, Tag, Transfer,
 }
@@ -127,8 +128,9 @@ fn Rig.copy_page(edit self, take go_ahead: GoAhead, page: u32, ending: Ending) -
   none
 }
 
-// Runs the workload to its end, along with every repair.
-fn replay(workload: [Command], channels: Size, failures: [Failure]) -> Rig {
+// Runs the workload to its end, along with every repair. Each tick hurries the next of the hurried
+// tags, if its command is queued.
+fn replay(workload: [Command], channels: Size, failures: [Failure], hurried: [Tag] = []) -> Rig {
   var rig = Rig { workload, channels, controller: Controller.new(geometry, queue_depth, number: 0) }
   var repairs = List<Repair>()
   rig.fill_queue()
@@ -142,6 +144,10 @@ fn replay(workload: [Command], channels: Size, failures: [Failure]) -> Rig {
       }
 
       repairs.push(Repair { progress: :draining(take remap), ending: failure.ending })
+    }
+
+    if hurried.get(tick) is some(tag) and rig.controller.stage(tag) == :queued {
+      rig.controller.hurry(tag) catch e { panic("{e}") }
     }
 
     rig.tick()
@@ -216,6 +222,19 @@ test "the host doesn't notice a second failure at any later position" {
   }
 }
 
+test "the host reads the same data whatever is hurried, around a failure at any position" {
+  expected = perfect_reads(sample)
+  block = each(LogicalBlock(0), 1, 2)
+  channels = each(1, 2)
+  for tick in 0..=sample_ticks {
+    var rng = random.new(tick)
+    hurried = List.filled_by(sample_ticks, _ => Tag(rng.below(queue_depth)))
+    rig = replay(sample, channels, [Failure { tick, block, ending: :commit }], hurried)
+    expect rig.completed == sample.size and rig.reads == expected
+  }
+}
+
+type SmallTag = u32 where it < queue_depth
 type SmallBlock = u32 where it < geometry.blocks
 type Page = u32 where it < geometry.pages_per_block
 type Channels = Int where 1 <= it <= queue_depth
@@ -224,6 +243,7 @@ test "the host doesn't notice any failures in any workload" (
   ranges: List<(remapper.Operation, SmallBlock, Page, Page)>,
   faults: List<(u8, SmallBlock, Ending)>,
   channels: Channels,
+  hurried: List<SmallTag>,
 ) {
   commands = ranges.map(
     ((operation, block, a, b)) => command(
@@ -235,6 +255,8 @@ test "the host doesn't notice any failures in any workload" (
   )
   failures =
     faults.map(((tick, block, ending)) => Failure { tick, block: LogicalBlock(block), ending })
-  rig = replay(commands, channels, failures)
-  expect rig.completed == commands.size and rig.reads == perfect_reads(commands)
+  for tags in [[], hurried.map(tag => Tag(tag))] {
+    rig = replay(commands, channels, failures, tags)
+    expect rig.completed == commands.size and rig.reads == perfect_reads(commands)
+  }
 }

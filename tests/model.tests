@@ -2,8 +2,8 @@
 // it looks a command's block up when the command starts.
 
 import remapper {
-  Command, Controller, Geometry, GoAhead, Loaded, LogicalBlock, PhysicalBlock, Receipt, Remap,
-  RemapError, RetireError, Tag, Transfer, Wait,
+  Command, Controller, Geometry, GoAhead, HurryError, Loaded, LogicalBlock, PhysicalBlock, Receipt,
+  Remap, RemapError, RetireError, Tag, Transfer, Wait,
 }
 
 const blocks: u32 = 2
@@ -77,6 +77,24 @@ fn Model.submit(edit self, tag: Tag, command: Command) -> Bool {
 
   @pending.push(Pending { tag, command })
   true
+}
+
+// Returns the reason, if it's refused.
+fn Model.hurry(edit self, tag: Tag) -> HurryError? {
+  if tag >= queue_depth { return :no_such_tag }
+  if @started.any(each => each.tag == tag) { return :in_flight }
+  at = @pending.find_where(each => each.tag == tag) else return :idle
+
+  // It passes whatever it may, and pushes its own block's commands ahead of it.
+  var moving: List<Pending> = [@pending.remove(at)]
+  for ahead in reverse 0..at {
+    if @pending[ahead].command.block == moving[0].command.block {
+      moving.insert(0, @pending.remove(ahead))
+    }
+  }
+
+  @pending = moving + @pending
+  none
 }
 
 fn Model.dispatch(edit self) -> Transfer? {
@@ -194,6 +212,7 @@ fn Open.into_remap(take self) -> Remap {
 // lacks.
 type Step =
   | submit(AnyTag, AnyLogical, remapper.Operation)
+  | hurry(AnyTag)
   | dispatch
   | complete(AnyTag)
   | begin(AnyPhysical)
@@ -231,6 +250,15 @@ fn take_step(edit controller: Controller, edit model: Model, edit remaps: List<O
       }
 
       expect is_accepted == model.submit(tag, command)
+    }
+    :hurry(tag) => {
+      expected = model.hurry(tag)
+      {
+        controller.hurry(tag)
+        expect expected is none
+      } catch e {
+        expect expected == e
+      }
     }
     :dispatch => expect controller.dispatch() == model.dispatch()
     :complete(tag) => {
@@ -292,6 +320,25 @@ test "the controller agrees with the model after every step" (steps: List<Step>)
   var model = Model {}, remaps = List<Open>()
   for step in steps { take_step(edit controller, edit model, edit remaps, step) }
   for open in take remaps { controller.cancel(open.into_remap()) }
+}
+
+type QueuedTag = u32 where it < queue_depth
+type KnownLogical = u32 where it < blocks
+
+// Steps alone seldom fill the queue, or start enough of it to show its order.
+test "a full queue starts in the model's order, after any hurries" (
+  targets: [KnownLogical; 4],
+  rounds: List<(QueuedTag, Step)>,
+) {
+  var controller = Controller.new(geometry, queue_depth, number: 0)
+  var model = Model {}, remaps = List<Open>()
+  var steps = List.filled_by(queue_depth, tag => Step.submit(u32(tag), targets[tag], :write))
+  for (tag, step) in rounds { steps.extend([:hurry(tag), step]) }
+  steps.grow_by(spares, :cancel(0))
+  steps.grow_by(queue_depth, :dispatch)
+  for step in steps { take_step(edit controller, edit model, edit remaps, step) }
+  for _ in take remaps { panic("every remap was canceled") }
+  expect model.pending.is_empty()
 }
 
 // A u8 picks one of the images that have been saved. A restart loses those after that one.
