@@ -1,4 +1,4 @@
-// Times commands and remaps on an array of a million blocks, with the queue kept full.
+// Times commands, hurries and remaps on an array of a million blocks, with the queue kept full.
 
 import random
 import remapper { Command, Controller, Geometry, LogicalBlock, PhysicalBlock, Remap, Tag }
@@ -6,6 +6,7 @@ import remapper { Command, Controller, Geometry, LogicalBlock, PhysicalBlock, Re
 const geometry = Geometry { blocks: 1 << 20, spares: 20_000, pages_per_block: 256 }
 const command_count = 10_000_000
 const save_count = 1000
+const hurry_count = 10_000
 
 fn write_to(block: u32) -> Command {
   Command { operation: :write, block: LogicalBlock(block), first_page: 0, page_count: 8 }
@@ -28,6 +29,17 @@ fn time_commands(edit controller: Controller, edit rng: random.Rng) -> Text {
   }
 
   per_call(start, command_count)
+}
+
+// The slow case for a hurry: the command is at the back of a full queue.
+fn time_hurries(depth: u32) -> Text {
+  var controller = Controller.new(geometry, depth, number: 0)
+  for tag in reverse 0..depth { controller.submit(tag, write_to(tag)) }
+  start = Clock.monotonic()
+  for i in 0..hurry_count { controller.hurry(Tag(i % depth)) }
+  time = per_call(start, hurry_count)
+  if controller.dispatch()?.tag != Tag((hurry_count - 1) % depth) { panic("it should be first") }
+  time
 }
 
 // Uses up the spares, on blocks that have a command in the queue.
@@ -94,6 +106,7 @@ fn main() {
     held = time_held_queue(depth, edit rng)
     remap = time_remaps(edit controller)
     Console.print("depth {depth}: {command} a command, {held} behind held ones, {remap} a remap")
+    Console.print("  {time_hurries(depth)} a hurry")
     Console.print("  lasting: {time_lasting(depth, edit rng)}")
   }
 }

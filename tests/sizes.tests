@@ -18,6 +18,7 @@ test "an array with nothing in it refuses everything" {
   expect controller.lookup(0) is none and controller.state(0) is none
   expect controller.dispatch() is none and controller.waiting_remaps() == []
   expect controller.submit(0, write_to(0)) fails :no_such_tag
+  expect controller.hurry(0) fails :no_such_tag
   expect replace_block(edit controller, 0) fails :no_such_block
 }
 
@@ -83,6 +84,22 @@ test "commands go through a long, full queue without moving the others" {
     expect controller.dispatch()?.tag == tag
     controller.complete(tag)
     controller.submit(tag, write_to(0))
+  }
+}
+
+// If each command that goes along moved all those that it passes, this would take tens of billions
+// of steps, and run into the limit on a test.
+test "a hurry takes half of a long, full queue past the other half" {
+  depth: u32 = 1 << 19
+  var controller =
+    Controller.new(Geometry { blocks: 2, spares: 0, pages_per_block: 1 }, depth, number: 0)
+  for tag in 0..depth { controller.submit(tag, write_to(tag % 2)) }
+  for _ in 0..4 {
+    for tag in [depth - 2, depth - 1] { controller.hurry(tag) }
+  }
+
+  for first in [u32(1), 0] {
+    for tag in first..depth by 2 { expect controller.dispatch()?.tag == tag }
   }
 }
 
