@@ -104,6 +104,8 @@ pub fn Line.rewind(edit self) {
 // as skipped.
 pub fn Line.hurry(edit self, last: Tag, is_chosen: pure fn(Tag) -> Bool) {
   proved require @tags().has(last) and @tags().size <= @capacity()
+  claim @skipped() == [] and @tags() == hurried((old self).tags(), last, is_chosen)
+  claim @capacity() == (old self).capacity() and @paid() <= (old self).paid() + 4 * @capacity()
 
   @close_gap()
   @skipped_end = 0
@@ -116,12 +118,72 @@ pub fn Line.hurry(edit self, last: Tag, is_chosen: pure fn(Tag) -> Bool) {
   @taken = proof_only(Steps { count: @steps() + 3 * end })
 }
 
+// The order that a hurry leaves: the chosen tags up to last, those that they passed, and the rest.
+pub spec fn hurried(tags: [Tag], last: Tag, is_chosen: fn(Tag) -> Bool) -> [Tag] {
+  at = tags.find(last) else return tags
+  end = at + 1
+  tags[..end].filter(is_chosen) + tags[..end].filter(tag => not is_chosen(tag)) + tags[end..]
+}
+
+// Tags that are all chosen, or all not, keep their order.
+pub proof fn hurry_keeps_a_group_in_order(
+  tags: [Tag],
+  last: Tag,
+  is_chosen: fn(Tag) -> Bool,
+  is_in_group: fn(Tag) -> Bool,
+) {
+  require (every tag in tags { not is_in_group(tag) or is_chosen(tag) })
+    or (every tag in tags { not is_in_group(tag) or not is_chosen(tag) })
+  claim hurried(tags, last, is_chosen).filter(is_in_group) == tags.filter(is_in_group)
+
+  if tags.find(last) is some(at) {
+    front = tags[..at + 1]
+    rest = tags[at + 1..]
+    chosen = front.filter(is_chosen)
+    passed = front.filter(tag => not is_chosen(tag))
+    filter_twice(front, is_chosen, is_in_group)
+    filter_twice(front, tag => not is_chosen(tag), is_in_group)
+    filter_join(chosen, passed, is_in_group)
+    filter_join(chosen + passed, rest, is_in_group)
+    filter_join(front, rest, is_in_group)
+    prove front + rest == tags
+  }
+}
+
+proof fn filter_twice(tags: [Tag], first: fn(Tag) -> Bool, second: fn(Tag) -> Bool) {
+  claim if every tag in tags { not second(tag) or first(tag) } {
+    tags.filter(first).filter(second) == tags.filter(second)
+  }
+
+  claim if every tag in tags { not second(tag) or not first(tag) } {
+    tags.filter(first).filter(second) == []
+  }
+}
+
+// Only chosen tags are left ahead of the last one.
+pub proof fn hurry_passes_the_others(tags: [Tag], last: Tag, is_chosen: fn(Tag) -> Bool) {
+  require is_chosen(last)
+  claim if hurried(tags, last, is_chosen).find(last) is some(at) {
+    every ahead in hurried(tags, last, is_chosen)[..at] { is_chosen(ahead) }
+  }
+
+  if tags.find(last) is some(at) {
+    filter_is(tags[..at + 1], is_chosen)
+    prove tags[..at + 1].filter(is_chosen).has(last)
+  }
+}
+
 // Puts the chosen tags before the others, and keeps the order within each group.
 fn partition(edit tags: [Tag], edit scratch: [Tag], is_chosen: pure fn(Tag) -> Bool) {
   proved require tags.size <= scratch.size
+  claim tags == (old tags).filter(is_chosen) + (old tags).filter(tag => not is_chosen(tag))
 
   var chosen: Size = 0, passed: Size = 0
   for at in 0..tags.size {
+    invariant chosen + passed == at and tags[at..] == (old tags)[at..]
+    invariant tags[..chosen] == (old tags)[..at].filter(is_chosen)
+    invariant scratch[..passed] == (old tags)[..at].filter(each => not is_chosen(each))
+
     tag = tags[at]
     if is_chosen(tag) {
       tags[chosen] = tag

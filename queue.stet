@@ -134,9 +134,25 @@ pub fn Queue.rewind(edit self) {
 // Moves a command to the front, along with its block's older commands, which it mustn't pass.
 pub fn Queue.hurry(edit self, tag: Tag) {
   require @stage(tag) == :queued
+  spec before = old self
+  claim @order()
+    == line.hurried(before.order(), tag, other => before.block_of(other) == before.block_of(tag))
+  claim @skipped() == [] and @paid() <= before.paid() + 4 * @depth()
 
   block = @commands[tag].block
+  prove every other in @order() { @stage(other) == :queued and other < @commands.size }
   @line.hurry(tag, other => @commands[other].block == block)
+  spec end = (before.order().find(tag) else 0) + 1
+  proof filter_same(
+    before.order()[..end],
+    other => before.commands[other].block == block,
+    other => before.block_of(other) == before.block_of(tag),
+  )
+  proof filter_same(
+    before.order()[..end],
+    other => not (before.commands[other].block == block),
+    other => not (before.block_of(other) == before.block_of(tag)),
+  )
 }
 
 pub fn Queue.finish(edit self, tag: Tag) {
@@ -189,6 +205,8 @@ pub fn Queue.redirect(edit self, from: PhysicalBlock, to: PhysicalBlock) {
 
 // The commands that the last redirection moved, lowest tag first.
 pub fn Queue.redirected(self) -> [Tag] { @report[..@report_size] }
+
+pub spec fn Queue.block_of(self, tag: Tag) -> LogicalBlock? { @transfer(tag)?.command.block }
 
 pub spec fn Queue.is_queued_for(self, tag: Tag, address: PhysicalBlock) -> Bool {
   @stage(tag) == :queued and @transfer(tag)?.address == address

@@ -452,11 +452,57 @@ pub fn Controller.submit(edit self, tag: Tag, command: Command) fails SubmitErro
 // Moves a queued command to the front of the queue. Any older commands for its block go with it,
 // and stay ahead of it, so that it can't read stale data or be overwritten by an older write.
 pub fn Controller.hurry(edit self, tag: Tag) fails HurryError {
+  spec before = old self
+  claim never allocates
+  claim never frees
+  claim never panics
+  claim terminates
+  claim @paid() <= before.paid() + 4 * @queue_depth()
+  claim succeeds == (before.stage(tag) == :queued)
+  claim if fails { identical(self, before) }
+  claim (fails :no_such_tag) == (tag >= @queue_depth())
+  claim if fails :idle { @stage(tag) == :idle }
+  claim if fails :in_flight { @stage(tag) == :in_flight }
+  claim every other: Tag {
+    @stage(other) == before.stage(other) and @transfer(other) == before.transfer(other)
+  }
+
+  claim @order()
+    == line.hurried(before.order(), tag, other => before.block_of(other) == before.block_of(tag))
+  claim if before.order().first() == tag { @order() == before.order() }
+
+  // A read never overtakes a write to its block, or the other way around.
+  claim every block: LogicalBlock { @order_for(block) == before.order_for(block) }
+
+  // No other block's command is left ahead of it.
+  claim if @order().find(tag) is some(at) {
+    every ahead in @order()[..at] { @block_of(ahead) == @block_of(tag) }
+  }
+
   if tag >= @queue_depth() { fail :no_such_tag }
   match @stage(tag) {
     :idle => fail :idle
     :in_flight => fail :in_flight
     :queued => @queue.hurry(tag)
+  }
+
+  proof line.hurry_passes_the_others(
+    before.order(),
+    tag,
+    other => before.block_of(other) == before.block_of(tag),
+  )
+  prove every block: LogicalBlock { @order_for(block) == before.order_for(block) } by {
+    line.hurry_keeps_a_group_in_order(
+      before.order(),
+      tag,
+      other => before.block_of(other) == before.block_of(tag),
+      other => before.block_of(other) == block,
+    )
+    filter_same(
+      @order(),
+      other => @block_of(other) == block,
+      other => before.block_of(other) == block,
+    )
   }
 }
 
@@ -759,6 +805,14 @@ pub fn Controller.confirm(edit self, receipt: Receipt) {
 
 // The tags of the queued commands, from front to back. That's oldest first, unless one was hurried.
 pub spec fn Controller.order(self) -> [Tag] { @queue.order() }
+
+// The tags of one block's queued commands, in the order that they'll start.
+pub spec fn Controller.order_for(self, block: LogicalBlock) -> [Tag] {
+  @order().filter(tag => @block_of(tag) == block)
+}
+
+// The block that a command is for, or none if the tag is idle.
+pub spec fn Controller.block_of(self, tag: Tag) -> LogicalBlock? { @queue.block_of(tag) }
 
 // The steps that the calls so far have paid for, where a step adds, removes, skips or moves one
 // queued command. It's never less than the steps that they've taken, so a limit on what a call adds
