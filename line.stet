@@ -146,7 +146,6 @@ pub proof fn hurry_keeps_a_group_in_order(
     filter_join(chosen, passed, is_in_group)
     filter_join(chosen + passed, rest, is_in_group)
     filter_join(front, rest, is_in_group)
-    prove front + rest == tags
   }
 }
 
@@ -165,11 +164,6 @@ pub proof fn hurry_passes_the_others(tags: [Tag], last: Tag, is_chosen: fn(Tag) 
   require is_chosen(last)
   claim if hurried(tags, last, is_chosen).find(last) is some(at) {
     every ahead in hurried(tags, last, is_chosen)[..at] { is_chosen(ahead) }
-  }
-
-  if tags.find(last) is some(at) {
-    filter_is(tags[..at + 1], is_chosen)
-    prove tags[..at + 1].filter(is_chosen).has(last)
   }
 }
 
