@@ -118,6 +118,30 @@ pub fn Line.hurry(edit self, last: Tag, is_chosen: pure fn(Tag) -> Bool) {
   @taken = proof_only(Steps { count: @steps() + 3 * end })
 }
 
+// Puts the chosen tags before the others, and keeps the order within each group.
+fn partition(edit tags: [Tag], edit scratch: [Tag], is_chosen: pure fn(Tag) -> Bool) {
+  proved require tags.size <= scratch.size
+  claim tags == (old tags).filter(is_chosen) + (old tags).filter(tag => not is_chosen(tag))
+
+  var chosen: Size = 0, passed: Size = 0
+  for at in 0..tags.size {
+    invariant chosen + passed == at and tags[at..] == (old tags)[at..]
+    invariant tags[..chosen] == (old tags)[..at].filter(is_chosen)
+    invariant scratch[..passed] == (old tags)[..at].filter(each => not is_chosen(each))
+
+    tag = tags[at]
+    if is_chosen(tag) {
+      tags[chosen] = tag
+      chosen += 1
+    } else {
+      scratch[passed] = tag
+      passed += 1
+    }
+  }
+
+  tags[chosen..].copy_from(scratch[..passed])
+}
+
 // The order that a hurry leaves: the chosen tags up to last, those that they passed, and the rest.
 pub spec fn hurried(tags: [Tag], last: Tag, is_chosen: fn(Tag) -> Bool) -> [Tag] {
   at = tags.find(last) else return tags
@@ -165,28 +189,4 @@ pub proof fn hurry_passes_the_others(tags: [Tag], last: Tag, is_chosen: fn(Tag) 
   claim if hurried(tags, last, is_chosen).find(last) is some(at) {
     every ahead in hurried(tags, last, is_chosen)[..at] { is_chosen(ahead) }
   }
-}
-
-// Puts the chosen tags before the others, and keeps the order within each group.
-fn partition(edit tags: [Tag], edit scratch: [Tag], is_chosen: pure fn(Tag) -> Bool) {
-  proved require tags.size <= scratch.size
-  claim tags == (old tags).filter(is_chosen) + (old tags).filter(tag => not is_chosen(tag))
-
-  var chosen: Size = 0, passed: Size = 0
-  for at in 0..tags.size {
-    invariant chosen + passed == at and tags[at..] == (old tags)[at..]
-    invariant tags[..chosen] == (old tags)[..at].filter(is_chosen)
-    invariant scratch[..passed] == (old tags)[..at].filter(each => not is_chosen(each))
-
-    tag = tags[at]
-    if is_chosen(tag) {
-      tags[chosen] = tag
-      chosen += 1
-    } else {
-      scratch[passed] = tag
-      passed += 1
-    }
-  }
-
-  tags[chosen..].copy_from(scratch[..passed])
 }

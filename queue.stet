@@ -142,6 +142,8 @@ pub fn Queue.hurry(edit self, tag: Tag) {
   block = @commands[tag].block
   prove every other in @order() { @stage(other) == :queued and other < @commands.size }
   @line.hurry(tag, other => @commands[other].block == block)
+
+  // For the tags in line, that test is the same as the claim's.
   spec end = (before.order().find(tag) else 0) + 1
   proof filter_same(
     before.order()[..end],
