@@ -40,7 +40,8 @@ Give each controller its own 32-bit number, by which it knows its own remaps and
 |-|-|
 | `lookup(logical)` | Returns the physical block, or none if there's no such block. |
 | `submit(tag, command)` | Queues a read or a write of some pages within one block. |
-| `dispatch()` | Starts the oldest command whose block isn't held, and returns it with its address. |
+| `hurry(tag)` | Moves a queued command [to the front](#hurrying-a-command). It's refused as `no_such_tag`, `idle` or `in_flight`. |
+| `dispatch()` | Starts the first queued command whose block isn't held, and returns it with its address. That's the oldest, unless one was hurried. |
 | `complete(tag)` | Ends a command that's in flight. |
 | `begin_remap(physical)` | Reserves a spare, holds the block's commands, and returns a `Remap`. You can erase `remap.spare` while you wait. |
 | `is_drained(remap)` | Says whether the block has nothing in flight. |
@@ -55,6 +56,18 @@ Give each controller its own 32-bit number, by which it knows its own remaps and
 Several remaps can be under way at once, and a spare that's in use can be remapped in its turn. Code that drops a `Remap` or a `GoAhead` doesn't compile, and nor does code that commits without a `GoAhead`, or copies a `Controller`.
 
 The package can't see a copy that's made without asking. One that you make before the go-ahead can still lose a write, with no error.
+
+## Hurrying a command
+`hurry(tag)` moves a queued read or write to the front of the queue, so that `dispatch` starts it as soon as it can. The commands that it passes keep their order, and the one that was hurried last goes first. You can hurry a command again, or one that's already first. The tag's next command joins the back of the queue.
+
+**A command never passes an older one for its own block,** or a read could miss a write. Those go to the front with it, and start just before it, even if they were hurried earlier.
+
+| The queue | After hurrying its last command |
+|-|-|
+| write 10, write 11, read 12 | read 12, write 10, write 11 |
+| write 10, write 12, write 11, read 12 | write 12, read 12, write 10, write 11 |
+
+A hurry works on every controller, and never makes a save due. A command that's held for a remap or an image stays held, and keeps its new place until it's released. Firmware that hurries without a break can keep the other commands waiting for good.
 
 ## When a report is refused
 Report every bad block by `begin_remap`, even a spare. A refusal changes nothing, so a bad spare will still be put into service unless you act on its error.
@@ -166,7 +179,7 @@ The state is 0 for a free spare, 1 if it's reserved for the block, 2 if it holds
 The newer of two tables has the later boot, or in the same boot the higher revision. A first boot is number 0, and a load's is one more than its image's. Boot numbers wrap around, so the later is the one that's less than 2⁶³ ahead.
 
 ## Speed
-The table takes 5 bytes a block, and 8 a spare, or 16 if it's lasting. A command takes constant time, amortized, however many are held ahead of it. `is_drained`, `start_copy`, `commit`, `cancel` and `waiting_remaps` each take time in proportion to the queue's depth, as `confirm` does if it confirms a move. `free_spares` and `save` take time in proportion to the number of spares, as `begin_remap` does at worst. These times are from bench/main.stet, on a million blocks with the queue full.
+The table takes 5 bytes a block, and 8 a spare, or 16 if it's lasting. A command takes constant time, amortized, however many are held ahead of it. `hurry`, `is_drained`, `start_copy`, `commit`, `cancel` and `waiting_remaps` each take time in proportion to the queue's depth, as `confirm` does if it confirms a move. `free_spares` and `save` take time in proportion to the number of spares, as `begin_remap` does at worst. These times are from bench/main.stet, on a million blocks with the queue full.
 
 | Queue depth | Submit, dispatch and complete | Begin, start the copy and commit |
 |-:|-:|-:|
@@ -174,7 +187,7 @@ The table takes 5 bytes a block, and 8 a spare, or 16 if it's lasting. A command
 | 1,024 | 5 ns | 205 ns |
 | 65,536 | 7 ns | 9 µs |
 
-A lasting controller's commands take about as long, and up to a third longer while some move is unconfirmed. On a machine about half as fast as that one, saving and confirming 20,000 spares takes 21 µs.
+A lasting controller's commands take about as long, and up to a third longer while some move is unconfirmed. On a machine about half as fast as that one, saving and confirming 20,000 spares takes 21 µs. On one about a third as fast, hurrying the last command of a full queue takes 90 ns at a depth of 32, and 140 µs at 65,536.
 
 ## What's proved
 - No command, queued or in flight, ever addresses a retired block.
@@ -182,7 +195,8 @@ A lasting controller's commands take about as long, and up to a third longer whi
 - The go-ahead is given exactly when nothing is in flight on the failed block, and has that block's and its spare's addresses. Nothing runs on the block from then until the remap ends.
 - No two logical blocks share a physical one. A remap gets the lowest free spare, and is refused only if there is none, or the block holds no data or is already being remapped. A retired block stays retired.
 - A block that was never remapped looks up as itself.
-- Every valid command is accepted, and none is lost or started twice. Dispatch starts the oldest one that isn't held, so each block's commands start in the order they came. A remap changes neither the commands nor their order.
+- Every valid command is accepted, and none is lost or started twice. Each joins the back of the queue, and dispatch starts the first one that isn't held. Each block's commands start in the order they came, whatever is hurried. A remap changes neither the commands nor their order.
+- A hurry is accepted exactly when the command is queued. It puts the command at the front, behind only its own block's older commands, and the rest keep their order. It starts, changes and releases no command, and makes no save due.
 - No controller takes a remap for its own if a differently numbered controller began it.
 - `redirected()` has exactly the commands that the latest commit moved, until the next commit. `waiting_remaps()` has exactly those in flight on a failing block. Both list each tag once, lowest first.
 - On a lasting controller, no command runs on a block from its move, or from a first boot, until a receipt that was given after that is confirmed. That receipt ends the wait, and nothing else does. A block with an open remap stays held either way. A controller from `Controller.new` waits for no image.
@@ -194,17 +208,17 @@ A lasting controller's commands take about as long, and up to a third longer whi
 - A refused call changes nothing, and its error is a true reason for the refusal.
 - `begin_remap` gives a retired block, a reserved spare and a free spare each its own error, however many spares are free. A reserved spare's error names the block that it's reserved to replace.
 - Redirecting the queue in one pass gives the same result as redirecting its commands one at a time.
-- `lookup`, `submit`, `dispatch`, `complete`, `begin_remap`, `is_drained`, `start_copy`, `commit`, `cancel`, `retire_spare`, `save` and `confirm` never allocate or free. They never panic either, unless they're given another controller's `Remap`, `GoAhead` or `Receipt`, or 2⁶⁴ different tables are saved in one boot.
-- `dispatch`, `is_drained`, `start_copy` and `commit` always return.
-- Keeping the queue in order takes at most 2 steps for a `submit` and 1 for a `dispatch`, amortized, however many commands are held. A `commit`, a `cancel` or a `confirm` pays at most 2 for each place in the queue, which includes dispatch's second look at held commands.
+- `lookup`, `submit`, `hurry`, `dispatch`, `complete`, `begin_remap`, `is_drained`, `start_copy`, `commit`, `cancel`, `retire_spare`, `save` and `confirm` never allocate or free. They never panic either, unless they're given another controller's `Remap`, `GoAhead` or `Receipt`, or 2⁶⁴ different tables are saved in one boot.
+- `hurry`, `dispatch`, `is_drained`, `start_copy` and `commit` always return.
+- Keeping the queue in order takes at most 2 steps for a `submit` and 1 for a `dispatch`, amortized, however many commands are held. A `commit`, a `cancel` or a `confirm` pays at most 2 for each place in the queue, and a `hurry` at most 4, which includes dispatch's second look at held commands.
 
 A step adds, removes, skips or moves one queued command. line.stet counts them by hand, so that proof doesn't see any other work. The limit is on the total, so a single `submit` or `dispatch` may still pass over the whole queue.
 
 ## What's only tested or checked
-- The proofs are about addresses. That the host reads the right data depends on your copy. It's tested on simulated flash, with failures at every position in the queue (tests/failures.tests).
+- The proofs are about addresses. That the host reads the right data depends on your copy. It's tested on simulated flash, with failures at every position in the queue, and with commands hurried at random (tests/failures.tests).
 - That a power cut loses no completed write also depends on your storage, and on a later table getting a later boot and revision, which is only tested. It's tested with two slots, and a cut after every step (tests/power_cuts.tests), and against a model (tests/model.tests).
 - The image's layout is only tested, and so is that a cut, a torn write or a flipped bit makes it damaged (image.tests). The proofs take the checksums and the reading of an entry from the code.
 - The compiler refuses code that drops, copies or changes a `Remap` or a `GoAhead`, ends one twice, forges a `GoAhead` or a `Receipt`, commits without one, or copies a `Controller` (test/misuse.sh).
 - Three mistakes are checked at run time, and panic (tests/panics.tests): a `Geometry` of more than 2³² blocks in all, the `Remap`, `GoAhead` or `Receipt` of a controller with a different number, and the `GoAhead` of one with the same number while a command is in flight on the block here.
 - The errors' messages and the examples above are only tested. slow/install.sh, which you run by hand, also tries the examples in a new project with no grant.
-- That nothing else slows a command down is tested behind 65,535 held ones, and in a full queue of half a million (tests/sizes.tests). So is that a save doesn't visit the blocks, and that confirming no move slows nothing. The other times and the table's size are only measured.
+- That nothing else slows a command down is tested behind 65,535 held ones, and in a full queue of half a million (tests/sizes.tests). So is that a hurry stays quick when it takes half the queue along, that a save doesn't visit the blocks, and that confirming no move slows nothing. The other times and the table's size are only measured.
