@@ -141,7 +141,10 @@ pub fn Queue.hurry(edit self, tag: Tag) {
 
   block = @commands[tag].block
   prove every other in @order() { @stage(other) == :queued and other < @commands.size }
-  @line.hurry(tag, other => @commands[other].block == block)
+  @line.hurry(tag, other => {
+    command = @commands.get(other) else panic("each tag in line has a command")
+    command.block == block
+  })
 
   // For the tags in line, that test is the same as the claim's.
   spec end = (before.order().find(tag) else 0) + 1
