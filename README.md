@@ -190,33 +190,40 @@ The table takes 5 bytes a block, and 8 a spare, or 16 if it's lasting. A command
 A lasting controller's commands take about as long, and up to a third longer while some move is unconfirmed. On a machine about half as fast as that one, saving and confirming 20,000 spares takes 21 µs. On one about a third as fast, hurrying the last command of a full queue takes 90 ns at a depth of 32, and 140 µs at 65,536.
 
 ## What's proved
+These rules hold for one controller, from its start until the power is cut. A load brings back only what its image has, so it forgets the commands, and any retirement that wasn't saved.
+
+They also take it that you give a controller only its own remaps, go-aheads and receipts. It can mistake those of another with the same number for its own, even those from before a restart, and that can lose a write.
+
 - No command, queued or in flight, ever addresses a retired block.
 - A command's pages lie in one physical block, and once it has started its address doesn't change. Nothing starts on a failed block during its remap.
 - The go-ahead is given exactly when nothing is in flight on the failed block, and has that block's and its spare's addresses. Nothing runs on the block from then until the remap ends.
-- No two logical blocks share a physical one. A remap gets the lowest free spare, and is refused only if there is none, or the block holds no data or is already being remapped. A retired block stays retired.
+- No two logical blocks share a physical one. A retired block stays retired.
+- A remap gets the lowest free spare. It's refused only if no spare is free, the block holds no data, or it's already being remapped.
 - A block that was never remapped looks up as itself.
 - Every valid command is accepted, and none is lost or started twice. Each joins the back of the queue, and dispatch starts the first one that isn't held. Each block's commands start in the order they came, whatever is hurried. A remap changes neither the commands nor their order.
 - A hurry is accepted exactly when the command is queued. It puts the command at the front, behind only its own block's older commands, and the rest keep their order. It starts, changes and releases no command, and makes no save due.
 - No controller takes a remap for its own if a differently numbered controller began it.
 - `redirected()` has exactly the commands that the latest commit moved, until the next commit. `waiting_remaps()` has exactly those in flight on a failing block. Both list each tag once, lowest first.
-- On a lasting controller, no command runs on a block from its move, or from a first boot, until a receipt that was given after that is confirmed. That receipt ends the wait, and nothing else does. A block with an open remap stays held either way. A controller from `Controller.new` waits for no image.
-- On a lasting controller, a save is due from a first boot or a change to the table until a receipt that was given after that is confirmed, and at no other time.
+- On a lasting controller, a block that has moved runs no command until you confirm an image that was saved after the move. After a first boot, every block waits in the same way. Confirming such an image ends the wait, and nothing else does, though a block with an open remap stays held. A controller from `Controller.new` waits for no image.
+- On a lasting controller, a first boot or a change to the table makes a save due, and nothing else does. It stays due until you confirm an image that was saved after that.
 - A save is refused only for a short buffer or a controller that isn't lasting. It changes no block or command, and no byte past the image, which takes 40 bytes plus 8 a spare.
 - An image that was saved can be loaded, and gives every block the state and lookup that it had. Each open remap is handed back once, lowest failed block first. The loaded controller has no save due, and waits for no image.
-- A load never panics and always returns, whatever the bytes, and the rules above hold of its controller too. It takes the first of the sound images with the highest boot and revision, while boot numbers are under 2⁶³. It's refused only if none is sound, and gives each one's reason.
-- A first boot never panics. It retires exactly the listed blocks, and the lowest gets the lowest good spare.
+- A load never panics and always returns, whatever the bytes, and the rules above hold of its controller too. It's refused only if no image is sound, and gives each one's reason.
+- A load takes the sound image with the highest boot number, then the highest revision, and then the first of equals. That's proved for boot numbers under 2⁶³.
+- A first boot never panics. It retires exactly the listed blocks. Those that aren't spares get the lowest good spares, in order.
 - A refused call changes nothing, and its error is a true reason for the refusal.
 - `begin_remap` gives a retired block, a reserved spare and a free spare each its own error, however many spares are free. A reserved spare's error names the block that it's reserved to replace.
 - Redirecting the queue in one pass gives the same result as redirecting its commands one at a time.
 - `lookup`, `submit`, `hurry`, `dispatch`, `complete`, `begin_remap`, `is_drained`, `start_copy`, `commit`, `cancel`, `retire_spare`, `save` and `confirm` never allocate or free. They never panic either, unless they're given another controller's `Remap`, `GoAhead` or `Receipt`, or 2⁶⁴ different tables are saved in one boot.
 - `hurry`, `dispatch`, `is_drained`, `start_copy` and `commit` always return.
-- Keeping the queue in order takes at most 2 steps for a `submit` and 1 for a `dispatch`, amortized, however many commands are held. A `commit`, a `cancel` or a `confirm` pays at most 2 for each place in the queue, and a `hurry` at most 4, which includes dispatch's second look at held commands.
+- Keeping the queue in order takes a limited number of steps in all, however many commands are held. Each `submit` adds 2 to the limit, and each `dispatch` 1. For each place in the queue, a `commit`, a `cancel` or a `confirm` adds 2, and a `hurry` 4.
 
-A step adds, removes, skips or moves one queued command. line.stet counts them by hand, so that proof doesn't see any other work. The limit is on the total, so a single `submit` or `dispatch` may still pass over the whole queue.
+A step adds, removes, skips or moves one queued command. line.stet counts them by hand, so that proof doesn't see any other work. The limit is on the total, so a single `submit` or `dispatch` may still pass over the whole queue. After any of those other four calls, `dispatch` may look at every held command again.
 
 ## What's only tested or checked
 - The proofs are about addresses. That the host reads the right data depends on your copy. It's tested on simulated flash, with failures at every position in the queue, and with commands hurried at random (tests/failures.tests).
 - That a power cut loses no completed write also depends on your storage, and on a later table getting a later boot and revision, which is only tested. It's tested with two slots, and a cut after every step (tests/power_cuts.tests), and against a model (tests/model.tests).
+- That a receipt from an earlier boot does nothing is only tested (tests/lasting.tests). It doesn't hold if both boots were first boots, or loaded images from the same boot, as when no change was stored between two loads.
 - The image's layout is only tested, and so is that a cut, a torn write or a flipped bit makes it damaged (image.tests). The proofs take the checksums and the reading of an entry from the code.
 - The compiler refuses code that drops, copies or changes a `Remap` or a `GoAhead`, ends one twice, forges a `GoAhead` or a `Receipt`, commits without one, or copies a `Controller` (test/misuse.sh).
 - Three mistakes are checked at run time, and panic (tests/panics.tests): a `Geometry` of more than 2³² blocks in all, the `Remap`, `GoAhead` or `Receipt` of a controller with a different number, and the `GoAhead` of one with the same number while a command is in flight on the block here.
