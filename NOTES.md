@@ -1,7 +1,7 @@
 # Notes
 
 ## Open questions about the spec
-- **What should a hurry do when an older command for the same block is still queued?** Passing it would break rule 6: a read could miss a write, or an older write could land last. So the hurried command takes its block's older commands to the front with it, and starts right after them, even if one of them was hurried before it. The alternative is to stop just behind the last of them. That moves no other command, but can leave an urgent read behind a full queue of other blocks' writes.
+None.
 
 ## Rules that must always hold
 1. After a remap completes, no queued command addresses the retired block.
@@ -23,6 +23,7 @@
 17. Saving and confirming never touch the heap, and make no command dearer, however many are held.
 18. Hurrying loses no command, and starts none twice.
 19. With nothing hurried, dispatch starts the oldest command that isn't held.
+20. A hurried command takes its block's older commands to the front with it, and starts right after them, even if one of them was hurried before it.
 
 ## Other rules
 - A remap takes the lowest free spare. A canceled remap's spare may be used again, so erase a spare before copying to it.
