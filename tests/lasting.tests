@@ -71,11 +71,24 @@ fn move(edit controller: Controller, from: PhysicalBlock, to: PhysicalBlock) {
 data Restart { controller: Controller, taken: Size }
 
 // Loads a table that has no open remap.
-fn restart(images: [[u8]]) -> Restart {
-  Loaded { controller, taken, remaps } =
-    Controller.load(geometry, queue_depth: 8, number: 0, images)
+fn restart(images: [[u8]], number: u32 = 1) -> Restart {
+  Loaded { controller, taken, remaps } = Controller.load(geometry, queue_depth: 8, number, images)
   for _ in take remaps { panic("no remap should be open") }
   Restart { controller, taken }
+}
+
+// Returns a first boot's confirmed image, and one that's saved after block 2 has moved to 100.
+fn images_around_a_move() -> (List<u8>, List<u8>) {
+  var controller = first_boot([])
+  a = save(edit controller)
+  controller.confirm(a.receipt)
+  move(edit controller, 2, to: 100)
+  (a.bytes, save(edit controller).bytes)
+}
+
+fn with_bit_flipped(take bytes: List<u8>, bit: Size) -> List<u8> {
+  bytes[bit / 8] ^= u8(1) << (bit % 8)
+  bytes
 }
 
 test "a first boot retires the listed spares, and gives the other listed blocks the rest" {
@@ -267,11 +280,7 @@ test "a load takes the older image if the newer is cut short, or has any bit fli
   b = save(edit controller).bytes
 
   var spoiled = List.filled_by(b.size, end => copy b[..end])
-  for bit in 0..8 * b.size {
-    var bytes = b
-    bytes[bit / 8] ^= u8(1) << (bit % 8)
-    spoiled.push(bytes)
-  }
+  for bit in 0..8 * b.size { spoiled.push(with_bit_flipped(b, bit)) }
 
   for bytes in spoiled {
     after = restart([bytes, a])
@@ -328,10 +337,25 @@ test "a receipt from before a restart releases nothing" {
   move(edit first, 3, to: 100)
   lost = save(edit first)
 
-  var second = restart([a.bytes]).controller
+  var second = restart([a.bytes], number: first.number).controller
   submit(edit second, 0, :write, 2)
   move(edit second, 2, to: 100)
   _ = save(edit second)
   second.confirm(lost.receipt)
   expect second.is_save_due() and second.dispatch() is none
+}
+
+test "a write survives an unconfirmed image that's misread at one boot, and sound at the next" {
+  (a, b) = images_around_a_move()
+  var second = restart([a, with_bit_flipped(b, 0)]).controller, other_slot = b
+  if second.is_save_due() {
+    image = save(edit second)
+    other_slot = image.bytes
+    second.confirm(image.receipt)
+  }
+
+  submit(edit second, 0, :write, 2)
+  expect dispatch_all(edit second) == [(0, 2)]
+  second.complete(0)
+  expect restart([a, other_slot], number: 2).controller.lookup(2) == 2
 }
