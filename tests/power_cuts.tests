@@ -1,5 +1,6 @@
 // Runs firmware with two storage slots on a simulated flash array while its blocks fail. After
-// every step, it checks that a power cut there would lose no completed write.
+// every step, it checks that a power cut there would lose no completed write, even if the next boot
+// misread a slot.
 
 import random
 import remapper { Command, Controller, Geometry, GoAhead, Loaded, LogicalBlock, Receipt, Remap }
@@ -7,6 +8,9 @@ import remapper { Command, Controller, Geometry, GoAhead, Loaded, LogicalBlock, 
 const geometry = Geometry { blocks: 3, spares: 8, pages_per_block: 1 }
 const queue_depth: u32 = 4
 const erased_slot: List<u8> = List.filled(remapper.image_size(geometry), u8(0xff))
+
+// The slot that a boot reads with a bit flipped, unless it has the newest confirmed image.
+const misreads: List<Size?> = [none, 0, 1]
 
 // An image that's on its way into the slot that isn't the newest.
 data Storing { bytes: List<u8>, receipt: Receipt, written: Size = 0 }
@@ -18,6 +22,7 @@ unique type Rig {
   repairs: List<Repair> = [],
   slots: List<List<u8>> = [erased_slot, erased_slot],
   newest_slot: Size = 1,
+  newest_confirmed: List<u8>? = none,
   storing: Storing? = none,
   // Each write stores a new number. These are by physical block, and by logical block.
   flash: List<Int> = List.filled(Int(geometry.blocks) + geometry.spares, 0),
@@ -95,6 +100,7 @@ fn Rig.store(edit self, count: Size) {
 
   if written == bytes.size {
     @controller.confirm(receipt)
+    @newest_confirmed = bytes
     @newest_slot = 1 - @newest_slot
     return
   }
@@ -108,9 +114,13 @@ fn first_boot() -> Controller {
   Controller.first_boot(geometry, queue_depth, 0, bad_blocks: [1, 4]) catch e { panic("{e}") }
 }
 
-// Returns what would start up if the power were cut now.
-fn Rig.after_power_cut(self) -> Rig {
-  loaded = Controller.load(geometry, queue_depth, 0, [@slots[0], @slots[1]]) catch _ {
+// Returns what would start up if the power were cut now, and that boot misread one slot, or none.
+fn Rig.after_power_cut(self, misread: Size?) -> Rig {
+  var images = @slots
+  if misread is some(slot) and @newest_confirmed != images[slot] { images[slot][0] ^= 1 }
+  loaded = Controller.load(geometry, queue_depth, 0, [images[0], images[1]]) catch _ {
+    // Firmware reads its slots again.
+    if misread is not none { return @after_power_cut(none) }
     expect @writes == 0
     return Rig { controller: first_boot(), slots: @slots }
   }
@@ -128,6 +138,7 @@ fn Rig.after_power_cut(self) -> Rig {
     repairs: take repairs,
     slots: @slots,
     newest_slot: taken,
+    newest_confirmed: @newest_confirmed,
     flash: @flash,
     last_written: @last_written,
     writes: @writes,
@@ -151,11 +162,13 @@ test "a power cut at any moment loses no completed write" {
     var rng = random.new(seed), rig = Rig { controller: first_boot() }
     for _ in 0..600 {
       rig.take_step(Step.all[rng.below(Step.all.size)], edit rng)
-      var other = rig.after_power_cut()
+      for misread in misreads { rig.after_power_cut(misread).discard() }
 
       // Now and then, the power really is cut.
-      if rng.below(60) == 0 { swap(edit rig, edit other) }
-      other.discard()
+      if rng.below(60) == 0 {
+        restarted = rig.after_power_cut(misreads[rng.below(misreads.size)])
+        replace(edit rig, take restarted).discard()
+      }
     }
 
     writes += rig.writes
