@@ -15,9 +15,9 @@ None.
 9. A remap commits only after a go-ahead that was given for it, and nothing runs on the failed block between the two.
 10. A report of a bad spare never gets the same answer as a report of a retired block.
 11. The package needs no grant.
-12. While the newest confirmed image survives, a power cut at any moment loses no completed write. So on a lasting controller no command starts on a block until an image with its latest move is confirmed, and after a first boot none starts until any image is.
+12. With two slots, while the newest confirmed image reads correctly, no power cut loses a completed write, even if the other sometimes reads as unsound. So on a lasting controller no command starts on a block until an image with its latest move is confirmed. After a first boot or a load, no command starts and no go-ahead is given until an image saved since then is.
 13. Confirming never releases a block with an open remap, and canceling never releases one whose move is unconfirmed.
-14. Loading a saved image gives back exactly the table that was saved.
+14. Loading a saved image gives back exactly the table that was saved, even if an earlier version of the package saved it.
 15. No bytes make loading panic, or give two blocks one place. Loading never falls back to a fresh table.
 16. A receipt can't be forged, and no controller acts on one from a differently numbered controller.
 17. Saving and confirming never touch the heap, and make no command dearer, however many are held.
@@ -42,13 +42,14 @@ None.
 - A refusal to retire a spare says why: no such block, already retired, reserved (naming the failed physical block), or holding data. A failing block holds data.
 - A controller from `Controller.new` keeps its table only in memory. It refuses to save, never has a save due, and releases a block's commands at the commit.
 - A first boot retires the listed spares, and then gives each other listed block, lowest first, the lowest free spare. Repeats are ignored. A list is refused for its lowest block outside the array, or else for the number of good spares that are missing.
-- A save is due from first boot, and from any begin, commit, cancel or retirement that succeeds, until an image saved after that is confirmed.
+- A save is due from a first boot or a load, and from any begin, commit, cancel or retirement that succeeds, until an image saved after that is confirmed.
 - An image takes at most 64 bytes, plus 8 a spare. A save takes time in proportion to the spares, leaves the rest of a longer buffer alone, and refuses a shorter one untouched.
 - A receipt may be dropped, or handed in late or twice.
 - A receipt that has the controller's number but is from an earlier boot is ignored. Two controllers of one number that started alike, by first boots or from one boot's images, can't be told apart.
-- Loading takes the sound image with the newest table, or the first of equals, and that image counts as confirmed. Two images are equals if no change came between their saves, even if a restart did. A change after a restart is newer than every image of the boot that was loaded.
+- Loading takes the newest sound image, or the first of equals. Two images are equals if neither a change nor a restart came between their saves. An image that's saved after a load is newer than every image of the boot that was loaded.
 - Loading hands back the open remaps by their failed physical blocks, lowest first.
 - A slot is blank only if it isn't empty and every byte is 0xFF.
 - An unsound image is blank, intact but for another geometry, or else damaged. A load of no images is refused, with no reasons.
 - Several commands may be in flight on one block. They start in order, and it's up to the flash to serve them in that order.
+- A remap that waits only for a start's first image is drained, and isn't among the waiting remaps.
 - Both reports list the lowest tag first.

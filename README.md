@@ -43,9 +43,9 @@ Give each controller its own 32-bit number, by which it knows its own remaps and
 | `hurry(tag)` | Moves a queued command [to the front](#hurrying-a-command). It's refused as `no_such_tag`, `idle` or `in_flight`. |
 | `dispatch()` | Starts the first queued command whose block isn't held, and returns it with its address. That's the oldest, unless one was hurried. |
 | `complete(tag)` | Ends a command that's in flight. |
-| `begin_remap(physical)` | Reserves a spare, holds the block's commands, and returns a `Remap`. You can erase `remap.spare` while you wait. |
+| `begin_remap(physical)` | Reserves a spare, holds the block's commands, and returns a `Remap`. You can erase `remap.spare` while you wait, except on a lasting controller that has had no image confirmed since it started. |
 | `is_drained(remap)` | Says whether the block has nothing in flight. |
-| `start_copy(remap)` | Returns a `GoAhead` with the addresses to copy `from()` and `to()`, or hands the remap back if the block hasn't drained. Its commands stay held. |
+| `start_copy(remap)` | Returns a `GoAhead` with the addresses to copy `from()` and `to()`, or hands the remap back if the block hasn't drained, or a lasting controller has had no image confirmed since it started. Its commands stay held. |
 | `commit(go_ahead)` | Retires the block and redirects its commands. On a lasting controller they stay held until the move is confirmed. |
 | `cancel(remap)` | Keeps the block in service, and frees the spare. After the go-ahead, pass `go_ahead.into_remap()`. |
 | `redirected()` | Returns the tags that the latest commit redirected. |
@@ -84,6 +84,8 @@ Report every bad block by `begin_remap`, even a spare. A refusal changes nothing
 ## Keeping the table through a power cut
 A lasting controller comes from a first boot or a load. You store images of its table outside the array, and tell it when each one is safe. Until then, a block that has moved stays held, so no write can complete in a place that a restart would forget.
 
+**Every start makes a save due.** After a first boot or a load, no command starts and no go-ahead is given until an image that was saved since then is confirmed. Remaps can still begin and be canceled. That image is newer than all those of the boot that was loaded, so a slot that the load misread can't bring back another table later.
+
 ```stet
 import flash/remapper { Command, Controller, Geometry, Remap }
 
@@ -110,6 +112,7 @@ fn Storage.boot(edit self) -> Controller {
 
   @spare_slot = 1 - loaded.taken
   var controller = take loaded.controller
+  @save_if_due(edit controller) catch e { panic("{e}") }
   for remap in take loaded.remaps { finish(edit controller, take remap) }
   controller
 }
@@ -147,18 +150,19 @@ fn main() {
 
 | Call | What it does |
 |-|-|
-| `Controller.first_boot(geometry, queue_depth, number, bad_blocks)` | Retires the listed blocks, and gives those that aren't spares the lowest good spares, with no copy. It's refused as `no_such_block(lowest)`, or else `too_few_spares(missing)`. No command starts until an image is confirmed. |
+| `Controller.first_boot(geometry, queue_depth, number, bad_blocks)` | Retires the listed blocks, and gives those that aren't spares the lowest good spares, with no copy. It's refused as `no_such_block(lowest)`, or else `too_few_spares(missing)`. |
 | `Controller.load(geometry, queue_depth, number, images)` | Returns the `controller`, the position of the image that was `taken`, and the `remaps` that were open, which you have to end. With no sound image it fails with each one's reason: `blank`, `other_geometry` or `damaged`. |
 | `image_size(geometry)` | Returns the size of an image. |
-| `is_save_due()` | Says whether the table has changed since the newest confirmed image was saved, or there's none yet. |
+| `is_save_due()` | Says whether the table has changed since the newest confirmed image was saved, or none has been confirmed since the controller started. |
 | `save(edit buffer)` | Writes an image at any time, and returns a `Receipt`. It's refused as `buffer_too_short(needed)`, or as `not_lasting` on a controller from `Controller.new`. Commands aren't saved. |
 | `confirm(receipt)` | Releases the blocks whose latest moves are in the image, unless they have open remaps. Receipts may be dropped, or handed in out of order. One from an earlier boot does nothing, though two controllers of one number that started alike, by first boots or from one boot's images, can't be told apart. |
 
 ### Limits
-- **Losing the newest confirmed image can lose writes.** The load then takes an older one with no error, since that looks just like a power cut during a save. A block that has moved since goes back to its retired place. So never write over the newest confirmed image, and store each image twice if a slot may decay.
+- **Losing the newest confirmed image can lose writes.** The load then takes an older one with no error, since that looks just like a power cut during a save. A block that has moved since goes back to its retired place. So never write over the newest confirmed image, or after a load, over the one that was taken until another is confirmed. If a slot may decay, store each image twice before you confirm it.
 - **Some damage can go unnoticed.** An image that's cut short or has one bit flipped is always caught. Other damage, such as a torn write, passes its CRC-32 about once in 4 billion times, and is then caught only if the table breaks the rules below. Anyone who can write to a slot can forge an image.
 - **An image doesn't name its array.** One from another array of the same geometry loads, and so does one from before a first boot. Erase every slot before a first boot.
-- **A load knows only the images that it's given,** so pass every slot. If one can't be read now but might be later, erase it before you dispatch. It may have a move that this boot knows nothing of.
+- **A load knows only the images that it's given,** so pass every slot. If one can't be read, pass no bytes for it.
+- **Firmware can't tell a torn store from a misread of the newest image.** Either way the slot is unsound, and the load takes an older image. So don't erase that slot. Read it again, and load again. If it's still unsound, store the new image over it, and over every other unsound slot, before you confirm. Erase no spare until then, since the misread image may have a block there. If the newest confirmed image is misread every time, it's lost, as above.
 - A power cut while the very first image is stored leaves one slot damaged and the rest blank. No command has run, so a first boot is safe, but a load can't tell that from an array whose only image was lost.
 
 ### An image's layout
@@ -168,7 +172,7 @@ An image takes 40 bytes, plus 8 a spare. Numbers are unsigned and little-endian,
 |-:|-:|-|
 | 0 | 4 | `RMP1`, in ASCII |
 | 4, 8, 12 | 4 each | The geometry's `blocks`, `spares` and `pages_per_block` |
-| 16 | 8 | The number of the boot that last changed the table |
+| 16 | 8 | The number of the boot that saved the image |
 | 24 | 8 | The table's revision within that boot |
 | 32 | 4 | The CRC-32 of all the entries |
 | 36 | 4 | The CRC-32 of the 36 bytes above |
@@ -176,7 +180,7 @@ An image takes 40 bytes, plus 8 a spare. Numbers are unsigned and little-endian,
 
 The state is 0 for a free spare, 1 if it's reserved for the block, 2 if it holds the block, and 3 if it's retired. The block is 0 in states 0 and 3. In the others it has to be in the array, and no two such entries may be alike. A block that no spare holds is at home.
 
-The newer of two tables has the later boot, or in the same boot the higher revision. A first boot is number 0, and a load's is one more than its image's. Boot numbers wrap around, so the later is the one that's less than 2⁶³ ahead.
+The newer of two images has the later boot, or in the same boot the higher revision. A first boot is number 0, and a load's is one more than its image's. Boot numbers wrap around, so the later is the one that's less than 2⁶³ ahead.
 
 ## Speed
 The table takes 5 bytes a block, and 8 a spare, or 16 if it's lasting. A command takes constant time, amortized, however many are held ahead of it. `hurry`, `is_drained`, `start_copy`, `commit`, `cancel` and `waiting_remaps` each take time in proportion to the queue's depth, as `confirm` does if it confirms a move. `free_spares` and `save` take time in proportion to the number of spares, as `begin_remap` does at worst. These times are from bench/main.stet, on a million blocks with the queue full.
@@ -196,7 +200,7 @@ They also take it that you give a controller only its own remaps, go-aheads and 
 
 - No command, queued or in flight, ever addresses a retired block.
 - A command's pages lie in one physical block, and once it has started its address doesn't change. Nothing starts on a failed block during its remap.
-- The go-ahead is given exactly when nothing is in flight on the failed block, and has that block's and its spare's addresses. Nothing runs on the block from then until the remap ends.
+- The go-ahead is given exactly when nothing is in flight on the failed block, and a lasting controller has had an image confirmed since it started. It has that block's and its spare's addresses. Nothing runs on the block from then until the remap ends.
 - No two logical blocks share a physical one. A retired block stays retired.
 - A remap gets the lowest free spare. It's refused only if no spare is free, the block holds no data, or it's already being remapped.
 - A block that was never remapped looks up as itself.
@@ -204,10 +208,10 @@ They also take it that you give a controller only its own remaps, go-aheads and 
 - A hurry is accepted exactly when the command is queued. It puts the command at the front, behind only its own block's older commands, and the rest keep their order. It starts, changes and releases no command, and makes no save due.
 - No controller takes a remap for its own if a differently numbered controller began it.
 - `redirected()` has exactly the commands that the latest commit moved, until the next commit. `waiting_remaps()` has exactly those in flight on a failing block. Both list each tag once, lowest first.
-- On a lasting controller, a block that has moved runs no command until you confirm an image that was saved after the move. After a first boot, every block waits in the same way. Confirming such an image ends the wait, and nothing else does, though a block with an open remap stays held. A controller from `Controller.new` waits for no image.
-- On a lasting controller, a first boot or a change to the table makes a save due, and nothing else does. It stays due until you confirm an image that was saved after that.
+- On a lasting controller, a block that has moved runs no command until you confirm an image that was saved after the move. After a first boot or a load, every block waits in the same way. Confirming such an image ends the wait, and nothing else does, though a block with an open remap stays held. A controller from `Controller.new` waits for no image.
+- On a lasting controller, a first boot, a load or a change to the table makes a save due, and nothing else does. It stays due until you confirm an image that was saved after that.
 - A save is refused only for a short buffer or a controller that isn't lasting. It changes no block or command, and no byte past the image, which takes 40 bytes plus 8 a spare.
-- An image that was saved can be loaded, and gives every block the state and lookup that it had. Each open remap is handed back once, lowest failed block first. The loaded controller has no save due, and waits for no image.
+- An image that was saved can be loaded, and gives every block the state and lookup that it had. Each open remap is handed back once, lowest failed block first. Every image that the loaded controller saves has the boot number after the loaded image's.
 - A load never panics and always returns, whatever the bytes, and the rules above hold of its controller too. It's refused only if no image is sound, and gives each one's reason.
 - A load takes the sound image with the highest boot number, then the highest revision, and then the first of equals. That's proved for boot numbers under 2⁶³.
 - A first boot never panics. It retires exactly the listed blocks. Those that aren't spares get the lowest good spares, in order.
@@ -222,8 +226,8 @@ A step adds, removes, skips or moves one queued command. line.stet counts them b
 
 ## What's only tested or checked
 - The proofs are about addresses. That the host reads the right data depends on your copy. It's tested on simulated flash, with failures at every position in the queue, and with commands hurried at random (tests/failures.tests).
-- That a power cut loses no completed write also depends on your storage, and on a later table getting a later boot and revision, which is only tested. It's tested with two slots, and a cut after every step (tests/power_cuts.tests), and against a model (tests/model.tests).
-- That a receipt from an earlier boot does nothing is only tested (tests/lasting.tests). It doesn't hold if both boots were first boots, or loaded images from the same boot, as when no change was stored between two loads.
+- That a power cut loses no completed write also depends on your storage, and on a later table getting a higher revision within its boot, which is only tested. It's tested with two slots, a cut after every step, and a misread of any slot but the newest confirmed image's (tests/power_cuts.tests), and against a model (tests/model.tests).
+- That a receipt from an earlier boot does nothing is only tested (tests/lasting.tests). It doesn't hold if both boots were first boots, or loaded images from the same boot, as when no image was stored between two loads.
 - The image's layout is only tested, and so is that a cut, a torn write or a flipped bit makes it damaged (image.tests). The proofs take the checksums and the reading of an entry from the code.
 - The compiler refuses code that drops, copies or changes a `Remap` or a `GoAhead`, ends one twice, forges a `GoAhead` or a `Receipt`, commits without one, or copies a `Controller` (test/misuse.sh).
 - Three mistakes are checked at run time, and panic (tests/panics.tests): a `Geometry` of more than 2³² blocks in all, the `Remap`, `GoAhead` or `Receipt` of a controller with a different number, and the `GoAhead` of one with the same number while a command is in flight on the block here.

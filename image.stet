@@ -4,8 +4,8 @@ import crc
 import ./blocks { Geometry, LogicalBlock }
 import ./remap_table { Spare }
 
-// Orders the tables that an array has had. Each boot is numbered after the one that it loaded, so
-// its tables are newer than all of that one's, even any that the load wasn't shown.
+// Orders the images that an array has had. Each boot is numbered after the one that it loaded, so
+// its images are newer than all of that one's, even any that the load wasn't shown.
 pub data Version { boot: u64, revision: u64 }
 
 // Boot numbers go around, as serial numbers do, so that every image has a next one.
@@ -61,18 +61,17 @@ fn entry_at(position: u32) -> Size { header_size + entry_size * Int(position) }
 
 pub fn size(geometry: Geometry) -> Size { entry_at(geometry.spares) }
 
-// Whether the bytes start with an intact image of these contents.
-pub spec fn describes(bytes: [u8], geometry: Geometry, version: Version, spares: [Spare]) -> Bool {
+// Whether the bytes start with an intact image of this table.
+pub spec fn describes(bytes: [u8], geometry: Geometry, spares: [Spare]) -> Bool {
   is_intact(bytes)
     and is_for(bytes, geometry)
-    and version_of(bytes) == version
     and spares.size == geometry.spares
     and every position in 0..geometry.spares { entry(bytes, position) == spares[position] }
 }
 
 pub fn write(edit buffer: [u8], geometry: Geometry, version: Version, spares: [Spare]) {
   require spares.size == geometry.spares, buffer.size >= size(geometry)
-  claim describes(buffer, geometry, version, spares)
+  claim describes(buffer, geometry, spares) and version_of(buffer) == version
   claim every at in size(geometry)..buffer.size { buffer[at] == (old buffer)[at] }
 
   for position in 0..geometry.spares {
@@ -94,7 +93,8 @@ pub fn write(edit buffer: [u8], geometry: Geometry, version: Version, spares: [S
 }
 
 spec fn is_read_from(contents: Contents, bytes: [u8], geometry: Geometry) -> Bool {
-  describes(bytes, geometry, contents.version, contents.spares)
+  describes(bytes, geometry, contents.spares)
+    and version_of(bytes) == contents.version
     and remap_table.is_valid(contents.spares, geometry.blocks)
 }
 
@@ -206,7 +206,7 @@ fn is_for(bytes: [u8], geometry: Geometry) -> Bool {
     and bytes.load_le32(pages_at) == geometry.pages_per_block
 }
 
-fn version_of(bytes: [u8]) -> Version {
+pub fn version_of(bytes: [u8]) -> Version {
   require bytes.size >= header_size
 
   Version { boot: bytes.load_le64(boot_at), revision: bytes.load_le64(revision_at) }

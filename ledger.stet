@@ -15,11 +15,10 @@ data Mark { change: Revision, move: Revision }
 
 // Stands for an image that was saved. Only a save makes one.
 pub type Receipt { pub readonly number: u32, boot: u64, saved: Mark }
+  claim @saved.move >= first_revision
 
 pub type Ledger {
   boot: u64,
-  // The version of the first revision, which a loaded table keeps until it changes.
-  first_version: Version,
   latest: Mark,
   confirmed: Mark,
   // The revision that the next change gets. No image has it yet.
@@ -46,11 +45,11 @@ pub spec fn Ledger.has_move_to(self, receipt: Receipt, place: PhysicalBlock) -> 
   receipt.saved.move >= @move_to(place)
 }
 
-// Nothing is confirmed yet, not even the blocks that are at home.
-pub fn Ledger.first_boot(geometry: Geometry) -> Ledger {
+// Nothing is confirmed yet, not even the blocks that are at home. That goes for a loaded table too,
+// since a slot that the load misread could outrank its image at the next boot.
+pub fn Ledger.new(geometry: Geometry, boot: u64) -> Ledger {
   Ledger {
-    boot: 0,
-    first_version: Version { boot: 0, revision: first_revision },
+    boot,
     latest: Mark { change: first_revision, move: first_revision },
     confirmed: Mark { change: 0, move: 0 },
     next: first_revision + 1,
@@ -59,20 +58,9 @@ pub fn Ledger.first_boot(geometry: Geometry) -> Ledger {
   }
 }
 
-// The image that was loaded counts as confirmed.
-pub fn Ledger.loaded(geometry: Geometry, version: Version) -> Ledger {
-  Ledger {
-    ..Ledger.first_boot(geometry),
-    boot: version.next_boot(),
-    first_version: version,
-    confirmed: Mark { change: first_revision, move: first_revision },
-  }
-}
+pub fn Ledger.version(self) -> Version { Version { boot: @boot, revision: @latest.change } }
 
-pub fn Ledger.version(self) -> Version {
-  if @latest.change == first_revision { return @first_version }
-  Version { boot: @boot, revision: @latest.change }
-}
+pub fn Ledger.has_confirmed_image(self) -> Bool { @confirmed.move >= first_revision }
 
 pub fn Ledger.is_save_due(self) -> Bool { @latest.change > @confirmed.change }
 

@@ -46,7 +46,7 @@ pub fn GoAhead.into_remap(take self) -> Remap {
   take remap
 }
 
-// A remap whose block hasn't drained is handed back, to ask again later or to cancel.
+// A remap that has to wait is handed back, to ask again later or to cancel.
 pub unique type CopyAnswer = go_ahead(GoAhead) | waiting(Remap)
 
 // A command in flight on a block that's being remapped. The copy can't start until it completes.
@@ -139,6 +139,7 @@ pub unique type Controller {
     @is_save_due()
       == ((old self).is_save_due() or (@is_lasting() and @spares() != (old self).spares()))
   }
+  claim every method except [confirm] { @awaits_first_image() == (old self).awaits_first_image() }
   // An image has a block's latest move until the block moves again, and every change until the
   // next.
   claim every method {
@@ -155,7 +156,9 @@ pub unique type Controller {
       }
     }
   }
-  claim every method { @is_lasting() == (old self).is_lasting() }
+  claim every method {
+    @is_lasting() == (old self).is_lasting() and @boot() == (old self).boot()
+  }
   // A transfer that has started stays as it is until it completes.
   claim every method except [complete] {
     every tag: Tag {
@@ -263,7 +266,8 @@ pub fn Controller.new(geometry: Geometry, queue_depth: u32, number: u32) -> Cont
   claim result.geometry == geometry and result.number == number
   claim result.free_spares() == geometry.spares and result.queue_depth() == queue_depth
   claim every tag: Tag { result.stage(tag) == :idle }
-  claim result.redirected() == [] and result.paid() == 0 and not result.is_lasting()
+  claim result.redirected() == [] and result.paid() == 0
+  claim not result.is_lasting() and not result.awaits_first_image()
 
   Controller {
     geometry,
@@ -275,7 +279,7 @@ pub fn Controller.new(geometry: Geometry, queue_depth: u32, number: u32) -> Cont
 }
 
 // Makes a lasting controller for a new array, whose bad blocks may be listed in any order. No
-// command starts until an image is confirmed.
+// command starts, and no go-ahead is given, until an image is confirmed.
 pub fn Controller.first_boot(
   geometry: Geometry,
   queue_depth: u32,
@@ -307,6 +311,7 @@ pub fn Controller.first_boot(
       and result.queue_depth() == queue_depth
       and result.order() == []
       and result.is_save_due()
+      and result.awaits_first_image()
       and every block in 0..geometry.blocks { result.awaits_image(LogicalBlock(block)) }
   }
 
@@ -316,7 +321,7 @@ pub fn Controller.first_boot(
     number,
     table: RemapTable.without(bad, geometry, number),
     queue: Queue.new(queue_depth),
-    ledger: Ledger.first_boot(geometry),
+    ledger: Ledger.new(geometry, boot: 0),
   }
 }
 
@@ -328,8 +333,8 @@ pub unique type Loaded {
   pub remaps: List<Remap>,
 }
 
-// Makes a lasting controller from the sound image with the newest table, or the first of equals.
-// Pass every image that's stored.
+// Makes a lasting controller from the newest sound image, or the first of equals. Pass every image
+// that's stored. No command starts, and no go-ahead is given, until a new image is confirmed.
 pub fn Controller.load(geometry: Geometry, queue_depth: u32, number: u32, images: [[u8]]) -> Loaded
     fails NoSoundImage uses nothing {
   claim never panics
@@ -351,8 +356,10 @@ pub fn Controller.load(geometry: Geometry, queue_depth: u32, number: u32, images
       and made.number == number
       and made.queue_depth() == queue_depth
       and made.order() == []
-      and not made.is_save_due()
-      and every block: LogicalBlock { not made.awaits_image(block) }
+      and made.boot() == image.version_of(images[result.taken]).next_boot()
+      and made.is_save_due()
+      and made.awaits_first_image()
+      and every block in 0..geometry.blocks { made.awaits_image(LogicalBlock(block)) }
   }
 
   // Each open remap is handed back once.
@@ -380,7 +387,7 @@ pub fn Controller.load(geometry: Geometry, queue_depth: u32, number: u32, images
     number,
     table: restored,
     queue: Queue.new(queue_depth),
-    ledger: Ledger.loaded(geometry, contents.version),
+    ledger: Ledger.new(geometry, contents.version.next_boot()),
   }
 
   Loaded { controller, taken, remaps: take remaps }
@@ -599,8 +606,8 @@ pub fn Controller.begin_remap(edit self, failed: PhysicalBlock) -> Remap fails R
 // commit or cancel is the caller's bug, and panics.
 pub fn Controller.has_begun(self, remap: Remap) -> Bool { @table.has_begun(remap) }
 
-// Whether no command is in flight on the failed block. None can start there during the remap, so
-// from then on start_copy gives the go-ahead.
+// Whether no command is in flight on the failed block. None can start there during the remap, so it
+// stays drained.
 pub fn Controller.is_drained(self, remap: Remap) -> Bool {
   require @has_begun(remap)
   claim never allocates
@@ -612,7 +619,14 @@ pub fn Controller.is_drained(self, remap: Remap) -> Bool {
   not @queue.has_in_flight(remap.failed)
 }
 
-// Asks to start copying the failed block's data to its spare. The block's commands stay held,
+// Whether this is a lasting controller that has had no image confirmed since it started. A slot
+// that the load misread may still have a block in any of its spares.
+fn Controller.awaits_first_image(self) -> Bool {
+  @ledger is some(kept) and not kept.has_confirmed_image()
+}
+
+// Asks to start copying the failed block's data to its spare. That waits for the block to drain,
+// and after a first boot or a load, for an image to be confirmed. The block's commands stay held,
 // whatever the answer.
 pub fn Controller.start_copy(self, take remap: Remap) -> CopyAnswer {
   require @has_begun(remap)
@@ -620,7 +634,7 @@ pub fn Controller.start_copy(self, take remap: Remap) -> CopyAnswer {
   claim never frees
   claim never panics
   claim terminates
-  claim (result is :go_ahead(_)) == @is_quiet(old remap.failed)
+  claim (result is :go_ahead(_)) == (@is_quiet(old remap.failed) and not @awaits_first_image())
   claim if result is :waiting(unfinished) { identical(unfinished, old remap) }
   claim if result is :go_ahead(given) {
     identical(given.remap, old remap)
@@ -628,7 +642,8 @@ pub fn Controller.start_copy(self, take remap: Remap) -> CopyAnswer {
       and given.to() == old remap.spare
   }
 
-  if @is_drained(remap) { :go_ahead(GoAhead { remap: take remap }) } else { :waiting(take remap) }
+  if @awaits_first_image() or not @is_drained(remap) { return :waiting(take remap) }
+  :go_ahead(GoAhead { remap: take remap })
 }
 
 // Says which remaps are waiting, with one entry for each command that they wait for, lowest tag
@@ -748,7 +763,8 @@ pub fn image_size(geometry: Geometry) -> Size {
   image.size(geometry)
 }
 
-// Whether the table has changed since the newest confirmed image was saved, or there's none yet.
+// Whether the table has changed since the newest confirmed image was saved, or none has been
+// confirmed since this controller started.
 pub fn Controller.is_save_due(self) -> Bool { @ledger is some(kept) and kept.is_save_due() }
 
 // Writes an image of the table to the start of the buffer. Store it, and then confirm the receipt.
@@ -764,7 +780,10 @@ pub fn Controller.save(edit self, edit buffer: [u8]) -> Receipt fails SaveError 
   }
 
   claim if succeeds {
-    @is_saved_in(buffer) and @has_issued(result) and @has_every_change(result)
+    @is_saved_in(buffer)
+      and @boot() == image.version_of(buffer).boot
+      and @has_issued(result)
+      and @has_every_change(result)
   }
 
   claim every at in image_size(@geometry)..buffer.size { buffer[at] == (old buffer)[at] }
@@ -797,6 +816,7 @@ pub fn Controller.confirm(edit self, receipt: Receipt) {
 
   claim @is_save_due()
     == ((old self).is_save_due() and not (@has_issued(receipt) and @has_every_change(receipt)))
+  claim @awaits_first_image() == ((old self).awaits_first_image() and not @has_issued(receipt))
   claim @paid() <= (old self).paid() + 2 * @queue_depth()
 
   // A rewind has dispatch look at every held command again, so it's only for a confirmed move.
@@ -829,19 +849,23 @@ pub spec fn Controller.is_held(self, tag: Tag) -> Bool {
     and (@state(transfer.address) is some(:failing(_)) or @awaits_image(transfer.command.block))
 }
 
-// Whether no confirmed image has the block where it is now, on a lasting controller.
+// Whether no image that this controller has had confirmed has the block where it is now, if it's a
+// lasting one.
 pub spec fn Controller.awaits_image(self, block: LogicalBlock) -> Bool {
   @ledger is some(kept) and @lookup(block) is some(place) and kept.is_unconfirmed(place)
 }
 
 pub spec fn Controller.is_lasting(self) -> Bool { @ledger is not none }
 
+// The boot number that a lasting controller's images have.
+pub spec fn Controller.boot(self) -> u64? { (try @ledger).version().boot }
+
 // What each spare is used for, which settles the whole table.
 spec fn Controller.spares(self) -> [remap_table.Spare] { @table.spares }
 
 // Whether the bytes start with an image of the table as it is now.
 pub spec fn Controller.is_saved_in(self, bytes: [u8]) -> Bool {
-  @ledger is some(kept) and image.describes(bytes, @geometry, kept.version(), @spares())
+  @is_lasting() and image.describes(bytes, @geometry, @spares())
 }
 
 // Whether a receipt is one that this controller could have given, since it last started.

@@ -57,6 +57,13 @@ fn go_ahead_for(controller: Controller, take remap: Remap) -> GoAhead {
   take go_ahead
 }
 
+// Expects no go-ahead, though the block has drained.
+fn still_waiting(controller: Controller, take remap: Remap) -> Remap {
+  expect controller.is_drained(remap)
+  :waiting(unfinished) = controller.start_copy(take remap) else panic("it has a go-ahead")
+  take unfinished
+}
+
 fn commit(edit controller: Controller, take remap: Remap) {
   go_ahead = go_ahead_for(controller, take remap)
   controller.commit(take go_ahead)
@@ -225,11 +232,13 @@ test "a controller that's only in memory waits for no image, and can't be saved"
   expect buffer == List.filled(4096, u8(0xaa))
 }
 
-test "a load of a first boot's image has its bad blocks, and counts as confirmed" {
+test "a load of a first boot's image has its bad blocks, and makes a save due" {
   var first = first_boot([7, 100, 3, 7])
   image = save(edit first)
   var controller = restart([image.bytes]).controller
   for block in LogicalBlock(0)..100 { expect controller.lookup(block) == first.lookup(block) }
+  expect controller.is_save_due()
+  save_and_confirm(edit controller)
   expect not controller.is_save_due()
   expect move(edit controller, each(PhysicalBlock(3), 7, 100), to: 103) fails :already_retired
   submit(edit controller, 0, :read, 3)
@@ -252,6 +261,7 @@ test "remaps that were open are handed back, and end like any other" {
   expect controller.lookup(2) == 2 and controller.lookup(9) == 9 and controller.free_spares() == 2
   submit(edit controller, 14, :write, 2)
   submit(edit controller, 15, :write, 9)
+  save_and_confirm(edit controller)
   expect controller.dispatch() is none
 
   for remap in take remaps {
@@ -306,17 +316,18 @@ test "with no sound image, a load is refused with each one's reason" {
   expect restart([]) fails NoSoundImage { reasons: [] }
 }
 
-test "images are equals if no change came between them, even across a restart" {
+test "images are equals if neither a change nor a restart came between them" {
   var first = running_controller()
   move(edit first, 2, to: 100)
   a = save(edit first).bytes
   b = save(edit first).bytes
   var second = restart([a]).controller
   c = save(edit second).bytes
-  expect restart([a, b, c]).taken == 0 and restart([c, b, a]).taken == 0
+  expect restart([a, b]).taken == 0 and restart([b, a]).taken == 0
+  expect restart([a, b, c]).taken == 2 and restart([c, b, a]).taken == 0
 }
 
-test "a change after a restart is newer than an image that the load wasn't shown" {
+test "an image from after a restart is newer than one that the load wasn't shown" {
   var first = running_controller()
   a = save(edit first).bytes
   for spare in PhysicalBlock(101)..104 {
@@ -326,7 +337,11 @@ test "a change after a restart is newer than an image that the load wasn't shown
 
   missed = save(edit first).bytes
   var second = restart([a]).controller
-  move(edit second, 2, to: 100)
+  if each(false, true) {
+    save_and_confirm(edit second)
+    move(edit second, 2, to: 100)
+  }
+
   b = save(edit second).bytes
   expect restart([missed, a, b]).taken == 2
 }
@@ -338,6 +353,7 @@ test "a receipt from before a restart releases nothing" {
   lost = save(edit first)
 
   var second = restart([a.bytes], number: first.number).controller
+  save_and_confirm(edit second)
   submit(edit second, 0, :write, 2)
   move(edit second, 2, to: 100)
   _ = save(edit second)
@@ -347,15 +363,71 @@ test "a receipt from before a restart releases nothing" {
 
 test "a write survives an unconfirmed image that's misread at one boot, and sound at the next" {
   (a, b) = images_around_a_move()
-  var second = restart([a, with_bit_flipped(b, 0)]).controller, other_slot = b
-  if second.is_save_due() {
-    image = save(edit second)
-    other_slot = image.bytes
-    second.confirm(image.receipt)
+  Restart { controller, taken } = restart([a, with_bit_flipped(b, 0)])
+  var second = controller
+  expect taken == 0 and second.is_save_due()
+  submit(edit second, 0, :write, 2)
+  expect second.dispatch() is none
+  second.hurry(0)
+  expect second.dispatch() is none
+  c = save(edit second)
+  expect second.dispatch() is none
+  second.confirm(c.receipt)
+  expect not second.is_save_due() and dispatch_all(edit second) == [(0, 2)]
+  second.complete(0)
+
+  third = restart([each(a, b), c.bytes], number: 2)
+  expect third.taken == 1 and third.controller.lookup(2) == 2
+}
+
+test "after a load, no command starts until a new image is confirmed" {
+  (a, b) = images_around_a_move()
+  after = restart([a, a, b, List.filled(a.size, u8(0xff))])
+  expect after.taken == 2
+  var controller = take after.controller
+  submit(edit controller, 0, :read, 2)
+  submit(edit controller, 1, :read, 5)
+  expect controller.is_save_due() and controller.dispatch() is none
+  image = save(edit controller)
+  expect controller.dispatch() is none
+  controller.confirm(image.receipt)
+  expect dispatch_all(edit controller) == [(0, 100), (1, 5)]
+}
+
+test "after a load, an open remap gets no go-ahead until a new image is confirmed" {
+  var before = running_controller()
+  open = begin(edit before, 2)
+  a = save(edit before)
+  before.cancel(take open)
+
+  Loaded { controller: loaded, remaps, .. } = Controller.load(geometry, 8, number: 1, [a.bytes])
+  var controller = loaded
+  expect remaps.size == 1
+  for remap in take remaps {
+    unsaved = still_waiting(controller, take remap)
+    image = save(edit controller)
+    unconfirmed = still_waiting(controller, take unsaved)
+    controller.confirm(image.receipt)
+    go_ahead = go_ahead_for(controller, take unconfirmed)
+    expect go_ahead.from() == 2 and go_ahead.to() == 100
+    controller.commit(take go_ahead)
   }
 
-  submit(edit second, 0, :write, 2)
-  expect dispatch_all(edit second) == [(0, 2)]
-  second.complete(0)
-  expect restart([a, other_slot], number: 2).controller.lookup(2) == 2
+  submit(edit controller, 0, :write, 2)
+  expect controller.dispatch() is none
+  save_and_confirm(edit controller)
+  expect dispatch_all(edit controller) == [(0, 100)]
+}
+
+test "before any image is confirmed, a remap can begin and be canceled, but gets no go-ahead" {
+  (a, _) = images_around_a_move()
+  var controller = if each(true, false) { first_boot([]) } else { restart([a]).controller }
+  remap = begin(edit controller, 2)
+  expect remap.spare == 100
+  unfinished = still_waiting(controller, take remap)
+  controller.cancel(take unfinished)
+  expect controller.free_spares() == 4
+
+  var in_memory = Controller.new(geometry, queue_depth: 8, number: 2)
+  move(edit in_memory, 2, to: 100)
 }

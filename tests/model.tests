@@ -46,12 +46,19 @@ fn Model.confirm(edit self, saved: Model) {
   }
 }
 
-// What a load gives, of an image that was saved now.
+// What a load gives, of an image that was saved now. A load counts as a change, and nothing that
+// was confirmed before it counts after it.
 fn Model.restarted(self) -> Model {
-  moves = @moves.sorted_by(move => move.failed)
-  var model = Model { ..self, moves, pending: [], started: [], redirected: [] }
-  model.confirm(self)
-  model
+  Model {
+    ..self,
+    moves: @moves.sorted_by(move => move.failed),
+    pending: [],
+    started: [],
+    redirected: [],
+    changes: @changes + 1,
+    confirmed: [],
+    confirmed_places: [],
+  }
 }
 
 fn Model.is_held(self, block: LogicalBlock) -> Bool {
@@ -136,6 +143,7 @@ fn Model.refusal(self, failed: PhysicalBlock) -> RemapError {
 }
 
 fn Model.may_copy(self, at: Size) -> Bool {
+  if @is_lasting and @confirmed.is_empty() { return false }
   not @started.any(each => each.address == @moves[at].failed)
 }
 

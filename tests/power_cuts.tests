@@ -24,6 +24,7 @@ unique type Rig {
   newest_slot: Size = 1,
   newest_confirmed: List<u8>? = none,
   storing: Storing? = none,
+  has_confirmed_since_start: Bool = false,
   // Each write stores a new number. These are by physical block, and by logical block.
   flash: List<Int> = List.filled(Int(geometry.blocks) + geometry.spares, 0),
   last_written: List<Int> = List.filled(geometry.blocks, 0),
@@ -64,7 +65,7 @@ fn Rig.fail_block(edit self, block: LogicalBlock) {
     panic("{e}")
   }
 
-  @flash[Int(remap.spare)] = -1  // It's erased.
+  if @has_confirmed_since_start { @flash[Int(remap.spare)] = -1 }  // It's erased.
   @repairs.push(:draining(take remap))
 }
 
@@ -101,6 +102,7 @@ fn Rig.store(edit self, count: Size) {
   if written == bytes.size {
     @controller.confirm(receipt)
     @newest_confirmed = bytes
+    @has_confirmed_since_start = true
     @newest_slot = 1 - @newest_slot
     return
   }
