@@ -151,7 +151,7 @@ fn main() {
 | Call | What it does |
 |-|-|
 | `Controller.first_boot(geometry, queue_depth, number, bad_blocks)` | Retires the listed blocks, and gives those that aren't spares the lowest good spares, with no copy. It's refused as `no_such_block(lowest)`, or else `too_few_spares(missing)`. |
-| `Controller.load(geometry, queue_depth, number, images)` | Returns the `controller`, the position of the image that was `taken`, and the `remaps` that were open, which you have to end. With no sound image it fails with each one's reason: `blank`, `other_geometry` or `damaged`. |
+| `Controller.load(geometry, queue_depth, number, images)` | Returns the `controller`, the position of the image that was `taken`, the `remaps` that were open, which you have to end, and `reasons`. That has none for each sound image, and `blank`, `other_geometry` or `damaged` for each of the others. With no sound image it fails, with each one's reason. |
 | `image_size(geometry)` | Returns the size of an image. |
 | `is_save_due()` | Says whether the table has changed since the newest confirmed image was saved, or none has been confirmed since the controller started. |
 | `save(edit buffer)` | Writes an image at any time, and returns a `Receipt`. It's refused as `buffer_too_short(needed)`, or as `not_lasting` on a controller from `Controller.new`. Commands aren't saved. |
@@ -212,7 +212,7 @@ They also take it that you give a controller only its own remaps, go-aheads and 
 - On a lasting controller, a first boot, a load or a change to the table makes a save due, and nothing else does. It stays due until you confirm an image that was saved after that.
 - A save is refused only for a short buffer or a controller that isn't lasting. It changes no block or command, and no byte past the image, which takes 40 bytes plus 8 a spare.
 - An image that was saved can be loaded, and gives every block the state and lookup that it had. Each open remap is handed back once, lowest failed block first. Every image that the loaded controller saves has the boot number after the loaded image's.
-- A load never panics and always returns, whatever the bytes, and the rules above hold of its controller too. It's refused only if no image is sound, and gives each one's reason.
+- A load never panics and always returns, whatever the bytes, and the rules above hold of its controller too. It's refused only if no image is sound. Refused or not, it says of each image that it's sound, or why it isn't.
 - A load takes the sound image with the highest boot number, then the highest revision, and then the first of equals. That's proved for boot numbers under 2⁶³.
 - A first boot never panics. It retires exactly the listed blocks. Those that aren't spares get the lowest good spares, in order.
 - A refused call changes nothing, and its error is a true reason for the refusal.

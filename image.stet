@@ -134,8 +134,11 @@ pub spec fn is_newest(images: [[u8]], geometry: Geometry, taken: Int) -> Bool {
   }
 }
 
-// Returns the sound image with the newest table, or the first of equals, and its position.
-pub fn read_newest(images: [[u8]], geometry: Geometry) -> (Size, Contents) fails NoSoundImage {
+// The image that was taken, and why each image is unsound, or none if it's sound.
+pub data Newest { position: Size, contents: Contents, reasons: List<Unsound?> }
+
+// Takes the newest sound image, or the first of equals.
+pub fn read_newest(images: [[u8]], geometry: Geometry) -> Newest fails NoSoundImage {
   claim fails == every bytes in images { refusal(bytes, geometry) is not none }
   claim if fails NoSoundImage { reasons: given } {
     given.size == images.size
@@ -143,18 +146,25 @@ pub fn read_newest(images: [[u8]], geometry: Geometry) -> (Size, Contents) fails
   }
 
   claim if succeeds {
-    is_newest(images, geometry, result.0) and is_read_from(result.1, images[result.0], geometry)
+    is_newest(images, geometry, result.position)
+      and is_read_from(result.contents, images[result.position], geometry)
   }
 
-  var newest: (Size, Contents)? = none, reasons = List<Unsound>()
+  claim if succeeds {
+    result.reasons.size == images.size
+      and every position, bytes in images { refusal(bytes, geometry) == result.reasons[position] }
+  }
+
+  var newest: (Size, Contents)? = none, reasons = List<Unsound?>()
   for position, bytes in images {
     invariant if newest is some((at, best)) {
       is_newest(images[..position], geometry, at) and is_read_from(best, images[at], geometry)
     }
 
+    invariant reasons.size == position
+      and every at in 0..position { refusal(images[at], geometry) == reasons[at] }
     invariant if newest is none {
-      reasons.size == position
-        and every at in 0..position { refusal(images[at], geometry) == reasons[at] }
+      every reason in reasons { reason is not none }
     }
 
     contents = read(bytes, geometry) catch reason {
@@ -162,11 +172,16 @@ pub fn read_newest(images: [[u8]], geometry: Geometry) -> (Size, Contents) fails
       continue
     }
 
+    reasons.push(none)
     if newest is some((_, best)) and not contents.version.is_newer_than(best.version) { continue }
     newest = (position, contents)
   }
 
-  newest else fail NoSoundImage { reasons }
+  (position, contents) = newest else fail NoSoundImage {
+    reasons: reasons.map(reason => reason else panic("no image was sound")),
+  }
+
+  Newest { position, contents, reasons }
 }
 
 fn read(bytes: [u8], geometry: Geometry) -> Contents fails Unsound {

@@ -329,6 +329,8 @@ pub unique type Loaded {
   pub controller: Controller,
   // The position of the image that was taken. Store the next one over some other.
   pub taken: Size,
+  // Why each image is unsound, or none if it's sound, in the order that they were given.
+  pub reasons: List<Unsound?>,
   // The remaps that were open, lowest failed block first. Each has to be committed or canceled.
   pub remaps: List<Remap>,
 }
@@ -348,6 +350,12 @@ pub fn Controller.load(geometry: Geometry, queue_depth: u32, number: u32, images
   claim if succeeds {
     image.is_newest(images, geometry, result.taken)
       and result.controller.is_saved_in(images[result.taken])
+  }
+
+  claim if succeeds {
+    result.reasons.size == images.size and every position, bytes in images {
+      image.refusal(bytes, geometry) == result.reasons[position]
+    }
   }
 
   claim if succeeds {
@@ -379,7 +387,7 @@ pub fn Controller.load(geometry: Geometry, queue_depth: u32, number: u32, images
     }
   }
 
-  (taken, contents) = image.read_newest(images, geometry)
+  image.Newest { position: taken, contents, reasons } = image.read_newest(images, geometry)
   restored = RemapTable.restore(contents.spares, geometry.blocks, number)
   remaps = restored.reopen_remaps()
   controller = Controller {
@@ -390,7 +398,7 @@ pub fn Controller.load(geometry: Geometry, queue_depth: u32, number: u32, images
     ledger: Ledger.new(geometry, contents.version.next_boot()),
   }
 
-  Loaded { controller, taken, remaps: take remaps }
+  Loaded { controller, taken, reasons, remaps: take remaps }
 }
 
 pub fn Controller.queue_depth(self) -> Size { @queue.depth() }

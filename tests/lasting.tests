@@ -2,7 +2,7 @@
 
 import remapper {
   Command, Controller, Geometry, GoAhead, Loaded, LogicalBlock, NoSoundImage, PhysicalBlock,
-  Receipt, Remap, Tag,
+  Receipt, Remap, Tag, Unsound,
 }
 
 // Blocks 0 to 99 hold data, and the spares start at 100.
@@ -75,13 +75,14 @@ fn move(edit controller: Controller, from: PhysicalBlock, to: PhysicalBlock) {
   commit(edit controller, take remap)
 }
 
-data Restart { controller: Controller, taken: Size }
+data Restart { controller: Controller, taken: Size, reasons: List<Unsound?> }
 
 // Loads a table that has no open remap.
 fn restart(images: [[u8]], number: u32 = 1) -> Restart {
-  Loaded { controller, taken, remaps } = Controller.load(geometry, queue_depth: 8, number, images)
+  Loaded { controller, taken, reasons, remaps } =
+    Controller.load(geometry, queue_depth: 8, number, images)
   for _ in take remaps { panic("no remap should be open") }
-  Restart { controller, taken }
+  Restart { controller, taken, reasons }
 }
 
 // Returns a first boot's confirmed image, and one that's saved after block 2 has moved to 100.
@@ -304,7 +305,7 @@ test "a load takes the older image if the newer is cut short, or has any bit fli
   expect after.taken == 0 and after.controller.lookup(3) == 101
 }
 
-test "with no sound image, a load is refused with each one's reason" {
+test "a load gives each unsound image's reason, and is refused if none is sound" {
   var other = Controller.first_boot(Geometry { ..geometry, blocks: 101 }, 8, 0, bad_blocks: [])
   foreign = save(edit other).bytes
   erased = List.filled(4096, u8(0xff))
@@ -314,6 +315,9 @@ test "with no sound image, a load is refused with each one's reason" {
   }
 
   expect restart([]) fails NoSoundImage { reasons: [] }
+  (a, b) = images_around_a_move()
+  expect restart([erased, b, zeros, [], a, foreign]).reasons
+    == [:blank, none, :damaged, :damaged, none, :other_geometry]
 }
 
 test "images are equals if neither a change nor a restart came between them" {
@@ -363,9 +367,9 @@ test "a receipt from before a restart releases nothing" {
 
 test "a write survives an unconfirmed image that's misread at one boot, and sound at the next" {
   (a, b) = images_around_a_move()
-  Restart { controller, taken } = restart([a, with_bit_flipped(b, 0)])
+  Restart { controller, taken, reasons } = restart([a, with_bit_flipped(b, 0)])
   var second = controller
-  expect taken == 0 and second.is_save_due()
+  expect taken == 0 and reasons == [none, :damaged] and second.is_save_due()
   submit(edit second, 0, :write, 2)
   expect second.dispatch() is none
   second.hurry(0)
@@ -383,7 +387,7 @@ test "a write survives an unconfirmed image that's misread at one boot, and soun
 test "after a load, no command starts until a new image is confirmed" {
   (a, b) = images_around_a_move()
   after = restart([a, a, b, List.filled(a.size, u8(0xff))])
-  expect after.taken == 2
+  expect after.taken == 2 and after.reasons == [none, none, none, :blank]
   var controller = take after.controller
   submit(edit controller, 0, :read, 2)
   submit(edit controller, 1, :read, 5)

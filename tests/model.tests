@@ -378,7 +378,8 @@ fn restart(
     panic("{e}")
   }
 
-  Loaded { controller: restarted, taken, remaps: reopened } = take loaded
+  Loaded { controller: restarted, taken, reasons, remaps: reopened } = take loaded
+  expect reasons == List.filled(images.size, none)
   newest = images[images.size - 1].model
   expect taken == images.find_where(saved => saved.model.changes == newest.changes)
 

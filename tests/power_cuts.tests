@@ -127,7 +127,7 @@ fn Rig.after_power_cut(self, misread: Size?) -> Rig {
     return Rig { controller: first_boot(), slots: @slots }
   }
 
-  Loaded { controller, taken, remaps } = take loaded
+  Loaded { controller, taken, remaps, .. } = take loaded
   for block, number in @last_written {
     place = controller.lookup(LogicalBlock(u32(block))) else panic("no such block")
     expect @flash[Int(place)] == number
