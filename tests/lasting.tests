@@ -1,5 +1,6 @@
 // Takes a lasting controller through its saves and restarts, as a caller would.
 
+import codec
 import remapper {
   Command, Controller, Geometry, GoAhead, Loaded, LogicalBlock, NoSoundImage, PhysicalBlock,
   Receipt, Remap, Tag, Unsound,
@@ -434,4 +435,22 @@ test "before any image is confirmed, a remap can begin and be canceled, but gets
 
   var in_memory = Controller.new(geometry, queue_depth: 8, number: 2)
   move(edit in_memory, 2, to: 100)
+}
+
+// When these were saved, a load's images kept the loaded one's boot number until the table changed.
+test "images from an earlier version of the package load, with the same tables" {
+  header = "524d5031 64000000 04000000 40000000"
+  images = [
+    "0000000000000000 0100000000000000 8e376ae8 d1007b8c 03000000 00000000 02000000 07000000"
+      + "00000000 00000000 00000000 00000000",
+    "0100000000000000 0200000000000000 728cf183 88baecd3 03000000 00000000 02000000 07000000"
+      + "02000000 02000000 00000000 00000000",
+  ].map(rest => codec.from_hex((header + rest).replace(" ", "")) else panic("not hex"))
+
+  older = restart([images[0], images[0]]).controller
+  expect older.lookup(7) == 101 and older.lookup(2) == 2 and older.free_spares() == 2
+  var newer = restart([images[0], images[1]], number: 2).controller
+  expect newer.lookup(7) == 101 and newer.lookup(2) == 102 and newer.free_spares() == 1
+  expect older.state(100) == :retired and newer.state(100) == :retired
+  expect restart([images[1], save(edit newer).bytes], number: 3).taken == 1
 }
