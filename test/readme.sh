@@ -24,3 +24,6 @@ run_example() {
 
 run_example 1 'copying 2 to 100' 'redirected [0]' 'reading block 100'
 run_example 2 'held: true' 'writing block 101' 'block 2 is at 101'
+
+# demo/firmware.tests tests a copy of the second example, so the two have to match.
+sed "s|^import remapper|import $name|" "$(dirname "$readme")/demo/firmware.stet" | diff - "$program"

@@ -1,0 +1,81 @@
+import remapper { Command, Controller, Geometry, Remap }
+
+const geometry = Geometry { blocks: 100, spares: 4, pages_per_block: 64 }
+const erased: List<u8> = List.filled(remapper.image_size(geometry), u8(0xff))
+
+// Two slots outside the array. A store returns only once it has succeeded.
+port Slots {
+  read(slot: Size) -> List<u8>
+  store(slot: Size, bytes: [u8])
+}
+
+// The next image goes in the spare slot, and the other one is kept until that's confirmed.
+type Firmware { spare_slot: Size = 0 }
+
+fn Firmware.save_if_due(edit self, edit controller: Controller) {
+  if not controller.is_save_due() { return }
+  var buffer = copy erased
+  receipt = controller.save(edit buffer) catch e { panic("{e}") }
+  Slots.store(@spare_slot, buffer)
+  controller.confirm(receipt)
+  @spare_slot = 1 - @spare_slot
+}
+
+fn Firmware.boot(edit self) -> Controller {
+  images = [Slots.read(0), Slots.read(1)]
+  var loaded = Controller.load(geometry, queue_depth: 8, number: 0, [
+    images[0],
+    images[1],
+  ]) catch e {
+    // Only a new array gets a fresh table. On any other, it would bring back stale data.
+    if e.reasons.any(reason => reason != :blank) { fail e }
+    var fresh = Controller.first_boot(geometry, queue_depth: 8, number: 0, bad_blocks: [7])
+    @save_if_due(edit fresh)
+    return fresh
+  }
+
+  @spare_slot = 1 - loaded.taken
+  var controller = take loaded.controller
+  @save_if_due(edit controller)
+  for remap in take loaded.remaps { finish(edit controller, take remap) }
+  @save_if_due(edit controller)
+  controller
+}
+
+fn finish(edit controller: Controller, take remap: Remap) {
+  :go_ahead(go_ahead) = controller.start_copy(take remap) else panic("nothing is in flight here")
+
+  // Erase go_ahead.to() and copy to it here. A copy from before a restart doesn't count.
+  controller.commit(take go_ahead)
+}
+
+// Stands in for the chip that has the slots.
+type Chip { slots: List<List<u8>> = [erased, erased] }
+
+Chip is Slots {
+  fn read(self, slot: Size) -> List<u8> { @slots[slot] }
+  fn store(edit self, slot: Size, bytes: [u8]) { @slots[slot] = copy bytes }
+}
+
+default Slots = Chip {}
+
+fn main() {
+  var firmware = Firmware {}
+  var controller = firmware.boot()
+
+  controller.submit(0, Command { operation: :write, block: 2, first_page: 0, page_count: 16 })
+  remap = controller.begin_remap(2)
+  finish(edit controller, take remap)
+  Console.print("held: {controller.dispatch() is none}")  // held: true
+  firmware.save_if_due(edit controller)
+  if controller.dispatch() is some(transfer) {
+    Console.print("writing block {transfer.address}")  // writing block 101
+    controller.complete(transfer.tag)
+  }
+
+  // The power is cut.
+  controller = firmware.boot()
+  if controller.lookup(2) is some(place) {
+    Console.print("block 2 is at {place}")  // block 2 is at 101
+  }
+}
