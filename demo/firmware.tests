@@ -10,6 +10,11 @@ fn Firmware.move(edit self, edit controller: Controller, failed: PhysicalBlock) 
   @save_if_due(edit controller)
 }
 
+fn states(controller: Controller) -> List<remapper.BlockState?> {
+  count = geometry.blocks + geometry.spares
+  List.filled_by(count, block => controller.state(PhysicalBlock(u32(block))))
+}
+
 test "a restart finishes a remap that was open, and saves it" {
   var firmware = Firmware {}
   var before = firmware.boot()
@@ -31,4 +36,37 @@ test "a restart that reads both slots as blank fails, and the next one has the t
   expect firmware.boot() fails NoSoundImage { reasons: [:blank, :blank] }
   expect Slots.store.calls.size == stores
   expect firmware.boot().lookup(2) == 101
+}
+
+type Misread = blank | nothing | zeros | flipped(u8) | cut_short(u8)
+
+fn Misread.of(self, take bytes: List<u8>) -> List<u8> {
+  match self {
+    :blank => bytes = erased
+    :nothing => bytes.clear()
+    :zeros => bytes.fill(0)
+    :flipped(at) => bytes[Int(at) % bytes.size] ^= 1
+    :cut_short(size) => bytes.truncate(Int(size) % bytes.size)
+  }
+
+  bytes
+}
+
+type Moves = u32 where it < geometry.spares
+
+test "no restart makes up a table or stores anything, however both slots are misread" (
+  moves: Moves,
+  rounds: List<[Misread; 2]>,
+) {
+  var firmware = Firmware {}
+  var controller = firmware.boot()
+  for block in 0..moves { firmware.move(edit controller, PhysicalBlock(block)) }
+
+  for misreads in rounds {
+    stores = Slots.store.calls.size
+    for slot, misread in misreads { Slots.read.answer_next(misread.of(Slots.slots[slot])) }
+    expect firmware.boot() fails NoSoundImage { .. }
+    expect Slots.store.calls.size == stores
+    expect states(firmware.boot()) == states(controller)
+  }
 }
