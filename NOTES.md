@@ -18,7 +18,7 @@ None.
 12. With two slots, while the newest confirmed image reads correctly, no power cut loses a completed write, even if the other sometimes reads as unsound. So on a lasting controller no command starts on a block until an image with its latest move is confirmed. After a first boot or a load, no command starts and no go-ahead is given until an image saved since then is.
 13. Confirming never releases a block with an open remap, and canceling never releases one whose move is unconfirmed.
 14. Loading a saved image gives back exactly the table that was saved, even if an earlier version of the package saved it.
-15. No bytes make loading panic, or give two blocks one place. Loading never falls back to a fresh table.
+15. No bytes make loading panic, or give two blocks one place. Loading never falls back to a fresh table, and nor does README.md's example. That makes a first boot only when it's told to format, and erases every slot first.
 16. A receipt can't be forged, and no controller acts on one from a differently numbered controller.
 17. Saving and confirming never touch the heap, and make no command dearer, however many are held.
 18. Hurrying loses no command, and starts none twice.

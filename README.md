@@ -87,15 +87,16 @@ A lasting controller comes from a first boot or a load. You store images of its 
 **Every start makes a save due.** After a first boot or a load, no command starts and no go-ahead is given until an image that was saved since then is confirmed. Remaps can still begin and be canceled. That image is newer than all those of the boot that was loaded, so a slot that the load misread can't bring back another table later.
 
 ```stet
-import flash/remapper { Command, Controller, Geometry, Remap }
+import flash/remapper { Command, Controller, Geometry, PhysicalBlock, Remap }
 
 const geometry = Geometry { blocks: 100, spares: 4, pages_per_block: 64 }
 const erased: List<u8> = List.filled(remapper.image_size(geometry), u8(0xff))
 
-// Two slots outside the array. A store returns only once it has succeeded.
+// Two slots outside the array. A store or an erase returns only once it has succeeded.
 port Slots {
   read(slot: Size) -> List<u8>
   store(slot: Size, bytes: [u8])
+  erase(slot: Size)
 }
 
 // The next image goes in the spare slot, and the other one is kept until that's confirmed.
@@ -110,19 +111,20 @@ fn Firmware.save_if_due(edit self, edit controller: Controller) {
   @spare_slot = 1 - @spare_slot
 }
 
-fn Firmware.boot(edit self) -> Controller {
-  images = [Slots.read(0), Slots.read(1)]
-  var loaded = Controller.load(geometry, queue_depth: 8, number: 0, [
-    images[0],
-    images[1],
-  ]) catch e {
-    // Only a new array gets a fresh table. On any other, it would bring back stale data.
-    if e.reasons.any(reason => reason != :blank) { fail e }
-    var fresh = Controller.first_boot(geometry, queue_depth: 8, number: 0, bad_blocks: [7])
-    @save_if_due(edit fresh)
-    return fresh
-  }
+// This gives up whatever the array holds, so call it only when you're told to format.
+fn Firmware.format(edit self, bad_blocks: [PhysicalBlock]) -> Controller {
+  // An image that's left over could outrank the new ones.
+  for slot in 0..2 { Slots.erase(slot) }
+  var controller = Controller.first_boot(geometry, queue_depth: 8, number: 0, bad_blocks)
+  @save_if_due(edit controller)
+  controller
+}
 
+// Fails if no image is sound, even if both slots are blank, since a chip that isn't answering reads
+// that way too.
+fn Firmware.restart(edit self) -> Controller {
+  images = [Slots.read(0), Slots.read(1)]
+  var loaded = Controller.load(geometry, queue_depth: 8, number: 0, [images[0], images[1]])
   @spare_slot = 1 - loaded.taken
   var controller = take loaded.controller
   @save_if_due(edit controller)
@@ -144,13 +146,14 @@ type Chip { slots: List<List<u8>> = [erased, erased] }
 Chip is Slots {
   fn read(self, slot: Size) -> List<u8> { @slots[slot] }
   fn store(edit self, slot: Size, bytes: [u8]) { @slots[slot] = copy bytes }
+  fn erase(edit self, slot: Size) { @slots[slot] = erased }
 }
 
 default Slots = Chip {}
 
 fn main() {
   var firmware = Firmware {}
-  var controller = firmware.boot()
+  var controller = firmware.format(bad_blocks: [7])
 
   controller.submit(0, Command { operation: :write, block: 2, first_page: 0, page_count: 16 })
   remap = controller.begin_remap(2)
@@ -163,7 +166,7 @@ fn main() {
   }
 
   // The power is cut.
-  controller = firmware.boot()
+  controller = firmware.restart()
   if controller.lookup(2) is some(place) {
     Console.print("block 2 is at {place}")  // block 2 is at 101
   }
@@ -182,10 +185,10 @@ fn main() {
 ### Limits
 - **Losing the newest confirmed image can lose writes.** The load then takes an older one with no error, since that looks just like a power cut during a save. A block that has moved since goes back to its retired place. So never write over the newest confirmed image, or after a load, over the one that was taken until another is confirmed. If a slot may decay, store each image twice before you confirm it.
 - **Some damage can go unnoticed.** An image that's cut short or has one bit flipped is always caught. Other damage, such as a torn write, passes its CRC-32 about once in 4 billion times, and is then caught only if the table breaks the rules below. Anyone who can write to a slot can forge an image.
-- **An image doesn't name its array.** One from another array of the same geometry loads, and so does one from before a first boot. Erase every slot before a first boot.
+- **An image doesn't name its array.** One from another array of the same geometry loads, and so does one from before a first boot. Erase every slot before a first boot, and if the power is cut during a format, format again.
 - **A load knows only the images that it's given,** so pass every slot. If one can't be read, pass no bytes for it.
 - **Firmware can't tell a torn store from a misread of the newest image.** Either way the slot is unsound, and the load takes an older image. So don't erase that slot. Read it again, and load again. If it's still unsound, store the new image over it, and over every other unsound slot, before you confirm. Erase no spare until then, since the misread image may have a block there. If the newest confirmed image is misread every time, it's lost, as above.
-- A power cut while the very first image is stored leaves one slot damaged and the rest blank. No command has run, so a first boot is safe, but a load can't tell that from an array whose only image was lost.
+- **Make a first boot only when you're told to format,** and never because a load failed. A load can't tell a new array from a used one whose slots read as blank, or a very first image that was torn from an only image that was lost. Stop with the load's error.
 
 ### An image's layout
 An image takes 40 bytes, plus 8 a spare. Numbers are unsigned and little-endian, and the CRC-32 is zlib's.

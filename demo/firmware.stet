@@ -1,12 +1,13 @@
-import remapper { Command, Controller, Geometry, Remap }
+import remapper { Command, Controller, Geometry, PhysicalBlock, Remap }
 
 const geometry = Geometry { blocks: 100, spares: 4, pages_per_block: 64 }
 const erased: List<u8> = List.filled(remapper.image_size(geometry), u8(0xff))
 
-// Two slots outside the array. A store returns only once it has succeeded.
+// Two slots outside the array. A store or an erase returns only once it has succeeded.
 port Slots {
   read(slot: Size) -> List<u8>
   store(slot: Size, bytes: [u8])
+  erase(slot: Size)
 }
 
 // The next image goes in the spare slot, and the other one is kept until that's confirmed.
@@ -21,19 +22,20 @@ fn Firmware.save_if_due(edit self, edit controller: Controller) {
   @spare_slot = 1 - @spare_slot
 }
 
-fn Firmware.boot(edit self) -> Controller {
-  images = [Slots.read(0), Slots.read(1)]
-  var loaded = Controller.load(geometry, queue_depth: 8, number: 0, [
-    images[0],
-    images[1],
-  ]) catch e {
-    // Only a new array gets a fresh table. On any other, it would bring back stale data.
-    if e.reasons.any(reason => reason != :blank) { fail e }
-    var fresh = Controller.first_boot(geometry, queue_depth: 8, number: 0, bad_blocks: [7])
-    @save_if_due(edit fresh)
-    return fresh
-  }
+// This gives up whatever the array holds, so call it only when you're told to format.
+fn Firmware.format(edit self, bad_blocks: [PhysicalBlock]) -> Controller {
+  // An image that's left over could outrank the new ones.
+  for slot in 0..2 { Slots.erase(slot) }
+  var controller = Controller.first_boot(geometry, queue_depth: 8, number: 0, bad_blocks)
+  @save_if_due(edit controller)
+  controller
+}
 
+// Fails if no image is sound, even if both slots are blank, since a chip that isn't answering reads
+// that way too.
+fn Firmware.restart(edit self) -> Controller {
+  images = [Slots.read(0), Slots.read(1)]
+  var loaded = Controller.load(geometry, queue_depth: 8, number: 0, [images[0], images[1]])
   @spare_slot = 1 - loaded.taken
   var controller = take loaded.controller
   @save_if_due(edit controller)
@@ -55,13 +57,14 @@ type Chip { slots: List<List<u8>> = [erased, erased] }
 Chip is Slots {
   fn read(self, slot: Size) -> List<u8> { @slots[slot] }
   fn store(edit self, slot: Size, bytes: [u8]) { @slots[slot] = copy bytes }
+  fn erase(edit self, slot: Size) { @slots[slot] = erased }
 }
 
 default Slots = Chip {}
 
 fn main() {
   var firmware = Firmware {}
-  var controller = firmware.boot()
+  var controller = firmware.format(bad_blocks: [7])
 
   controller.submit(0, Command { operation: :write, block: 2, first_page: 0, page_count: 16 })
   remap = controller.begin_remap(2)
@@ -74,7 +77,7 @@ fn main() {
   }
 
   // The power is cut.
-  controller = firmware.boot()
+  controller = firmware.restart()
   if controller.lookup(2) is some(place) {
     Console.print("block 2 is at {place}")  // block 2 is at 101
   }

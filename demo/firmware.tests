@@ -1,6 +1,6 @@
 // Takes README.md's second example through its starts. test/readme.sh checks that this is that one.
 
-import remapper { NoSoundImage, PhysicalBlock }
+import remapper { NoSoundImage }
 
 with Slots = Chip {}
 
@@ -10,6 +10,8 @@ fn Firmware.move(edit self, edit controller: Controller, failed: PhysicalBlock) 
   @save_if_due(edit controller)
 }
 
+fn slot_changes() -> Int { Slots.store.calls.size + Slots.erase.calls.size }
+
 fn states(controller: Controller) -> List<remapper.BlockState?> {
   count = geometry.blocks + geometry.spares
   List.filled_by(count, block => controller.state(PhysicalBlock(u32(block))))
@@ -17,25 +19,25 @@ fn states(controller: Controller) -> List<remapper.BlockState?> {
 
 test "a restart finishes a remap that was open, and saves it" {
   var firmware = Firmware {}
-  var before = firmware.boot()
+  var before = firmware.format([7])
   remap = before.begin_remap(2)
   firmware.save_if_due(edit before)
   before.cancel(take remap)
 
-  after = firmware.boot()
+  after = firmware.restart()
   expect after.lookup(2) == 101 and not after.is_save_due()
 }
 
 test "a restart that reads both slots as blank fails, and the next one has the table" {
   var firmware = Firmware {}
-  var controller = firmware.boot()
+  var controller = firmware.format([7])
   firmware.move(edit controller, 2)
-  stores = Slots.store.calls.size
+  changes = slot_changes()
 
   for _ in 0..2 { Slots.read.answer_next(erased) }
-  expect firmware.boot() fails NoSoundImage { reasons: [:blank, :blank] }
-  expect Slots.store.calls.size == stores
-  expect firmware.boot().lookup(2) == 101
+  expect firmware.restart() fails NoSoundImage { reasons: [:blank, :blank] }
+  expect slot_changes() == changes
+  expect firmware.restart().lookup(2) == 101
 }
 
 type Misread = blank | nothing | zeros | flipped(u8) | cut_short(u8)
@@ -59,14 +61,36 @@ test "no restart makes up a table or stores anything, however both slots are mis
   rounds: List<[Misread; 2]>,
 ) {
   var firmware = Firmware {}
-  var controller = firmware.boot()
+  var controller = firmware.format([7])
   for block in 0..moves { firmware.move(edit controller, PhysicalBlock(block)) }
 
   for misreads in rounds {
-    stores = Slots.store.calls.size
+    changes = slot_changes()
     for slot, misread in misreads { Slots.read.answer_next(misread.of(Slots.slots[slot])) }
-    expect firmware.boot() fails NoSoundImage { .. }
-    expect Slots.store.calls.size == stores
-    expect states(firmware.boot()) == states(controller)
+    expect firmware.restart() fails NoSoundImage { .. }
+    expect slot_changes() == changes
+    expect states(firmware.restart()) == states(controller)
   }
+}
+
+test "an array whose very first image was torn fails to restart, until it's formatted again" {
+  var firmware = Firmware {}
+  _ = firmware.format([7])
+  whole = copy Slots.slots[0]
+  Slots.store(0, whole[..20] + erased[20..])
+  expect firmware.restart() fails NoSoundImage { reasons: [:damaged, :blank] }
+
+  var controller = firmware.format([7])
+  firmware.move(edit controller, 2)
+  expect firmware.restart().lookup(2) == 101
+}
+
+test "nothing from before a format comes back at a restart" (moves: Moves, is_restarted: Bool) {
+  var firmware = Firmware {}
+  var controller = firmware.format([7])
+  for block in 0..moves { firmware.move(edit controller, PhysicalBlock(block)) }
+  if is_restarted { _ = firmware.restart() }
+
+  formatted = firmware.format([9])
+  expect states(firmware.restart()) == states(formatted)
 }

@@ -123,8 +123,10 @@ fn Rig.after_power_cut(self, misread: Size?) -> Rig {
   loaded = Controller.load(geometry, queue_depth, 0, [images[0], images[1]]) catch _ {
     // Firmware reads its slots again.
     if misread is not none { return @after_power_cut(none) }
-    expect @writes == 0
-    return Rig { controller: first_boot(), slots: @slots }
+
+    // The very first image was never stored, so the array is formatted again.
+    expect @writes == 0 and @newest_confirmed is none
+    return Rig { controller: first_boot() }
   }
 
   Loaded { controller, taken, remaps, .. } = take loaded
