@@ -1,6 +1,7 @@
 // Takes README.md's second example through its starts. test/readme.sh checks that this is that one.
 
 import remapper { NoSoundImage }
+import /tests/panics { panic_kind }
 
 with Slots = Chip {}
 
@@ -93,4 +94,48 @@ test "nothing from before a format comes back at a restart" (moves: Moves, is_re
 
   formatted = firmware.format([9])
   expect states(firmware.restart()) == states(formatted)
+}
+
+// Both restarts load the same image, since the second can't read the one that the first stored.
+fn confirm_stale_receipt() {
+  var firmware = Firmware {}
+  _ = firmware.format([])
+  var first = firmware.restart(), buffer = copy erased
+  remap = first.begin_remap(2)
+  finish(edit first, take remap)
+  stale = first.save(edit buffer)
+
+  Slots.erase(1)
+  var second = firmware.restart()
+  other = second.begin_remap(3)
+  finish(edit second, take other)
+  second.submit(0, Command { operation: :write, block: 3, first_page: 0, page_count: 1 })
+  _ = second.save(edit buffer)
+  second.confirm(stale)
+  if second.dispatch() is not none { panic("a write started before its move was stored") }
+}
+
+fn commit_stale_go_ahead() {
+  var firmware = Firmware {}
+  var first = firmware.format([])
+  remap = first.begin_remap(2)
+  :go_ahead(stale) = first.start_copy(take remap) else panic("nothing is in flight")
+
+  var second = firmware.restart() catch e { panic("{e}") }
+  own = second.begin_remap(2) catch e { panic("{e}") }
+  second.commit(take stale)
+  panic("a remap was committed with a copy from before the restart")
+}
+
+test "a receipt or a go-ahead from before a restart panics" {
+  is_receipt = each(true, false)
+  kind = panic_kind(() => with Slots = Chip {} {
+    {
+      if is_receipt { confirm_stale_receipt() } else { commit_stale_go_ahead() }
+    } catch e {
+      panic("{e}")
+    }
+  })
+
+  expect kind == "Requires"
 }

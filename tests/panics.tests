@@ -6,7 +6,7 @@ import sim
 import tasks
 
 // Returns the kind of panic that a mistake causes, or none if it gets through.
-fn panic_kind(mistake: concurrent fn()) -> Text? {
+pub fn panic_kind(mistake: concurrent fn()) -> Text? {
   sim.allow_panics(1)
   tasks.isolated(mistake) catch _ { return (try runtime.last_stop()).kind }
   none
