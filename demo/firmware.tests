@@ -139,3 +139,24 @@ test "a receipt or a go-ahead from before a restart panics" {
 
   expect kind == "Requires"
 }
+
+type Start = format | restart | restart_after_misread(Misread)
+
+test "no two starts have the same number" (starts: List<Start>) {
+  var firmware = Firmware {}
+  var numbers = Set.of([firmware.format([7]).number])
+  for start in starts {
+    if start is :restart_after_misread(misread) {
+      Slots.read.answer_next(misread.of(Slots.slots[0]))
+    }
+
+    controller = if start is :format {
+      firmware.format([7])
+    } else {
+      firmware.restart() catch _ { continue }
+    }
+
+    expect not numbers.has(controller.number)
+    numbers.add(controller.number)
+  }
+}
