@@ -19,7 +19,7 @@ None.
 13. Confirming never releases a block with an open remap, and canceling never releases one whose move is unconfirmed.
 14. Loading a saved image gives back exactly the table that was saved, even if an earlier version of the package saved it.
 15. No bytes make loading panic, or give two blocks one place. Loading never falls back to a fresh table, and nor does README.md's example. That makes a first boot only when it's told to format, and erases every slot first.
-16. A receipt can't be forged, and no controller acts on one from a differently numbered controller.
+16. A receipt can't be forged, and no controller acts on one from a differently numbered controller. So README.md requires a new number for every start, and no store under way during a load, and its example complies.
 17. Saving and confirming never touch the heap, and make no command dearer, however many are held.
 18. Hurrying loses no command, and starts none twice.
 19. With nothing hurried, dispatch starts the oldest command that isn't held.

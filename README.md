@@ -34,7 +34,7 @@ demo/main.stet has a remap that waits for a write in flight. Build it with `stet
 ## Calls
 The host sees logical blocks `0..blocks`, and the spares are the physical blocks after those. The host gives each command a tag in `0..queue_depth`, which is free again once the command completes.
 
-Give each controller its own 32-bit number, by which it knows its own remaps and receipts. One from a controller with a different number panics. Controllers with the same number can't be told apart.
+**Give every start a new 32-bit number,** whether it's `Controller.new`, a first boot or a load, even of the same array. A controller knows its own remaps, go-aheads and receipts by its number, and one from a controller with a different number panics. Controllers with the same number can't be told apart, so one could take a receipt or a go-ahead from before a restart for its own, and lose a write.
 
 | Call | What it does |
 |-|-|
@@ -92,15 +92,25 @@ import flash/remapper { Command, Controller, Geometry, PhysicalBlock, Remap }
 const geometry = Geometry { blocks: 100, spares: 4, pages_per_block: 64 }
 const erased: List<u8> = List.filled(remapper.image_size(geometry), u8(0xff))
 
-// Two slots outside the array. A store or an erase returns only once it has succeeded.
+// Two slots outside the array. A store or an erase returns only once it has succeeded, so none is
+// under way during a load.
 port Slots {
   read(slot: Size) -> List<u8>
   store(slot: Size, bytes: [u8])
   erase(slot: Size)
 }
 
-// The next image goes in the spare slot, and the other one is kept until that's confirmed.
-type Firmware { spare_slot: Size = 0 }
+type Firmware {
+  // The next image goes in this slot, and the other one is kept until that's confirmed.
+  spare_slot: Size = 0,
+  // Real firmware keeps this count where a restart doesn't reset it.
+  starts: u32 = 0,
+}
+
+fn Firmware.new_number(edit self) -> u32 {
+  @starts += 1
+  @starts
+}
 
 fn Firmware.save_if_due(edit self, edit controller: Controller) {
   if not controller.is_save_due() { return }
@@ -115,7 +125,8 @@ fn Firmware.save_if_due(edit self, edit controller: Controller) {
 fn Firmware.format(edit self, bad_blocks: [PhysicalBlock]) -> Controller {
   // An image that's left over could outrank the new ones.
   for slot in 0..2 { Slots.erase(slot) }
-  var controller = Controller.first_boot(geometry, queue_depth: 8, number: 0, bad_blocks)
+  var controller =
+    Controller.first_boot(geometry, queue_depth: 8, number: @new_number(), bad_blocks)
   @save_if_due(edit controller)
   controller
 }
@@ -124,7 +135,8 @@ fn Firmware.format(edit self, bad_blocks: [PhysicalBlock]) -> Controller {
 // that way too.
 fn Firmware.restart(edit self) -> Controller {
   images = [Slots.read(0), Slots.read(1)]
-  var loaded = Controller.load(geometry, queue_depth: 8, number: 0, [images[0], images[1]])
+  var loaded =
+    Controller.load(geometry, queue_depth: 8, number: @new_number(), [images[0], images[1]])
   @spare_slot = 1 - loaded.taken
   var controller = take loaded.controller
   @save_if_due(edit controller)
@@ -180,12 +192,13 @@ fn main() {
 | `image_size(geometry)` | Returns the size of an image. |
 | `is_save_due()` | Says whether the table has changed since the newest confirmed image was saved, or none has been confirmed since the controller started. |
 | `save(edit buffer)` | Writes an image at any time, and returns a `Receipt`. It's refused as `buffer_too_short(needed)`, or as `not_lasting` on a controller from `Controller.new`. Commands aren't saved. |
-| `confirm(receipt)` | Releases the blocks whose latest moves are in the image, unless they have open remaps. Receipts may be dropped, or handed in out of order. One from an earlier boot does nothing, though two controllers of one number that started alike, by first boots or from one boot's images, can't be told apart. |
+| `confirm(receipt)` | Releases the blocks whose latest moves are in the image, unless they have open remaps. Receipts may be dropped, or handed in out of order. One from an earlier start panics, since its number differs. |
 
 ### Limits
 - **Losing the newest confirmed image can lose writes.** The load then takes an older one with no error, since that looks just like a power cut during a save. A block that has moved since goes back to its retired place. So never write over the newest confirmed image, or after a load, over the one that was taken until another is confirmed. If a slot may decay, store each image twice before you confirm it.
 - **Some damage can go unnoticed.** An image that's cut short or has one bit flipped is always caught. Other damage, such as a torn write, passes its CRC-32 about once in 4 billion times, and is then caught only if the table breaks the rules below. Anyone who can write to a slot can forge an image.
 - **An image doesn't name its array.** One from another array of the same geometry loads, and so does one from before a first boot. Erase every slot before a first boot, and if the power is cut during a format, format again.
+- **No store may be under way during a load or a first boot.** Wait for it to end before you read or erase the slots. One that lands later can replace or outrank the new start's images.
 - **A load knows only the images that it's given,** so pass every slot. If one can't be read, pass no bytes for it.
 - **Firmware can't tell a torn store from a misread of the newest image.** Either way the slot is unsound, and the load takes an older image. So don't erase that slot. Read it again, and load again. If it's still unsound, store the new image over it, and over every other unsound slot, before you confirm. Erase no spare until then, since the misread image may have a block there. If the newest confirmed image is misread every time, it's lost, as above.
 - **Make a first boot only when you're told to format,** and never because a load failed. A load can't tell a new array from a used one whose slots read as blank, or a very first image that was torn from an only image that was lost. Stop with the load's error.
@@ -252,9 +265,9 @@ A step adds, removes, skips or moves one queued command. line.stet counts them b
 ## What's only tested or checked
 - The proofs are about addresses. That the host reads the right data depends on your copy. It's tested on simulated flash, with failures at every position in the queue, and with commands hurried at random (tests/failures.tests).
 - That a power cut loses no completed write also depends on your storage, and on a later table getting a higher revision within its boot, which is only tested. It's tested with two slots, a cut after every step, and a misread of any slot but the newest confirmed image's (tests/power_cuts.tests), and against a model (tests/model.tests).
-- That a receipt from an earlier boot does nothing is only tested (tests/lasting.tests). It doesn't hold if both boots were first boots, or loaded images from the same boot, as when no image was stored between two loads.
+- That a receipt from an earlier boot does nothing, if you reuse its number, is only tested (tests/lasting.tests). It doesn't hold if both boots were first boots, or loaded images from the same boot, as when no image was stored between two loads.
 - The image's layout is only tested, and so is that a cut, a torn write or a flipped bit makes it damaged (image.tests). The proofs take the checksums and the reading of an entry from the code.
 - The compiler refuses code that drops, copies or changes a `Remap` or a `GoAhead`, ends one twice, forges a `GoAhead` or a `Receipt`, commits without one, or copies a `Controller` (test/misuse.sh).
 - Three mistakes are checked at run time, and panic (tests/panics.tests): a `Geometry` of more than 2³² blocks in all, the `Remap`, `GoAhead` or `Receipt` of a controller with a different number, and the `GoAhead` of one with the same number while a command is in flight on the block here.
-- The errors' messages and the examples above are only tested. slow/install.sh, which you run by hand, also tries the examples in a new project with no grant.
+- The errors' messages and the examples above are only tested. The second is also taken through formats, misread slots and restarts (demo/firmware.tests). slow/install.sh, which you run by hand, also tries the examples in a new project with no grant.
 - That nothing else slows a command down is tested behind 65,535 held ones, and in a full queue of half a million (tests/sizes.tests). So is that a hurry stays quick when it takes half the queue along, that a save doesn't visit the blocks, and that confirming no move slows nothing. The other times and the table's size are only measured.

@@ -3,15 +3,25 @@ import remapper { Command, Controller, Geometry, PhysicalBlock, Remap }
 const geometry = Geometry { blocks: 100, spares: 4, pages_per_block: 64 }
 const erased: List<u8> = List.filled(remapper.image_size(geometry), u8(0xff))
 
-// Two slots outside the array. A store or an erase returns only once it has succeeded.
+// Two slots outside the array. A store or an erase returns only once it has succeeded, so none is
+// under way during a load.
 port Slots {
   read(slot: Size) -> List<u8>
   store(slot: Size, bytes: [u8])
   erase(slot: Size)
 }
 
-// The next image goes in the spare slot, and the other one is kept until that's confirmed.
-type Firmware { spare_slot: Size = 0 }
+type Firmware {
+  // The next image goes in this slot, and the other one is kept until that's confirmed.
+  spare_slot: Size = 0,
+  // Real firmware keeps this count where a restart doesn't reset it.
+  starts: u32 = 0,
+}
+
+fn Firmware.new_number(edit self) -> u32 {
+  @starts += 1
+  @starts
+}
 
 fn Firmware.save_if_due(edit self, edit controller: Controller) {
   if not controller.is_save_due() { return }
@@ -26,7 +36,8 @@ fn Firmware.save_if_due(edit self, edit controller: Controller) {
 fn Firmware.format(edit self, bad_blocks: [PhysicalBlock]) -> Controller {
   // An image that's left over could outrank the new ones.
   for slot in 0..2 { Slots.erase(slot) }
-  var controller = Controller.first_boot(geometry, queue_depth: 8, number: 0, bad_blocks)
+  var controller =
+    Controller.first_boot(geometry, queue_depth: 8, number: @new_number(), bad_blocks)
   @save_if_due(edit controller)
   controller
 }
@@ -35,7 +46,8 @@ fn Firmware.format(edit self, bad_blocks: [PhysicalBlock]) -> Controller {
 // that way too.
 fn Firmware.restart(edit self) -> Controller {
   images = [Slots.read(0), Slots.read(1)]
-  var loaded = Controller.load(geometry, queue_depth: 8, number: 0, [images[0], images[1]])
+  var loaded =
+    Controller.load(geometry, queue_depth: 8, number: @new_number(), [images[0], images[1]])
   @spare_slot = 1 - loaded.taken
   var controller = take loaded.controller
   @save_if_due(edit controller)

@@ -374,7 +374,8 @@ fn restart(
   images: [Saved],
 ) {
   while remaps.pop() is some(open) { controller.cancel(open.into_remap()) }
-  loaded = Controller.load(geometry, queue_depth, 0, images.map(saved => saved.bytes[..])) catch e {
+  slots = images.map(saved => saved.bytes[..])
+  loaded = Controller.load(geometry, queue_depth, controller.number + 1, slots) catch e {
     panic("{e}")
   }
 

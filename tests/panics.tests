@@ -101,6 +101,45 @@ test "another controller's receipt panics" {
   expect panic_kind(() => confirm_foreign_receipt(is_lasting)) == "Requires"
 }
 
+// Loads a table that has no open remap.
+fn loaded_controller(geometry: Geometry, image: [u8], number: u32) -> Controller {
+  remapper.Loaded { controller, remaps, .. } = Controller.load(geometry, 8, number, [image])
+  for _ in take remaps { panic("no remap should be open") }
+  controller
+}
+
+type Leftover = receipt | go_ahead
+
+// Both controllers load the same image, and get the same remap. Only their numbers differ.
+fn use_after_restart(leftover: Leftover) {
+  var formatted = lasting_controller(0)
+  var a = List.filled(remapper.image_size(formatted.geometry), u8(0))
+  _ = formatted.save(edit a)
+  var first = loaded_controller(formatted.geometry, a, number: 1), buffer = copy a
+  confirmed = first.save(edit buffer)
+  first.confirm(confirmed)
+  remap = first.begin_remap(2)
+  :go_ahead(go_ahead) = first.start_copy(take remap) else panic("an image is confirmed")
+  receipt = first.save(edit buffer) catch e { panic("{e}") }
+
+  var second = loaded_controller(formatted.geometry, a, number: 2) catch e { panic("{e}") }
+  own = second.begin_remap(2) catch e { panic("{e}") }
+  match leftover {
+    :receipt => {
+      second.confirm(receipt)
+      first.cancel(go_ahead.into_remap())
+    }
+    :go_ahead => second.commit(take go_ahead)
+  }
+
+  panic("it was accepted")
+}
+
+test "a receipt or a go-ahead from an earlier start panics, if each start has a new number" {
+  leftover = each(Leftover.all)
+  expect panic_kind(() => use_after_restart(leftover) catch e { panic("{e}") }) == "Requires"
+}
+
 fn last_block(blocks: u32, spares: u32) -> Int {
   geometry = Geometry { blocks, spares, pages_per_block: 1 }
   Int(geometry.blocks) + geometry.spares - 1

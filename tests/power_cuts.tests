@@ -112,27 +112,28 @@ fn Rig.store(edit self, count: Size) {
   @storing = Storing { bytes, receipt, written: end }
 }
 
-fn first_boot() -> Controller {
-  Controller.first_boot(geometry, queue_depth, 0, bad_blocks: [1, 4]) catch e { panic("{e}") }
+fn first_boot(number: u32) -> Controller {
+  Controller.first_boot(geometry, queue_depth, number, bad_blocks: [1, 4]) catch e { panic("{e}") }
 }
 
 // Returns what would start up if the power were cut now, and that boot misread one slot, or none.
 fn Rig.after_power_cut(self, misread: Size?) -> Rig {
+  number = @controller.number + 1
   var images = @slots
   if misread is some(slot) and @newest_confirmed != images[slot] { images[slot][0] ^= 1 }
-  loaded = Controller.load(geometry, queue_depth, 0, [images[0], images[1]]) catch _ {
+  loaded = Controller.load(geometry, queue_depth, number, [images[0], images[1]]) catch _ {
     // Firmware reads its slots again.
     if misread is not none { return @after_power_cut(none) }
 
     // The very first image was never stored, so the array is formatted again.
     expect @writes == 0 and @newest_confirmed is none
-    return Rig { controller: first_boot() }
+    return Rig { controller: first_boot(number) }
   }
 
   Loaded { controller, taken, remaps, .. } = take loaded
-  for block, number in @last_written {
+  for block, written in @last_written {
     place = controller.lookup(LogicalBlock(u32(block))) else panic("no such block")
-    expect @flash[Int(place)] == number
+    expect @flash[Int(place)] == written
   }
 
   var repairs = List<Repair>()
@@ -163,7 +164,7 @@ fn Rig.discard(take self) {
 test "a power cut at any moment loses no completed write" {
   var writes = 0, spares_used = 0
   for seed in 0..100 {
-    var rng = random.new(seed), rig = Rig { controller: first_boot() }
+    var rng = random.new(seed), rig = Rig { controller: first_boot(number: 0) }
     for _ in 0..600 {
       rig.take_step(Step.all[rng.below(Step.all.size)], edit rng)
       for misread in misreads { rig.after_power_cut(misread).discard() }
