@@ -1,4 +1,4 @@
-import remapper { Command, Controller, Geometry, PhysicalBlock, Remap }
+import remapper { Command, Controller, Geometry, Loaded, PhysicalBlock, Remap }
 
 const geometry = Geometry { blocks: 100, spares: 4, pages_per_block: 64 }
 const erased: List<u8> = List.filled(remapper.image_size(geometry), u8(0xff))
@@ -42,12 +42,23 @@ fn Firmware.format(edit self, bad_blocks: [PhysicalBlock]) -> Controller {
   controller
 }
 
+fn Firmware.load(edit self, images: [List<u8>; 2]) -> Loaded {
+  Controller.load(geometry, queue_depth: 8, number: @new_number(), [images[0], images[1]])
+}
+
 // Fails if no image is sound, even if both slots are blank, since a chip that isn't answering reads
 // that way too.
 fn Firmware.restart(edit self) -> Controller {
-  images = [Slots.read(0), Slots.read(1)]
-  var loaded =
-    Controller.load(geometry, queue_depth: 8, number: @new_number(), [images[0], images[1]])
+  var images = [Slots.read(0), Slots.read(1)]
+  var loaded = @load(images)
+  if loaded.reasons.find_where(reason => reason is not none) is some(unsound) {
+    // That may be the newest image, misread. So give up this load, and read the slot again.
+    for remap in take loaded.remaps { loaded.controller.cancel(take remap) }
+    images[unsound] = Slots.read(unsound)
+    loaded = @load(images)
+  }
+
+  // If a slot is still unsound, this stores over it.
   @spare_slot = 1 - loaded.taken
   var controller = take loaded.controller
   @save_if_due(edit controller)

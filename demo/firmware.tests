@@ -74,6 +74,38 @@ test "no restart makes up a table or stores anything, however both slots are mis
   }
 }
 
+test "a restart reads a slot again, so one misread of the newest image loses nothing" (
+  moves: Moves,
+  is_first_slot: Bool,
+  misread: Misread,
+) {
+  var firmware = Firmware {}
+  _ = firmware.format([7])
+  var controller = firmware.restart()
+  for block in 0..moves { firmware.move(edit controller, PhysicalBlock(block)) }
+
+  var reads = copy Slots.slots
+  slot = if is_first_slot { 0 } else { 1 }
+  reads[slot] = misread.of(reads[slot])
+  for bytes in reads { Slots.read.answer_next(bytes) }
+  expect states(firmware.restart()) == states(controller)
+}
+
+test "a restart stores over a slot that's still unsound, and leaves the other alone" {
+  var firmware = Firmware {}
+  _ = firmware.format([7])
+  _ = firmware.restart()
+  torn = each(0, 1)
+  kept = copy Slots.slots[1 - torn]
+  Slots.store(torn, kept[..20] + erased[20..])
+
+  changes = slot_changes()
+  expect firmware.restart().lookup(7) == 100
+  expect slot_changes() == changes + 1 and Slots.slots[1 - torn] == kept
+  Slots.erase(1 - torn)
+  expect firmware.restart().lookup(7) == 100
+}
+
 test "an array whose very first image was torn fails to restart, until it's formatted again" {
   var firmware = Firmware {}
   _ = firmware.format([7])
