@@ -5,6 +5,7 @@ import remapper {
   Command, Controller, Geometry, GoAhead, Loaded, LogicalBlock, NoSoundImage, PhysicalBlock,
   Receipt, Remap, Tag, Unsound,
 }
+import ./power_cuts { erase_retired_blocks }
 
 // Blocks 0 to 99 hold data, and the spares start at 100.
 const geometry = Geometry { blocks: 100, spares: 4, pages_per_block: 64 }
@@ -84,6 +85,14 @@ fn restart(images: [[u8]], number: u32 = 1) -> Restart {
     Controller.load(geometry, queue_depth: 8, number, images)
   for _ in take remaps { panic("no remap should be open") }
   Restart { controller, taken, reasons }
+}
+
+// Returns the address that a read is sent to.
+fn read_after_restart(images: [[u8]], number: u32, block: LogicalBlock) -> PhysicalBlock? {
+  var controller = restart(images, number).controller
+  save_and_confirm(edit controller)
+  submit(edit controller, 0, :read, block)
+  controller.dispatch()?.address
 }
 
 // Returns a first boot's confirmed image, and one that's saved after block 2 has moved to 100.
@@ -453,4 +462,27 @@ test "images from an earlier version of the package load, with the same tables" 
   expect newer.lookup(7) == 101 and newer.lookup(2) == 102 and newer.free_spares() == 1
   expect older.state(100) == :retired and newer.state(100) == :retired
   expect restart([images[1], save(edit newer).bytes], number: 3).taken == 1
+}
+
+test "a write is found after a power cut, though firmware erases the blocks that it retires" {
+  written = 7
+  var controller = first_boot([]), flash = List.filled(104, 0)
+  a = save(edit controller)
+  controller.confirm(a.receipt)
+  submit(edit controller, 0, :write, 2)
+  expect dispatch_all(edit controller) == [(0, 2)]
+  flash[2] = written
+  controller.complete(0)
+
+  flash[100] = flash[2]
+  move(edit controller, 2, to: 100)
+  erase_retired_blocks(controller, edit flash)
+  b = save(edit controller)
+  erase_retired_blocks(controller, edit flash)
+  expect read_after_restart([a.bytes], number: 1, block: 2) == 2 and flash[2] == written
+
+  controller.confirm(b.receipt)
+  erase_retired_blocks(controller, edit flash)
+  expect read_after_restart([a.bytes, b.bytes], number: 2, block: 2) == 100
+  expect flash[100] == written and flash[2] != written
 }

@@ -3,7 +3,9 @@
 // misread a slot.
 
 import random
-import remapper { Command, Controller, Geometry, GoAhead, Loaded, LogicalBlock, Receipt, Remap }
+import remapper {
+  Command, Controller, Geometry, GoAhead, Loaded, LogicalBlock, PhysicalBlock, Receipt, Remap,
+}
 
 const geometry = Geometry { blocks: 3, spares: 8, pages_per_block: 1 }
 const queue_depth: u32 = 4
@@ -32,6 +34,13 @@ unique type Rig {
 }
 
 type Step = submit | dispatch | complete | fail_block | advance | cancel | store
+
+// Marks each retired block as bad, as soon as README.md allows. The flash is by physical block.
+pub fn erase_retired_blocks(controller: Controller, edit flash: [Int]) {
+  for block in 0..flash.size {
+    if controller.state(PhysicalBlock(u32(block))) == :retired { flash[block] = -1 }
+  }
+}
 
 fn Rig.take_step(edit self, step: Step, edit rng: random.Rng) {
   tag = u32(rng.below(queue_depth))
