@@ -57,6 +57,8 @@ fn Rig.take_step(edit self, step: Step, edit rng: random.Rng) {
     :cancel => if rng.below(4) == 0 { @cancel() }
     :store => @store(1 + rng.below(erased_slot.size))
   }
+
+  erase_retired_blocks(@controller, edit @flash)
 }
 
 fn Rig.complete(edit self, tag: remapper.Tag) {
