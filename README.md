@@ -46,7 +46,7 @@ The host sees logical blocks `0..blocks`, and the spares are the physical blocks
 | `begin_remap(physical)` | Reserves a spare, holds the block's commands, and returns a `Remap`. You can erase `remap.spare` while you wait, except on a lasting controller that has had no image confirmed since it started. |
 | `is_drained(remap)` | Says whether the block has nothing in flight. |
 | `start_copy(remap)` | Returns a `GoAhead` with the addresses to copy `from()` and `to()`, or hands the remap back if the block hasn't drained, or a lasting controller has had no image confirmed since it started. Its commands stay held. |
-| `commit(go_ahead)` | Retires the block and redirects its commands. On a lasting controller they stay held until the move is confirmed. |
+| `commit(go_ahead)` | Retires the block and redirects its commands. On a lasting controller they stay held until the move is confirmed, and you have to leave the retired block untouched until no save is due. |
 | `cancel(remap)` | Keeps the block in service, and frees the spare. After the go-ahead, pass `go_ahead.into_remap()`. |
 | `redirected()` | Returns the tags that the latest commit redirected. |
 | `waiting_remaps()` | Lists each failed block that's waiting, with each tag that it waits for. |
@@ -85,6 +85,8 @@ Report every bad block by `begin_remap`, even a spare. A refusal changes nothing
 A lasting controller comes from a first boot or a load. You store images of its table outside the array, and tell it when each one is safe. Until then, a block that has moved stays held, so no write can complete in a place that a restart would forget.
 
 **Every start makes a save due.** After a first boot or a load, no command starts and no go-ahead is given until an image that was saved since then is confirmed. Remaps can still begin and be canceled. That image is newer than all those of the boot that was loaded, so a slot that the load misread can't bring back another table later.
+
+**Leave a retired block untouched until no save is due.** Only then erase it or mark it bad. Until its move is confirmed, a power cut sends its reads back to it.
 
 ```stet
 import flash/remapper { Command, Controller, Geometry, Loaded, PhysicalBlock, Remap }
@@ -275,7 +277,7 @@ A step adds, removes, skips or moves one queued command. line.stet counts them b
 
 ## What's only tested or checked
 - The proofs are about addresses. That the host reads the right data depends on your copy. It's tested on simulated flash, with failures at every position in the queue, and with commands hurried at random (tests/failures.tests).
-- That a power cut loses no completed write also depends on your storage, and on a later table getting a higher revision within its boot, which is only tested. It's tested with two slots, a cut after every step, and a misread of any slot but the newest confirmed image's (tests/power_cuts.tests), and against a model (tests/model.tests).
+- That a power cut loses no completed write also depends on your storage, and on a later table getting a higher revision within its boot, which is only tested. It's tested with two slots, a cut after every step, a misread of any slot but the newest confirmed image's, and retired blocks erased as soon as no save is due (tests/power_cuts.tests), and against a model (tests/model.tests).
 - That a receipt from an earlier boot does nothing, if you reuse its number, is only tested (tests/lasting.tests). It doesn't hold if both boots were first boots, or loaded images from the same boot, as when no image was stored between two loads.
 - The image's layout is only tested, and so is that a cut, a torn write or a flipped bit makes it damaged (image.tests). The proofs take the checksums and the reading of an entry from the code.
 - The compiler refuses code that drops, copies or changes a `Remap` or a `GoAhead`, ends one twice, forges a `GoAhead` or a `Receipt`, commits without one, or copies a `Controller` (test/misuse.sh).

@@ -681,7 +681,8 @@ pub fn Controller.waiting_remaps(self) -> List<Wait> {
 }
 
 // Retires the failed block, and redirects its queued commands to the spare. On a lasting
-// controller they stay held, until an image that's saved after this is confirmed.
+// controller they stay held, until an image that's saved after this is confirmed. Leave the retired
+// block untouched until no save is due, since a restart may still read from it.
 // allow(slow-guard): redirecting passes over the whole queue anyway
 pub fn Controller.commit(edit self, take go_ahead: GoAhead) {
   // A block stays drained after its go-ahead, so the second check can fail only for a go-ahead from

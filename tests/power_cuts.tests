@@ -37,6 +37,7 @@ type Step = submit | dispatch | complete | fail_block | advance | cancel | store
 
 // Marks each retired block as bad, as soon as README.md allows. The flash is by physical block.
 pub fn erase_retired_blocks(controller: Controller, edit flash: [Int]) {
+  if controller.is_save_due() { return }
   for block in 0..flash.size {
     if controller.state(PhysicalBlock(u32(block))) == :retired { flash[block] = -1 }
   }
