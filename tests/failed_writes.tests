@@ -1,6 +1,7 @@
 // Runs firmware on a simulated flash array whose writes fail in flight, and checks that the host
 // sees what it would have on a perfect array.
 
+import random
 import remapper {
   Command, Controller, Geometry, LogicalBlock, Operation, PhysicalBlock, Receipt, Remap, Tag,
   Transfer,
@@ -27,6 +28,9 @@ fn write_pages(edit pages: Pages, command: Command, text: Str) {
 // A command that has ended, with what it read.
 data Outcome { transfer: Transfer, read: List<Text> }
 
+// The places are where a restart from the image would look for each block.
+data Image { receipt: Receipt, places: List<PhysicalBlock?> }
+
 unique type Repair { remap: Remap }
 
 unique type Rig {
@@ -37,7 +41,8 @@ unique type Rig {
   // What each tag's write stores.
   texts: List<Text> = List.filled(queue_depth, ""),
   repairs: List<Repair> = [],
-  storing: Receipt? = none,
+  storing: Image? = none,
+  confirmed: Image? = none,
   // The commands that the host has been told succeeded.
   told: List<Outcome> = [],
 }
@@ -120,12 +125,15 @@ fn Rig.advance(edit self) {
 fn Rig.save(edit self) {
   if @storing is not none or not @controller.is_save_due() { return }
   var bytes = List.filled(remapper.image_size(geometry), u8(0))
-  @storing = @controller.save(edit bytes) catch e { panic("{e}") }
+  receipt = @controller.save(edit bytes) catch e { panic("{e}") }
+  places = List.filled_by(geometry.blocks, block => @controller.lookup(LogicalBlock(u32(block))))
+  @storing = Image { receipt, places }
 }
 
 fn Rig.confirm(edit self) {
-  receipt = @storing.take() else return
-  @controller.confirm(receipt)
+  image = @storing.take() else return
+  @controller.confirm(image.receipt)
+  @confirmed = image
 }
 
 // Runs every command that can start.
@@ -166,4 +174,113 @@ test "a write that fails in flight keeps its place, ahead of a read and a newer 
   expect rig.flash[100][0] == "new"
   expect read_pages(rig.flash[100], others) == List.filled(63, "as it was")
   rig.discard()
+}
+
+// The drawn commands keep to a few blocks and pages, so that they overlap.
+const busy_blocks = 2
+const busy_pages: u32 = 3
+
+// A command that the host is waiting for, with what a perfect array would read.
+data Awaited { command: Command, text: Text, read: List<Text> }
+
+type Host {
+  // By logical block: after every write that was submitted, and after those that it's been told of.
+  perfect: List<Pages> = List.filled(busy_blocks, Pages()),
+  promised: List<Pages> = List.filled(busy_blocks, Pages()),
+  awaited: Map<Tag, Awaited> = Map(),
+  submitted: Int = 0,
+}
+
+fn Host.submit(edit self, edit rig: Rig, edit rng: random.Rng) {
+  tag = Tag(rng.below(queue_depth))
+  if @awaited.has(tag) { return }
+  first_page = u32(rng.below(busy_pages))
+  command = Command {
+    operation: Operation.all[rng.below(2)],
+    block: LogicalBlock(u32(rng.below(busy_blocks))),
+    first_page,
+    page_count: 1 + u32(rng.below(busy_pages - first_page)),
+  }
+
+  @submitted += 1
+  text = "{@submitted}"
+  edit pages = @perfect[Int(command.block)]
+  if command.operation == :write { write_pages(edit pages, command, text) }
+  @awaited[tag] = Awaited { command, text, read: read_pages(pages, command) }
+  rig.submit(tag, command, text)
+}
+
+fn Host.listen(edit self, edit rig: Rig) {
+  for outcome in replace(edit rig.told, []) {
+    awaited = @awaited.swap_remove(outcome.transfer.tag) else panic("the host was told twice")
+    match awaited.command.operation {
+      :read => expect outcome.read == awaited.read
+      :write =>
+        write_pages(edit @promised[Int(awaited.command.block)], awaited.command, awaited.text)
+    }
+  }
+}
+
+fn Host.is_writing(self, block: Size, page: u32) -> Bool {
+  @awaited.any((_, awaited) => {
+    command = awaited.command
+    command.operation == :write and Int(command.block) == block and page_numbers(command).has(page)
+  })
+}
+
+// Whichever image a restart took now, it would find each write that the host has been told of,
+// apart from the pages that the host is writing again.
+fn Host.expect_no_loss(self, rig: Rig) {
+  for image in [rig.confirmed, rig.storing].filter_map(image => image) {
+    for block, pages in @promised {
+      place = image.places[block] else panic("no such block")
+      for page, text in pages {
+        expect @is_writing(block, page) or rig.flash[Int(place)].get(page) == text
+      }
+    }
+  }
+}
+
+type Step = submit | hurry | dispatch | run | report | advance | save | confirm
+
+fn Host.take_step(edit self, edit rig: Rig, step: Step, edit rng: random.Rng) {
+  tag = Tag(rng.below(queue_depth))
+  block = LogicalBlock(u32(rng.below(busy_blocks)))
+  place = rig.controller.lookup(block) else panic("no such block")
+  has_spare = rig.controller.free_spares() > 0
+  match step {
+    :submit => @submit(edit rig, edit rng)
+    :hurry => rig.controller.hurry(tag) catch _ {}
+    :dispatch => _ = rig.dispatch()
+    :run => rig.run(place, is_failure: has_spare and rng.below(4) == 0)
+    :report => if has_spare and rng.below(40) == 0 { rig.report(place) }
+    :advance => rig.advance()
+    :save => rig.save()
+    :confirm => rig.confirm()
+  }
+
+  @listen(edit rig)
+  @expect_no_loss(rig)
+}
+
+test "the host doesn't notice which writes fail, and loses none of them to a power cut" {
+  var spares_used = 0
+  for seed in 0..200 {
+    var rng = random.new(seed), rig = Rig.new(), host = Host {}
+    for _ in 0..300 {
+      host.take_step(edit rig, Step.all[rng.below(Step.all.size)], edit rng)
+    }
+
+    // Everything that's under way gets to end.
+    for _ in 0..=geometry.spares {
+      rig.run_all()
+      for step in [Step.advance, :save, :confirm] { host.take_step(edit rig, step, edit rng) }
+    }
+
+    expect host.awaited.is_empty() and host.promised == host.perfect
+    spares_used += Int(geometry.spares) - rig.controller.free_spares()
+    rig.discard()
+  }
+
+  expect spares_used > 400
 }
