@@ -38,7 +38,7 @@ None.
 - A command can be hurried again, or when it's already first. The tag's next command joins the back of the queue.
 - A hurry starts nothing, releases nothing and makes no save due. A held command can be hurried, and keeps its new place until it's released.
 - A hurry is refused if the tag isn't less than the queue's depth, is idle, or is in flight. It takes time in proportion to the queue's depth, and makes no other command dearer.
-- A failed transfer isn't retried. It finishes where it started, and what to tell the host is up to the caller.
+- The controller doesn't retry a failed transfer, which finishes where it started. README.md has the steps for a failed write. What to tell the host of a failed read is up to the caller.
 - A refusal to retire a spare says why: no such block, already retired, reserved (naming the failed physical block), or holding data. A failing block holds data.
 - A controller from `Controller.new` keeps its table only in memory. It refuses to save, never has a save due, and releases a block's commands at the commit.
 - A first boot retires the listed spares, and then gives each other listed block, lowest first, the lowest free spare. Repeats are ignored. A list is refused for its lowest block outside the array, or else for the number of good spares that are missing.

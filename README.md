@@ -42,7 +42,7 @@ The host sees logical blocks `0..blocks`, and the spares are the physical blocks
 | `submit(tag, command)` | Queues a read or a write of some pages within one block. |
 | `hurry(tag)` | Moves a queued command [to the front](#hurrying-a-command). It's refused as `no_such_tag`, `idle` or `in_flight`. |
 | `dispatch()` | Starts the first queued command whose block isn't held, and returns it with its address. That's the oldest, unless one was hurried. |
-| `complete(tag)` | Ends a command that's in flight. |
+| `complete(tag)` | Ends a command that's in flight, even [a write that failed](#when-a-write-fails-in-flight). |
 | `begin_remap(physical)` | Reserves a spare, holds the block's commands, and returns a `Remap`. You can erase `remap.spare` while you wait, except on a lasting controller that has had no image confirmed since it started. |
 | `is_drained(remap)` | Says whether the block has nothing in flight. |
 | `start_copy(remap)` | Returns a `GoAhead` with the addresses to copy `from()` and `to()`, or hands the remap back if the block hasn't drained, or a lasting controller has had no image confirmed since it started. Its commands stay held. |
@@ -80,6 +80,17 @@ Report every bad block by `begin_remap`, even a spare. A refusal changes nothing
 | `already_remapping` | Being remapped | Carry on with that remap. |
 | `no_spare` | In service, with no free spare to replace it | It stays in service, so decide what to do with its writes. |
 | `no_such_block` | Not in the array | Check the address. |
+
+## When a write fails in flight
+**Don't submit it again.** It would start after its block's newer commands, even if you hurried it. A read would miss it, and it would land on top of a newer write. Take it to the spare with the copy instead:
+
+1. Before the next `dispatch`, call `begin_remap` with the write's address, which holds the block's queued commands. If that says `already_remapping`, use the open remap. Call `complete`, but keep the write and its data, and tell the host nothing yet.
+2. Let each command that's in flight behind it on that block end where it started. Call `complete`, and keep it too, with the data that it wrote or read. Keep them in the order they started.
+3. Once you have the go-ahead, copy the block to the spare. Take each page that a kept write covers from the last such write, and not from the failed block. Then commit.
+4. In each kept read, replace each page that an earlier kept write covers with the data of the last such write. Don't read it again from the spare, which may have a later write.
+5. Once an image that was saved after the commit is confirmed, tell the host that the kept commands succeeded, in order. The queued ones then start on the spare. If the table is only in memory, tell the host at the commit.
+
+If the spare goes bad, begin again as above, with the same kept commands. If there's no spare, or you cancel for good, tell the host that they failed. A write that the host hasn't been told succeeded can leave anything in its own pages, as it can at a power cut.
 
 ## Keeping the table through a power cut
 A lasting controller comes from a first boot or a load. You store images of its table outside the array, and tell it when each one is safe. Until then, a block that has moved stays held, so no write can complete in a place that a restart would forget.
@@ -277,6 +288,7 @@ A step adds, removes, skips or moves one queued command. line.stet counts them b
 
 ## What's only tested or checked
 - The proofs are about addresses. That the host reads the right data depends on your copy. It's tested on simulated flash, with failures at every position in the queue, and with commands hurried at random (tests/failures.tests).
+- The steps for a write that fails in flight are your code's job. They're tested on simulated flash, with commands queued and in flight behind the write, spares that go bad, and a check after every step that a power cut would lose no write that the host was told of (tests/failed_writes.tests).
 - That a power cut loses no completed write also depends on your storage, and on a later table getting a higher revision within its boot, which is only tested. It's tested with two slots, a cut after every step, a misread of any slot but the newest confirmed image's, and retired blocks erased as soon as no save is due (tests/power_cuts.tests), and against a model (tests/model.tests).
 - That a receipt from an earlier boot does nothing, if you reuse its number, is only tested (tests/lasting.tests). It doesn't hold if both boots were first boots, or loaded images from the same boot, as when no image was stored between two loads.
 - The image's layout is only tested, and so is that a cut, a torn write or a flipped bit makes it damaged (image.tests). The proofs take the checksums and the reading of an entry from the code.

@@ -1,5 +1,5 @@
-// Runs firmware on a simulated flash array whose writes fail in flight, and checks that the host
-// sees what it would have on a perfect array.
+// Follows README.md's steps on a simulated flash array whose writes fail in flight, and checks that
+// the host sees what it would have on a perfect array.
 
 import random
 import remapper {
@@ -28,10 +28,16 @@ fn write_pages(edit pages: Pages, command: Command, text: Str) {
 // A command that has ended, with what it read.
 data Outcome { transfer: Transfer, read: List<Text> }
 
-// The places are where a restart from the image would look for each block.
-data Image { receipt: Receipt, places: List<PhysicalBlock?> }
+data Image {
+  receipt: Receipt,
+  // Where a restart from this image would look for each block.
+  places: List<PhysicalBlock?>,
+  // The kept commands whose moves it's the first to have.
+  kept: List<Outcome>,
+}
 
-unique type Repair { remap: Remap }
+// Keeps a failed write, and the commands that were in flight behind it, in the order they started.
+unique type Repair { remap: Remap, kept: List<Outcome> = [] }
 
 unique type Rig {
   controller: Controller,
@@ -41,10 +47,13 @@ unique type Rig {
   // What each tag's write stores.
   texts: List<Text> = List.filled(queue_depth, ""),
   repairs: List<Repair> = [],
+  // The kept commands whose moves are committed, but in no image yet.
+  unsaved: List<Outcome> = [],
   storing: Image? = none,
   confirmed: Image? = none,
-  // The commands that the host has been told succeeded.
+  // The commands that the host has been told succeeded, and those that it's been told failed.
   told: List<Outcome> = [],
+  failed: List<Tag> = [],
 }
 
 fn Rig.new() -> Rig {
@@ -87,39 +96,69 @@ fn Rig.run(edit self, address: PhysicalBlock, is_failure: Bool = false) {
   }
 }
 
-// What firmware does when the flash ends a transfer.
+// Steps 1 and 2: what firmware does when the flash ends a transfer.
 fn Rig.end(edit self, take outcome: Outcome, is_failed_write: Bool) {
-  Transfer { tag, command, address } = outcome.transfer
+  Transfer { tag, address, .. } = outcome.transfer
   if is_failed_write { @report(address) }
   @controller.complete(tag) catch e { panic("{e}") }
-  if is_failed_write {
-    @controller.submit(tag, command) catch e { panic("{e}") }
-    @controller.hurry(tag) catch e { panic("{e}") }
-  } else {
-    @told.push(outcome)
+  match @repairs.find_where(repair => repair.remap.failed == address) {
+    some(at) if is_failed_write or not @repairs[at].kept.is_empty() =>
+      @repairs[at].kept.push(outcome)
+    else => if is_failed_write { @failed.push(tag) } else { @told.push(outcome) }
   }
 }
 
-fn Rig.report(edit self, failed: PhysicalBlock) {
+fn Rig.report(edit self, failed: PhysicalBlock, take kept: List<Outcome> = []) {
   remap = @controller.begin_remap(failed) catch e {
-    if e is :already_remapping { return }
-    panic("{e}")
+    if e is not :already_remapping | :no_spare { panic("{e}") }
+    for outcome in kept { @failed.push(outcome.transfer.tag) }
+    return
   }
 
-  @repairs.push(Repair { remap: take remap })
+  @repairs.push(Repair { remap: take remap, kept })
 }
 
-// Copies and commits the oldest repair, or sends it to the back if it has to wait.
+// The oldest repair's spare goes bad, so it begins again with another.
+fn Rig.replace_spare(edit self) {
+  if @repairs.is_empty() { return }
+  Repair { remap, kept } = @repairs.remove(0)
+  failed = remap.failed
+  spare = remap.spare
+  @controller.cancel(take remap)
+  @controller.retire_spare(spare) catch e { panic("{e}") }
+  @report(failed, kept)
+}
+
+// Steps 3 and 4, for the oldest repair. It goes to the back if it has to wait.
 fn Rig.advance(edit self) {
   if @repairs.is_empty() { return }
-  Repair { remap } = @repairs.remove(0)
+  Repair { remap, kept } = @repairs.remove(0)
   match @controller.start_copy(take remap) {
-    :waiting(unfinished) => @repairs.push(Repair { remap: take unfinished })
+    :waiting(unfinished) => @repairs.push(Repair { remap: take unfinished, kept })
     :go_ahead(go_ahead) => {
-      @flash[Int(go_ahead.to())] = @flash[Int(go_ahead.from())]
+      var pages = @flash[Int(go_ahead.from())]
+      for page, text in @redo(kept) { pages[page] = text }
+      @flash[Int(go_ahead.to())] = pages
       @controller.commit(take go_ahead)
     }
   }
+}
+
+// Corrects the kept reads, and returns the pages that the kept writes cover.
+fn Rig.redo(edit self, take kept: List<Outcome>) -> Pages {
+  var written = Pages()
+  for edit outcome in kept {
+    Transfer { tag, command, .. } = outcome.transfer
+    match command.operation {
+      :write => write_pages(edit written, command, @texts[tag])
+      :read => for at, page in page_numbers(command) {
+        if written.get(page) is some(text) { outcome.read[at] = text }
+      }
+    }
+  }
+
+  @unsaved.append(kept)
+  written
 }
 
 fn Rig.save(edit self) {
@@ -127,12 +166,14 @@ fn Rig.save(edit self) {
   var bytes = List.filled(remapper.image_size(geometry), u8(0))
   receipt = @controller.save(edit bytes) catch e { panic("{e}") }
   places = List.filled_by(geometry.blocks, block => @controller.lookup(LogicalBlock(u32(block))))
-  @storing = Image { receipt, places }
+  @storing = Image { receipt, places, kept: replace(edit @unsaved, []) }
 }
 
+// Step 5.
 fn Rig.confirm(edit self) {
   image = @storing.take() else return
   @controller.confirm(image.receipt)
+  @told.extend(image.kept)
   @confirmed = image
 }
 
@@ -173,6 +214,41 @@ test "a write that fails in flight keeps its place, ahead of a read and a newer 
   expect rig.told[1].transfer.address == 100 and rig.told[1].read == ["old"]
   expect rig.flash[100][0] == "new"
   expect read_pages(rig.flash[100], others) == List.filled(63, "as it was")
+  rig.discard()
+}
+
+test "a read in flight behind a failed write sees that write, and not a newer one" {
+  var rig = Rig.new()
+  both_pages = Command { operation: :read, block: 2, first_page: 0, page_count: 2 }
+  rig.submit(0, first_page_of(2, :write), "old")
+  rig.submit(1, both_pages)
+  rig.submit(2, Command { ..both_pages, operation: :write }, "new")
+  while rig.dispatch() {}
+  rig.run(2, is_failure: true)
+  rig.run_all()
+  rig.advance()
+  rig.save()
+  expect rig.told == []
+
+  rig.confirm()
+  expect rig.told.map(outcome => outcome.transfer.tag) == [0, 1, 2]
+  expect rig.told[1].read == ["old", ""]
+    and read_pages(rig.flash[100], both_pages) == ["new", "new"]
+  rig.discard()
+}
+
+test "the host is told that a write failed, if no good spare is left" {
+  var rig = Rig.new()
+  good_spares = each(0, 1)
+  for spare in 100 + good_spares..104 {
+    rig.controller.retire_spare(PhysicalBlock(u32(spare))) catch e { panic("{e}") }
+  }
+
+  rig.submit(0, first_page_of(2, :write), "old")
+  expect rig.dispatch()
+  rig.run(2, is_failure: true)
+  rig.replace_spare()
+  expect rig.failed == [0] and rig.told == [] and rig.controller.state(2) == :serving(2)
   rig.discard()
 }
 
@@ -241,7 +317,7 @@ fn Host.expect_no_loss(self, rig: Rig) {
   }
 }
 
-type Step = submit | hurry | dispatch | run | report | advance | save | confirm
+type Step = submit | hurry | dispatch | run | report | replace_spare | advance | save | confirm
 
 fn Host.take_step(edit self, edit rig: Rig, step: Step, edit rng: random.Rng) {
   tag = Tag(rng.below(queue_depth))
@@ -254,6 +330,7 @@ fn Host.take_step(edit self, edit rig: Rig, step: Step, edit rng: random.Rng) {
     :dispatch => _ = rig.dispatch()
     :run => rig.run(place, is_failure: has_spare and rng.below(4) == 0)
     :report => if has_spare and rng.below(40) == 0 { rig.report(place) }
+    :replace_spare => if has_spare and rng.below(10) == 0 { rig.replace_spare() }
     :advance => rig.advance()
     :save => rig.save()
     :confirm => rig.confirm()
