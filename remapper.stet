@@ -790,7 +790,7 @@ pub fn Controller.save(edit self, edit buffer: [u8]) -> Receipt fails SaveError 
 
   claim if succeeds {
     @is_saved_in(buffer)
-      and @boot() == image.version_of(buffer).boot
+      and @version() == image.version_of(buffer)
       and @has_issued(result)
       and @has_every_change(result)
   }
@@ -866,8 +866,9 @@ pub spec fn Controller.awaits_image(self, block: LogicalBlock) -> Bool {
 
 pub spec fn Controller.is_lasting(self) -> Bool { @ledger is not none }
 
-// The boot number that a lasting controller's images have.
-pub spec fn Controller.boot(self) -> u64? { (try @ledger).version().boot }
+// The version that an image would have if it were saved now, on a lasting controller.
+spec fn Controller.version(self) -> image.Version? { (try @ledger).version() }
+spec fn Controller.boot(self) -> u64? { @version()?.boot }
 
 // What each spare is used for, which settles the whole table.
 spec fn Controller.spares(self) -> [remap_table.Spare] { @table.spares }
