@@ -49,7 +49,7 @@ The host sees logical blocks `0..blocks`, and the spares are the physical blocks
 | `commit(go_ahead)` | Retires the block and redirects its commands. On a lasting controller they stay held until the move is confirmed, and you have to leave the retired block untouched until no save is due. |
 | `cancel(remap)` | Keeps the block in service, and frees the spare. After the go-ahead, pass `go_ahead.into_remap()`. |
 | `redirected()` | Returns the tags that the latest commit redirected. |
-| `waiting_remaps()` | Lists each failed block that's waiting, with each tag that it waits for. |
+| `waiting_remaps()` | Lists each failed block that's waiting to drain, with each tag that it waits for. |
 | `retire_spare(physical)` | Retires a free spare that has gone bad. It refuses any other block as `no_such_block`, `already_retired`, `reserved_spare(failed)` or `holds_data`. |
 | `state(physical)`, `free_spares()`, `stage(tag)`, `transfer(tag)` | Describe the blocks and the commands. |
 
@@ -225,6 +225,7 @@ fn main() {
 - **No store may be under way during a load or a first boot.** Wait for it to end before you read or erase the slots. One that lands later can replace or outrank the new start's images.
 - **A load knows only the images that it's given,** so pass every slot. If one can't be read, pass no bytes for it.
 - **Firmware can't tell a torn store from a misread of the newest image.** Either way the slot is unsound, and the load takes an older image. So don't erase that slot. Read it again, and load again. If it's still unsound, store the new image over it, and over every other unsound slot, before you confirm. Erase no spare until then, since the misread image may have a block there. If the newest confirmed image is misread every time, it's lost, as above.
+- **A load can take an image that was never confirmed,** and with two slots the next store then replaces the confirmed one. If that store is torn, loads fail whenever the other slot is misread. No write is lost, so read it again.
 - **Make a first boot only when you're told to format,** and never because a load failed. A load can't tell a new array from a used one whose slots read as blank, or a very first image that was torn from an only image that was lost. Stop with the load's error.
 
 ### An image's layout

@@ -336,7 +336,8 @@ pub unique type Loaded {
 }
 
 // Makes a lasting controller from the newest sound image, or the first of equals. Pass every image
-// that's stored. No command starts, and no go-ahead is given, until a new image is confirmed.
+// that's stored, with no store under way, and a number that no earlier start had. No command
+// starts, and no go-ahead is given, until a new image is confirmed.
 pub fn Controller.load(geometry: Geometry, queue_depth: u32, number: u32, images: [[u8]]) -> Loaded
     fails NoSoundImage uses nothing {
   claim never panics
