@@ -1,17 +1,16 @@
+import ./tests/helpers { begin, commit, dispatch_all, write_to }
+
 // Blocks 0 to 3 hold data, and 4 and 5 are spares.
 fn small_controller() -> Controller {
   Controller.new(Geometry { blocks: 4, spares: 2, pages_per_block: 8 }, 4, number: 0)
 }
 
-fn write_to(block: LogicalBlock, first_page: u32 = 0, page_count: u32 = 8) -> Command {
-  Command { operation: :write, block, first_page, page_count }
-}
-
 test "a command goes from the queue to the flash, and then frees its tag" {
   var controller = small_controller()
-  controller.submit(3, write_to(2))
+  command = write_to(2, page_count: 8)
+  controller.submit(3, command)
   expect controller.stage(3) == :queued
-  expect controller.dispatch() == Transfer { tag: 3, command: write_to(2), address: 2 }
+  expect controller.dispatch() == Transfer { tag: 3, command, address: 2 }
   expect controller.stage(3) == :in_flight and controller.dispatch() is none
   controller.complete(3)
   expect controller.stage(3) == :idle and controller.transfer(3) is none
@@ -46,40 +45,28 @@ test "only a command that's in flight can complete" {
 fn controller_with_writes(targets: [LogicalBlock]) -> Controller {
   var controller = small_controller()
   for tag, block in targets {
-    controller.submit(Tag(tag), write_to(block)) catch e { panic("{e}") }
+    controller.submit(Tag(tag), write_to(block, page_count: 8)) catch e { panic("{e}") }
   }
 
   controller
 }
 
-fn Controller.must_commit(edit self, take remap: Remap) {
-  :go_ahead(go_ahead) = @start_copy(take remap) else panic("the block should have drained")
-  @commit(take go_ahead)
-}
-
-// Starts every command that can start, and returns each one's tag and address.
-fn Controller.dispatch_all(edit self) -> List<(Tag, PhysicalBlock)> {
-  var started = List<(Tag, PhysicalBlock)>()
-  while @dispatch() is some(transfer) { started.push((transfer.tag, transfer.address)) }
-  started
-}
-
 test "a commit redirects the failed block's commands, and keeps their places" {
   var controller = controller_with_writes([2, 1, 2, 3])
   remap = controller.begin_remap(2)
-  controller.must_commit(take remap)
+  commit(edit controller, take remap)
   expect controller.redirected() == [0, 2] and controller.lookup(2) == 4
-  expect controller.dispatch_all() == [(0, 4), (1, 1), (2, 4), (3, 3)]
+  expect dispatch_all(edit controller) == [(0, 4), (1, 1), (2, 4), (3, 3)]
 }
 
 test "the report of what was redirected stands until the next commit" {
   var controller = controller_with_writes([2, 1])
   expect controller.redirected() == []
   first = controller.begin_remap(2)
-  controller.must_commit(take first)
+  commit(edit controller, take first)
 
   controller.submit(2, write_to(3))
-  _ = controller.dispatch_all()
+  _ = dispatch_all(edit controller)
   controller.complete(0)
   second = controller.begin_remap(1)
   :waiting(unfinished) = controller.start_copy(take second) else panic("tag 1 is in flight")
@@ -87,7 +74,7 @@ test "the report of what was redirected stands until the next commit" {
   expect controller.redirected() == [0]
 
   third = controller.begin_remap(0)
-  controller.must_commit(take third)
+  commit(edit controller, take third)
   expect controller.redirected() == []
 }
 
@@ -98,13 +85,13 @@ test "a remap waits for a command in flight, while other blocks carry on" {
   expect not controller.is_drained(remap)
   :waiting(unfinished) = controller.start_copy(take remap) else panic("tag 0 is in flight")
   expect controller.transfer(0)?.address == 2 and controller.lookup(2) == 2
-  expect controller.dispatch_all() == [(2, 1)]
+  expect dispatch_all(edit controller) == [(2, 1)]
 
   controller.complete(0) catch e { panic("{e}") }
   expect controller.is_drained(unfinished)
-  controller.must_commit(take unfinished)
+  commit(edit controller, take unfinished)
   expect controller.redirected() == [1]
-  expect controller.dispatch_all() == [(1, 4)]
+  expect dispatch_all(edit controller) == [(1, 4)]
 }
 
 test "the go-ahead is given once the block has drained, and its commands stay held" {
@@ -118,7 +105,7 @@ test "the go-ahead is given once the block has drained, and its commands stay he
   expect go_ahead.from() == 2 and go_ahead.to() == 4
   expect controller.dispatch() is none
   controller.cancel(go_ahead.into_remap())
-  expect controller.dispatch_all() == [(1, 2)]
+  expect dispatch_all(edit controller) == [(1, 2)]
 }
 
 test "a command that comes during a remap is held, and then redirected" {
@@ -126,36 +113,36 @@ test "a command that comes during a remap is held, and then redirected" {
   remap = controller.begin_remap(2)
   controller.submit(3, write_to(2)) catch e { panic("{e}") }
   expect controller.dispatch() is none
-  controller.must_commit(take remap)
-  expect controller.dispatch_all() == [(3, 4)]
+  commit(edit controller, take remap)
+  expect dispatch_all(edit controller) == [(3, 4)]
 }
 
 test "a cancel lets the held commands start where they were" {
   var controller = controller_with_writes([2, 1, 2])
   remap = controller.begin_remap(2)
-  expect controller.dispatch_all() == [(1, 1)]
+  expect dispatch_all(edit controller) == [(1, 1)]
   controller.cancel(take remap)
-  expect controller.dispatch_all() == [(0, 2), (2, 2)]
+  expect dispatch_all(edit controller) == [(0, 2), (2, 2)]
   expect controller.free_spares() == 2
 }
 
 test "one remap's end doesn't release another's commands" {
   var controller = controller_with_writes([2, 1, 2, 1])
   first = controller.begin_remap(2)
-  second = controller.begin_remap(1) catch e { panic("{e}") }
+  second = begin(edit controller, 1)
   expect controller.dispatch() is none
-  controller.must_commit(take second)
-  expect controller.dispatch_all() == [(1, 5), (3, 5)]
-  controller.must_commit(take first)
-  expect controller.dispatch_all() == [(0, 4), (2, 4)]
+  commit(edit controller, take second)
+  expect dispatch_all(edit controller) == [(1, 5), (3, 5)]
+  commit(edit controller, take first)
+  expect dispatch_all(edit controller) == [(0, 4), (2, 4)]
 }
 
 test "the report names each waiting remap, and the commands that it waits for" {
   var controller = controller_with_writes([2, 1, 2, 3])
-  _ = controller.dispatch_all()
+  _ = dispatch_all(edit controller)
   expect controller.waiting_remaps() == []
   first = controller.begin_remap(2)
-  second = controller.begin_remap(1) catch e { panic("{e}") }
+  second = begin(edit controller, 1)
   expect controller.waiting_remaps()
     == [Wait { failed: 2, tag: 0 }, Wait { failed: 1, tag: 1 }, Wait { failed: 2, tag: 2 }]
 
@@ -164,7 +151,7 @@ test "the report names each waiting remap, and the commands that it waits for" {
   }
 
   expect controller.waiting_remaps() == [Wait { failed: 2, tag: 2 }]
-  controller.must_commit(take second)
+  commit(edit controller, take second)
   controller.cancel(take first)
   expect controller.waiting_remaps() == []
 }
@@ -176,15 +163,15 @@ test "a spare that fails during the copy gives way to the next" {
   controller.cancel(take first)
   controller.retire_spare(4)
   second = controller.begin_remap(2)
-  controller.must_commit(take second)
-  expect controller.dispatch_all() == [(0, 5)]
+  commit(edit controller, take second)
+  expect dispatch_all(edit controller) == [(0, 5)]
   expect controller.state(4) == :retired and controller.free_spares() == 0
 }
 
 test "a block that holds data can't be retired as a spare" {
   var controller = small_controller()
   remap = controller.begin_remap(2)
-  controller.must_commit(take remap)
+  commit(edit controller, take remap)
   expect controller.retire_spare(each(PhysicalBlock(1), 4)) fails :holds_data
   expect controller.retire_spare(2) fails :already_retired
   expect controller.retire_spare(6) fails :no_such_block

@@ -1,7 +1,7 @@
 // Takes README.md's second example through its starts. test/readme.sh checks that this is that one.
 
 import remapper { NoSoundImage }
-import /tests/panics { panic_kind }
+import /tests/helpers { begin, go_ahead_for, panic_kind, save, write_to }
 
 with Slots = Chip {}
 
@@ -132,18 +132,18 @@ test "nothing from before a format comes back at a restart" (moves: Moves, is_re
 fn confirm_stale_receipt() {
   var firmware = Firmware {}
   _ = firmware.format([])
-  var first = firmware.restart(), buffer = copy erased
+  var first = firmware.restart()
   remap = first.begin_remap(2)
   finish(edit first, take remap)
-  stale = first.save(edit buffer)
+  stale = save(edit first)
 
   Slots.erase(1)
   var second = firmware.restart()
   other = second.begin_remap(3)
   finish(edit second, take other)
-  second.submit(0, Command { operation: :write, block: 3, first_page: 0, page_count: 1 })
-  _ = second.save(edit buffer)
-  second.confirm(stale)
+  second.submit(0, write_to(3))
+  _ = save(edit second)
+  second.confirm(stale.receipt)
   if second.dispatch() is not none { panic("a write started before its move was stored") }
 }
 
@@ -151,10 +151,10 @@ fn commit_stale_go_ahead() {
   var firmware = Firmware {}
   var first = firmware.format([])
   remap = first.begin_remap(2)
-  :go_ahead(stale) = first.start_copy(take remap) else panic("nothing is in flight")
+  stale = go_ahead_for(first, take remap)
 
   var second = firmware.restart() catch e { panic("{e}") }
-  own = second.begin_remap(2) catch e { panic("{e}") }
+  own = begin(edit second, 2)
   second.commit(take stale)
   panic("a remap was committed with a copy from before the restart")
 }

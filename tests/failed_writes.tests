@@ -3,11 +3,10 @@
 
 import random
 import remapper {
-  Command, Controller, Geometry, LogicalBlock, Operation, PhysicalBlock, Receipt, Remap, Tag,
-  Transfer,
+  Command, Controller, LogicalBlock, Operation, PhysicalBlock, Receipt, Remap, Tag, Transfer,
 }
+import ./helpers { save, usual_geometry }
 
-const geometry = Geometry { blocks: 100, spares: 4, pages_per_block: 64 }
 const queue_depth: u32 = 8
 
 // A page that isn't here has never been written.
@@ -28,7 +27,8 @@ fn write_pages(edit pages: Pages, command: Command, text: Str) {
 // A command that has ended, with what it read.
 data Outcome { transfer: Transfer, read: List<Text> }
 
-data Image {
+// What firmware remembers of an image that it has saved.
+data Snapshot {
   receipt: Receipt,
   // Where a restart from this image would look for each block.
   places: List<PhysicalBlock?>,
@@ -42,22 +42,27 @@ unique type Repair { remap: Remap, kept: List<Outcome> = [] }
 unique type Rig {
   controller: Controller,
   // These are by physical block.
-  flash: List<Pages> = List.filled(Int(geometry.blocks) + geometry.spares, Pages()),
+  flash: List<Pages> = List.filled(Int(usual_geometry.blocks) + usual_geometry.spares, Pages()),
   running: List<Transfer> = [],
   // What each tag's write stores.
   texts: List<Text> = List.filled(queue_depth, ""),
   repairs: List<Repair> = [],
   // The kept commands whose moves are committed, but in no image yet.
   unsaved: List<Outcome> = [],
-  storing: Image? = none,
-  confirmed: Image? = none,
+  storing: Snapshot? = none,
+  confirmed: Snapshot? = none,
   // The commands that the host has been told succeeded, and those that it's been told failed.
   told: List<Outcome> = [],
   failed: List<Tag> = [],
 }
 
 fn Rig.new() -> Rig {
-  controller = Controller.first_boot(geometry, queue_depth, number: 0, bad_blocks: []) catch e {
+  controller = Controller.first_boot(
+    usual_geometry,
+    queue_depth,
+    number: 0,
+    bad_blocks: [],
+  ) catch e {
     panic("{e}")
   }
 
@@ -163,10 +168,10 @@ fn Rig.redo(edit self, take kept: List<Outcome>) -> Pages {
 
 fn Rig.save(edit self) {
   if @storing is not none or not @controller.is_save_due() { return }
-  var bytes = List.filled(remapper.image_size(geometry), u8(0))
-  receipt = @controller.save(edit bytes) catch e { panic("{e}") }
-  places = List.filled_by(geometry.blocks, block => @controller.lookup(LogicalBlock(u32(block))))
-  @storing = Image { receipt, places, kept: replace(edit @unsaved, []) }
+  receipt = save(edit @controller).receipt
+  places =
+    List.filled_by(usual_geometry.blocks, block => @controller.lookup(LogicalBlock(u32(block))))
+  @storing = Snapshot { receipt, places, kept: replace(edit @unsaved, []) }
 }
 
 // Step 5.
@@ -349,13 +354,13 @@ test "the host doesn't notice which writes fail, and loses none of them to a pow
     }
 
     // Everything that's under way gets to end.
-    for _ in 0..=geometry.spares {
+    for _ in 0..=usual_geometry.spares {
       rig.run_all()
       for step in [Step.advance, :save, :confirm] { host.take_step(edit rig, step, edit rng) }
     }
 
     expect host.awaited.is_empty() and host.promised == host.perfect
-    spares_used += Int(geometry.spares) - rig.controller.free_spares()
+    spares_used += Int(usual_geometry.spares) - rig.controller.free_spares()
     rig.discard()
   }
 

@@ -1,11 +1,7 @@
 // Hurries queued commands, as firmware would.
 
-import remapper {
-  Command, Controller, Geometry, LogicalBlock, Operation, PhysicalBlock, Remap, Tag,
-}
-
-// Blocks 0 to 99 hold data, and the spares start at 100.
-const geometry = Geometry { blocks: 100, spares: 4, pages_per_block: 64 }
+import remapper { Controller, LogicalBlock, Operation, Tag }
+import ./helpers { commit, dispatch_all, save_and_confirm, submit, usual_geometry }
 
 const sample: List<(Operation, LogicalBlock)> = [
   (:write, 10),
@@ -14,42 +10,19 @@ const sample: List<(Operation, LogicalBlock)> = [
   (:read, 13),
 ]
 
-fn submit(edit controller: Controller, tag: Tag, operation: Operation, block: LogicalBlock) {
-  command = Command { operation, block, first_page: 0, page_count: 16 }
-  controller.submit(tag, command) catch e { panic("{e}") }
-}
-
 // Gives the commands the tags 0, 1 and so on.
 fn submit_all(edit controller: Controller, commands: [(Operation, LogicalBlock)]) {
   for tag, (operation, block) in commands { submit(edit controller, Tag(tag), operation, block) }
 }
 
 fn controller_with(commands: [(Operation, LogicalBlock)]) -> Controller {
-  var controller = Controller.new(geometry, queue_depth: 8, number: 0)
+  var controller = Controller.new(usual_geometry, queue_depth: 8, number: 0)
   submit_all(edit controller, commands)
   controller
 }
 
-// Starts every command that can start, and returns each one's tag and address.
-fn dispatch_all(edit controller: Controller) -> List<(Tag, PhysicalBlock)> {
-  var started = List<(Tag, PhysicalBlock)>()
-  while controller.dispatch() is some(transfer) { started.push((transfer.tag, transfer.address)) }
-  started
-}
-
 fn start_order(edit controller: Controller) -> List<Tag> {
   dispatch_all(edit controller).map(((tag, _)) => tag)
-}
-
-fn commit(edit controller: Controller, take remap: Remap) {
-  :go_ahead(go_ahead) = controller.start_copy(take remap) else panic("the block hasn't drained")
-  controller.commit(take go_ahead)
-}
-
-fn save_and_confirm(edit controller: Controller) {
-  var bytes = List.filled(remapper.image_size(geometry), u8(0))
-  receipt = controller.save(edit bytes)
-  controller.confirm(receipt)
 }
 
 test "a hurried command stays queued, and starts first" {
@@ -106,7 +79,8 @@ test "a command can be hurried past a held one" {
 }
 
 test "hurrying makes no save due" {
-  var controller = Controller.first_boot(geometry, queue_depth: 8, number: 0, bad_blocks: [12])
+  var controller =
+    Controller.first_boot(usual_geometry, queue_depth: 8, number: 0, bad_blocks: [12])
   save_and_confirm(edit controller)
   submit_all(edit controller, sample)
   controller.hurry(2)
@@ -146,7 +120,7 @@ test "a hurried command stays held during its block's remap, and then goes first
 }
 
 test "a hurried command stays held until an image is confirmed, and then goes first" {
-  var controller = Controller.first_boot(geometry, queue_depth: 8, number: 0, bad_blocks: [])
+  var controller = Controller.first_boot(usual_geometry, queue_depth: 8, number: 0, bad_blocks: [])
   submit_all(edit controller, sample)
   expect controller.dispatch() is none
   controller.hurry(2)

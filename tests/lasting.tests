@@ -1,62 +1,20 @@
 // Takes a lasting controller through its saves and restarts, as a caller would.
 
 import codec
-import remapper {
-  Command, Controller, Geometry, GoAhead, Loaded, LogicalBlock, NoSoundImage, PhysicalBlock,
-  Receipt, Remap, Tag, Unsound,
-}
-import ./power_cuts { erase_retired_blocks }
-
-// Blocks 0 to 99 hold data, and the spares start at 100.
-const geometry = Geometry { blocks: 100, spares: 4, pages_per_block: 64 }
-
-data Image { bytes: List<u8>, receipt: Receipt }
-
-fn save(edit controller: Controller) -> Image {
-  var bytes = List.filled(remapper.image_size(controller.geometry), u8(0))
-  receipt = controller.save(edit bytes) catch e { panic("{e}") }
-  Image { bytes, receipt }
-}
-
-fn save_and_confirm(edit controller: Controller) {
-  image = save(edit controller)
-  controller.confirm(image.receipt)
+import remapper { Controller, Geometry, Loaded, LogicalBlock, NoSoundImage, PhysicalBlock, Remap }
+import ./helpers {
+  Restart, begin, commit, dispatch_all, erase_retired_blocks, expect_no_remaps, go_ahead_for,
+  replace_block, save, save_and_confirm, submit, usual_geometry,
 }
 
 fn first_boot(bad_blocks: [PhysicalBlock]) -> Controller {
-  Controller.first_boot(geometry, queue_depth: 8, number: 0, bad_blocks)
+  Controller.first_boot(usual_geometry, queue_depth: 8, number: 0, bad_blocks)
 }
 
 fn running_controller() -> Controller {
   var controller = first_boot([])
   save_and_confirm(edit controller)
   controller
-}
-
-fn submit(
-  edit controller: Controller,
-  tag: Tag,
-  operation: remapper.Operation,
-  block: LogicalBlock,
-) {
-  command = Command { operation, block, first_page: 0, page_count: 16 }
-  controller.submit(tag, command) catch e { panic("{e}") }
-}
-
-// Starts every command that can start, and returns each one's tag and address.
-fn dispatch_all(edit controller: Controller) -> List<(Tag, PhysicalBlock)> {
-  var started = List<(Tag, PhysicalBlock)>()
-  while controller.dispatch() is some(transfer) { started.push((transfer.tag, transfer.address)) }
-  started
-}
-
-fn begin(edit controller: Controller, failed: PhysicalBlock) -> Remap {
-  controller.begin_remap(failed) catch e { panic("{e}") }
-}
-
-fn go_ahead_for(controller: Controller, take remap: Remap) -> GoAhead {
-  :go_ahead(go_ahead) = controller.start_copy(take remap) else panic("the block hasn't drained")
-  take go_ahead
 }
 
 // Expects no go-ahead, though the block has drained.
@@ -66,25 +24,9 @@ fn still_waiting(controller: Controller, take remap: Remap) -> Remap {
   take unfinished
 }
 
-fn commit(edit controller: Controller, take remap: Remap) {
-  go_ahead = go_ahead_for(controller, take remap)
-  controller.commit(take go_ahead)
-}
-
-fn move(edit controller: Controller, from: PhysicalBlock, to: PhysicalBlock) {
-  remap = controller.begin_remap(from)
-  expect remap.spare == to
-  commit(edit controller, take remap)
-}
-
-data Restart { controller: Controller, taken: Size, reasons: List<Unsound?> }
-
 // Loads a table that has no open remap.
 fn restart(images: [[u8]], number: u32 = 1) -> Restart {
-  Loaded { controller, taken, reasons, remaps } =
-    Controller.load(geometry, queue_depth: 8, number, images)
-  for _ in take remaps { panic("no remap should be open") }
-  Restart { controller, taken, reasons }
+  expect_no_remaps(Controller.load(usual_geometry, queue_depth: 8, number, images))
 }
 
 // Returns the address that a read is sent to.
@@ -100,7 +42,7 @@ fn images_around_a_move() -> (List<u8>, List<u8>) {
   var controller = first_boot([])
   a = save(edit controller)
   controller.confirm(a.receipt)
-  move(edit controller, 2, to: 100)
+  replace_block(edit controller, 2, to: 100)
   (a.bytes, save(edit controller).bytes)
 }
 
@@ -138,7 +80,7 @@ test "a moved block's commands wait for a confirmed image, while other blocks ca
   submit(edit controller, 0, :write, 2)
   submit(edit controller, 1, :read, 5)
   submit(edit controller, 2, :read, 2)
-  move(edit controller, 2, to: 100)
+  replace_block(edit controller, 2, to: 100)
   expect controller.redirected() == [0, 2]
   expect dispatch_all(edit controller) == [(1, 5)]
 
@@ -151,10 +93,10 @@ test "a moved block's commands wait for a confirmed image, while other blocks ca
 
 test "a receipt releases only the moves in its image, and a late one undoes nothing" {
   var controller = running_controller()
-  move(edit controller, 2, to: 100)
+  replace_block(edit controller, 2, to: 100)
   a = save(edit controller)
   b = save(edit controller)
-  move(edit controller, 3, to: 101)
+  replace_block(edit controller, 3, to: 101)
   controller.confirm(a.receipt)
   submit(edit controller, 0, :write, 2)
   submit(edit controller, 1, :write, 3)
@@ -170,13 +112,13 @@ test "a receipt releases only the moves in its image, and a late one undoes noth
 test "a block that's moved twice waits for its latest move, even through a cancel" {
   var controller = running_controller()
   submit(edit controller, 0, :write, 2)
-  move(edit controller, 2, to: 100)
+  replace_block(edit controller, 2, to: 100)
   a = save(edit controller)
   canceled = begin(edit controller, 100)
   controller.cancel(take canceled)
   expect controller.dispatch() is none
 
-  move(edit controller, 100, to: 101)
+  replace_block(edit controller, 100, to: 101)
   controller.confirm(a.receipt)
   expect controller.dispatch() is none
   b = save(edit controller)
@@ -191,7 +133,7 @@ test "a block that's moved twice waits for its latest move, even through a cance
 test "confirming doesn't release a block with an open remap" {
   var controller = running_controller()
   submit(edit controller, 0, :write, 2)
-  move(edit controller, 2, to: 100)
+  replace_block(edit controller, 2, to: 100)
   remap = begin(edit controller, 100)
   save_and_confirm(edit controller)
   expect not controller.is_save_due() and controller.dispatch() is none
@@ -219,7 +161,7 @@ test "a refusal to retire a spare says why, on any controller" {
   var controller = if each(true, false) {
     running_controller()
   } else {
-    Controller.new(geometry, 8, 0)
+    Controller.new(usual_geometry, 8, 0)
   }
 
   remap = begin(edit controller, 2)
@@ -234,9 +176,9 @@ test "a refusal to retire a spare says why, on any controller" {
 }
 
 test "a controller that's only in memory waits for no image, and can't be saved" {
-  var controller = Controller.new(geometry, queue_depth: 8, number: 0)
+  var controller = Controller.new(usual_geometry, queue_depth: 8, number: 0)
   submit(edit controller, 0, :write, 2)
-  move(edit controller, 2, to: 100)
+  replace_block(edit controller, 2, to: 100)
   expect dispatch_all(edit controller) == [(0, 100)] and not controller.is_save_due()
   var buffer = List.filled(4096, u8(0xaa))
   expect controller.save(edit buffer) fails :not_lasting
@@ -251,7 +193,11 @@ test "a load of a first boot's image has its bad blocks, and makes a save due" {
   expect controller.is_save_due()
   save_and_confirm(edit controller)
   expect not controller.is_save_due()
-  expect move(edit controller, each(PhysicalBlock(3), 7, 100), to: 103) fails :already_retired
+  expect replace_block(
+    edit controller,
+    each(PhysicalBlock(3), 7, 100),
+    to: 103,
+  ) fails :already_retired
   submit(edit controller, 0, :read, 3)
   expect dispatch_all(edit controller) == [(0, 101)]
 }
@@ -266,7 +212,7 @@ test "remaps that were open are handed back, and end like any other" {
   before.cancel(take other)
 
   Loaded { controller: loaded, remaps: open, .. } =
-    Controller.load(geometry, 16, number: 1, [a.bytes])
+    Controller.load(usual_geometry, 16, number: 1, [a.bytes])
   var controller = loaded, remaps = take open
   expect remaps.map(remap => (remap.failed, remap.spare)) == [(2, 101), (9, 100)]
   expect controller.lookup(2) == 2 and controller.lookup(9) == 9 and controller.free_spares() == 2
@@ -295,9 +241,9 @@ test "remaps that were open are handed back, and end like any other" {
 
 test "a load takes the older image if the newer is cut short, or has any bit flipped" {
   var controller = running_controller()
-  move(edit controller, 2, to: 100)
+  replace_block(edit controller, 2, to: 100)
   a = save(edit controller).bytes
-  move(edit controller, 3, to: 101)
+  replace_block(edit controller, 3, to: 101)
   b = save(edit controller).bytes
 
   var spoiled = List.filled_by(b.size, end => copy b[..end])
@@ -316,7 +262,8 @@ test "a load takes the older image if the newer is cut short, or has any bit fli
 }
 
 test "a load gives each unsound image's reason, and is refused if none is sound" {
-  var other = Controller.first_boot(Geometry { ..geometry, blocks: 101 }, 8, 0, bad_blocks: [])
+  var other =
+    Controller.first_boot(Geometry { ..usual_geometry, blocks: 101 }, 8, 0, bad_blocks: [])
   foreign = save(edit other).bytes
   erased = List.filled(4096, u8(0xff))
   zeros = List.filled(4096, u8(0))
@@ -332,7 +279,7 @@ test "a load gives each unsound image's reason, and is refused if none is sound"
 
 test "images are equals if neither a change nor a restart came between them" {
   var first = running_controller()
-  move(edit first, 2, to: 100)
+  replace_block(edit first, 2, to: 100)
   a = save(edit first).bytes
   b = save(edit first).bytes
   var second = restart([a]).controller
@@ -353,7 +300,7 @@ test "an image from after a restart is newer than one that the load wasn't shown
   var second = restart([a]).controller
   if each(false, true) {
     save_and_confirm(edit second)
-    move(edit second, 2, to: 100)
+    replace_block(edit second, 2, to: 100)
   }
 
   b = save(edit second).bytes
@@ -363,13 +310,13 @@ test "an image from after a restart is newer than one that the load wasn't shown
 test "a receipt from before a restart releases nothing" {
   var first = running_controller()
   a = save(edit first)
-  move(edit first, 3, to: 100)
+  replace_block(edit first, 3, to: 100)
   lost = save(edit first)
 
   var second = restart([a.bytes], number: first.number).controller
   save_and_confirm(edit second)
   submit(edit second, 0, :write, 2)
-  move(edit second, 2, to: 100)
+  replace_block(edit second, 2, to: 100)
   _ = save(edit second)
   second.confirm(lost.receipt)
   expect second.is_save_due() and second.dispatch() is none
@@ -414,7 +361,8 @@ test "after a load, an open remap gets no go-ahead until a new image is confirme
   a = save(edit before)
   before.cancel(take open)
 
-  Loaded { controller: loaded, remaps, .. } = Controller.load(geometry, 8, number: 1, [a.bytes])
+  Loaded { controller: loaded, remaps, .. } =
+    Controller.load(usual_geometry, 8, number: 1, [a.bytes])
   var controller = loaded
   expect remaps.size == 1
   for remap in take remaps {
@@ -442,8 +390,8 @@ test "before any image is confirmed, a remap can begin and be canceled, but gets
   controller.cancel(take unfinished)
   expect controller.free_spares() == 4
 
-  var in_memory = Controller.new(geometry, queue_depth: 8, number: 2)
-  move(edit in_memory, 2, to: 100)
+  var in_memory = Controller.new(usual_geometry, queue_depth: 8, number: 2)
+  replace_block(edit in_memory, 2, to: 100)
 }
 
 // When these were saved, a load's images kept the loaded one's boot number until the table changed.
@@ -475,7 +423,7 @@ test "a write is found after a power cut, though firmware erases the blocks that
   controller.complete(0)
 
   flash[100] = flash[2]
-  move(edit controller, 2, to: 100)
+  replace_block(edit controller, 2, to: 100)
   erase_retired_blocks(controller, edit flash)
   b = save(edit controller)
   erase_retired_blocks(controller, edit flash)

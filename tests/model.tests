@@ -5,6 +5,7 @@ import remapper {
   Command, Controller, Geometry, GoAhead, HurryError, Loaded, LogicalBlock, PhysicalBlock, Receipt,
   Remap, RemapError, RetireError, Tag, Transfer, Wait,
 }
+import ./helpers { Image, begin, commit, save, submit }
 
 const blocks: u32 = 2
 const spares: u32 = 3
@@ -355,10 +356,8 @@ type Storing = nothing | save | save_and_confirm | confirm(u8) | restart(u8)
 // The receipt is lost in a restart.
 data Saved { bytes: List<u8>, receipt: Receipt?, model: Model }
 
-fn save(edit controller: Controller, model: Model) -> Saved {
-  var bytes = List.filled(remapper.image_size(geometry), u8(0))
-  receipt = controller.save(edit bytes) catch e { panic("{e}") }
-  Saved { bytes, receipt, model }
+fn Saved.new(image: Image, model: Model) -> Saved {
+  Saved { bytes: image.bytes, receipt: image.receipt, model }
 }
 
 fn confirm(edit controller: Controller, edit model: Model, saved: Saved) {
@@ -411,9 +410,9 @@ test "a lasting controller agrees with the model, through saves and restarts" (
     for step in [first, second] { take_step(edit controller, edit model, edit remaps, step) }
     match storing {
       :nothing => {}
-      :save => images.push(save(edit controller, model))
+      :save => images.push(Saved.new(save(edit controller), model))
       :save_and_confirm => {
-        images.push(save(edit controller, model))
+        images.push(Saved.new(save(edit controller), model))
         confirm(edit controller, edit model, images[images.size - 1])
       }
       :confirm(pick) => if not images.is_empty() {

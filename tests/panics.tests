@@ -1,29 +1,21 @@
 // The caller's mistakes that are caught at run time.
 
-import remapper { Command, Controller, Geometry }
-import runtime
-import sim
-import tasks
-
-// Returns the kind of panic that a mistake causes, or none if it gets through.
-pub fn panic_kind(mistake: concurrent fn()) -> Text? {
-  sim.allow_panics(1)
-  tasks.isolated(mistake) catch _ { return (try runtime.last_stop()).kind }
-  none
+import remapper { Controller, Geometry }
+import ./helpers {
+  Image, begin, expect_no_remaps, go_ahead_for, panic_kind, save, save_and_confirm, submit,
+  usual_geometry,
 }
 
 const last_number: u32 = 4_294_967_295
 
-fn new_controller(number: u32) -> Controller {
-  Controller.new(Geometry { blocks: 100, spares: 4, pages_per_block: 64 }, 8, number)
-}
+fn new_controller(number: u32) -> Controller { Controller.new(usual_geometry, 8, number) }
 
 test "a controller knows its own remap from another's of the same blocks" {
   var first = new_controller(0), second = new_controller(last_number)
-  second.submit(0, Command { operation: :write, block: 2, first_page: 0, page_count: 8 })
+  submit(edit second, 0, :write, 2)
   _ = second.dispatch()
   own = first.begin_remap(2)
-  foreign = second.begin_remap(2) catch e { panic("{e}") }
+  foreign = begin(edit second, 2)
   expect own.block == foreign.block and own.spare == 100 and foreign.spare == 100
 
   expect first.has_begun(own) and not first.has_begun(foreign)
@@ -38,8 +30,8 @@ type Call = is_drained | start_copy | commit | cancel
 // Remaps the same block in two controllers, and passes the second's remap to the first.
 fn pass_foreign_remap(call: Call) {
   var first = new_controller(0), second = new_controller(last_number)
-  own = first.begin_remap(2) catch e { panic("{e}") }
-  foreign = second.begin_remap(2) catch e { panic("{e}") }
+  own = begin(edit first, 2)
+  foreign = begin(edit second, 2)
   match call {
     :is_drained => {
       _ = first.is_drained(foreign)
@@ -50,7 +42,7 @@ fn pass_foreign_remap(call: Call) {
       :waiting(_) => panic("nothing is in flight")
     }
     :commit => {
-      :go_ahead(go_ahead) = second.start_copy(take foreign) else panic("nothing is in flight")
+      go_ahead = go_ahead_for(second, take foreign)
       first.commit(take go_ahead)
     }
     :cancel => first.cancel(take foreign)
@@ -68,13 +60,12 @@ test "another controller's remap panics" {
 // The two can't be told apart, but a transfer still has to finish where it started.
 fn commit_twins_go_ahead() {
   var first = new_controller(7), second = new_controller(7)
-  write = Command { operation: :write, block: 2, first_page: 0, page_count: 8 }
-  first.submit(0, write) catch e { panic("{e}") }
+  submit(edit first, 0, :write, 2)
   _ = first.dispatch()
-  own = first.begin_remap(2) catch e { panic("{e}") }
-  foreign = second.begin_remap(2) catch e { panic("{e}") }
+  own = begin(edit first, 2)
+  foreign = begin(edit second, 2)
   if not first.has_begun(foreign) { panic("the twins were told apart") }
-  :go_ahead(go_ahead) = second.start_copy(take foreign) else panic("nothing is in flight")
+  go_ahead = go_ahead_for(second, take foreign)
   first.commit(take go_ahead)
   panic("a block was retired under a write")
 }
@@ -84,16 +75,13 @@ test "a go-ahead from a controller with the same number can't retire a block und
 }
 
 fn lasting_controller(number: u32) -> Controller {
-  geometry = Geometry { blocks: 100, spares: 4, pages_per_block: 64 }
-  Controller.first_boot(geometry, 8, number, bad_blocks: []) catch e { panic("{e}") }
+  Controller.first_boot(usual_geometry, 8, number, bad_blocks: []) catch e { panic("{e}") }
 }
 
 fn confirm_foreign_receipt(is_lasting: Bool) {
   var first = if is_lasting { lasting_controller(0) } else { new_controller(0) }
   var second = lasting_controller(last_number)
-  var buffer = List.filled(remapper.image_size(second.geometry), u8(0))
-  receipt = second.save(edit buffer) catch e { panic("{e}") }
-  first.confirm(receipt)
+  first.confirm(save(edit second).receipt)
 }
 
 test "another controller's receipt panics" {
@@ -101,11 +89,9 @@ test "another controller's receipt panics" {
   expect panic_kind(() => confirm_foreign_receipt(is_lasting)) == "Requires"
 }
 
-// Loads a table that has no open remap.
-fn loaded_controller(geometry: Geometry, image: [u8], number: u32) -> Controller {
-  remapper.Loaded { controller, remaps, .. } = Controller.load(geometry, 8, number, [image])
-  for _ in take remaps { panic("no remap should be open") }
-  controller
+fn loaded_controller(image: Image, number: u32) -> Controller {
+  loaded = Controller.load(usual_geometry, 8, number, [image.bytes]) catch e { panic("{e}") }
+  expect_no_remaps(take loaded).controller
 }
 
 type Leftover = receipt | go_ahead
@@ -113,17 +99,15 @@ type Leftover = receipt | go_ahead
 // Both controllers load the same image, and get the same remap. Only their numbers differ.
 fn use_after_restart(leftover: Leftover) {
   var formatted = lasting_controller(0)
-  var a = List.filled(remapper.image_size(formatted.geometry), u8(0))
-  _ = formatted.save(edit a)
-  var first = loaded_controller(formatted.geometry, a, number: 1), buffer = copy a
-  confirmed = first.save(edit buffer)
-  first.confirm(confirmed)
-  remap = first.begin_remap(2)
-  :go_ahead(go_ahead) = first.start_copy(take remap) else panic("an image is confirmed")
-  receipt = first.save(edit buffer) catch e { panic("{e}") }
+  a = save(edit formatted)
+  var first = loaded_controller(a, number: 1)
+  save_and_confirm(edit first)
+  remap = begin(edit first, 2)
+  go_ahead = go_ahead_for(first, take remap)
+  receipt = save(edit first).receipt
 
-  var second = loaded_controller(formatted.geometry, a, number: 2) catch e { panic("{e}") }
-  own = second.begin_remap(2) catch e { panic("{e}") }
+  var second = loaded_controller(a, number: 2)
+  own = begin(edit second, 2)
   match leftover {
     :receipt => {
       second.confirm(receipt)
@@ -137,7 +121,7 @@ fn use_after_restart(leftover: Leftover) {
 
 test "a receipt or a go-ahead from an earlier start panics, if each start has a new number" {
   leftover = each(Leftover.all)
-  expect panic_kind(() => use_after_restart(leftover) catch e { panic("{e}") }) == "Requires"
+  expect panic_kind(() => use_after_restart(leftover)) == "Requires"
 }
 
 fn last_block(blocks: u32, spares: u32) -> Int {

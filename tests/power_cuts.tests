@@ -3,9 +3,8 @@
 // misread a slot.
 
 import random
-import remapper {
-  Command, Controller, Geometry, GoAhead, Loaded, LogicalBlock, PhysicalBlock, Receipt, Remap,
-}
+import remapper { Controller, Geometry, GoAhead, Loaded, LogicalBlock, Receipt, Remap }
+import ./helpers { erase_retired_blocks, save, write_to }
 
 const geometry = Geometry { blocks: 3, spares: 8, pages_per_block: 1 }
 const queue_depth: u32 = 4
@@ -35,21 +34,12 @@ unique type Rig {
 
 type Step = submit | dispatch | complete | fail_block | advance | cancel | store
 
-// Marks each retired block as bad, as soon as README.md allows. The flash is by physical block.
-pub fn erase_retired_blocks(controller: Controller, edit flash: [Int]) {
-  if controller.is_save_due() { return }
-  for block in 0..flash.size {
-    if controller.state(PhysicalBlock(u32(block))) == :retired { flash[block] = -1 }
-  }
-}
-
 fn Rig.take_step(edit self, step: Step, edit rng: random.Rng) {
   tag = u32(rng.below(queue_depth))
   block = LogicalBlock(u32(rng.below(geometry.blocks)))
   match step {
     :submit => if @controller.stage(tag) == :idle {
-      command = Command { operation: :write, block, first_page: 0, page_count: 1 }
-      @controller.submit(tag, command) catch e { panic("{e}") }
+      @controller.submit(tag, write_to(block)) catch e { panic("{e}") }
     }
     :dispatch => _ = @controller.dispatch()
     :complete => if @controller.stage(tag) == :in_flight { @complete(tag) }
@@ -105,9 +95,8 @@ fn Rig.cancel(edit self) {
 fn Rig.store(edit self, count: Size) {
   Storing { bytes, receipt, written } = @storing.take() else {
     if not @controller.is_save_due() { return }
-    var buffer = copy erased_slot
-    saved = @controller.save(edit buffer) catch e { panic("{e}") }
-    @storing = Storing { bytes: buffer, receipt: saved }
+    image = save(edit @controller)
+    @storing = Storing { bytes: image.bytes, receipt: image.receipt }
     return
   }
 

@@ -1,28 +1,18 @@
 // Takes a failed block through each step of its repair, as a caller would.
 
-import remapper {
-  Command, Controller, Geometry, GoAhead, LogicalBlock, PhysicalBlock, Remap, RemapError,
-}
+import remapper { Controller, Geometry, PhysicalBlock, RemapError }
+import ./helpers { go_ahead_for, replace_block, submit }
 
 // Blocks 0 to 99 hold data, and the spares start at 100.
 fn new_controller(spares: u32 = 4) -> Controller {
   Controller.new(Geometry { blocks: 100, spares, pages_per_block: 64 }, queue_depth: 8, number: 0)
 }
 
-fn write_to(block: LogicalBlock) -> Command {
-  Command { operation: :write, block, first_page: 0, page_count: 16 }
-}
-
-fn go_ahead_for(controller: Controller, take remap: Remap) -> GoAhead {
-  :go_ahead(go_ahead) = controller.start_copy(take remap) else panic("the block hasn't drained")
-  take go_ahead
-}
-
 test "the copy waits for a write in flight, and a queued read then goes to the spare" {
   var controller = new_controller()
-  controller.submit(0, write_to(2))
+  submit(edit controller, 0, :write, 2)
   _ = controller.dispatch()
-  controller.submit(1, Command { operation: :read, block: 2, first_page: 0, page_count: 16 })
+  submit(edit controller, 1, :read, 2)
   remap = controller.begin_remap(2)
   expect remap.spare == 100
   :waiting(unfinished) = controller.start_copy(take remap) else panic("tag 0 is in flight")
@@ -46,7 +36,7 @@ test "a remap that's begun again after a cancel needs its own go-ahead" {
   controller.cancel(first.into_remap())
   expect controller.state(2) == :serving(2) and controller.free_spares() == 4
 
-  controller.submit(0, write_to(2))
+  submit(edit controller, 0, :write, 2)
   expect controller.dispatch()?.address == 2
   remap = controller.begin_remap(2)
   expect remap.spare == 100
@@ -62,12 +52,6 @@ test "a remap that's begun again after a cancel needs its own go-ahead" {
 fn refusal(edit controller: Controller, failed: PhysicalBlock) -> RemapError {
   _remap = controller.begin_remap(failed) catch e { return e }
   panic("the report should have been refused")
-}
-
-fn replace_block(edit controller: Controller, failed: PhysicalBlock) {
-  remap = controller.begin_remap(failed)
-  go_ahead = go_ahead_for(controller, take remap)
-  controller.commit(take go_ahead)
 }
 
 test "a bad spare doesn't look like a late report, and isn't put into service" {
@@ -105,7 +89,7 @@ test "a reserved spare is still named when no spare is free" {
   expect refusal(edit controller, 100) == :reserved_spare(2)
   expect refusal(edit controller, 3) == :no_spare
 
-  controller.submit(0, write_to(3)) catch e { panic("{e}") }
+  submit(edit controller, 0, :write, 3)
   expect controller.dispatch()?.address == 3
   controller.cancel(take remap)
 }

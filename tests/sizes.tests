@@ -1,16 +1,7 @@
 // The smallest and largest arrays and queues, which generated tests don't reach.
 
-import remapper { Command, Controller, Geometry, LogicalBlock, PhysicalBlock }
-
-fn write_to(block: u32) -> Command {
-  Command { operation: :write, block: LogicalBlock(block), first_page: 0, page_count: 1 }
-}
-
-fn replace_block(edit controller: Controller, failed: PhysicalBlock) {
-  remap = controller.begin_remap(failed)
-  :go_ahead(go_ahead) = controller.start_copy(take remap) else panic("nothing is in flight")
-  controller.commit(take go_ahead)
-}
+import remapper { Controller, Geometry, LogicalBlock, PhysicalBlock }
+import ./helpers { expect_no_remaps, replace_block, save, save_and_confirm, write_to }
 
 test "an array with nothing in it refuses everything" {
   var controller =
@@ -43,7 +34,10 @@ test "a full NVMe queue on a million blocks is redirected in order" {
   depth: u32 = 65_536
   var controller =
     Controller.new(Geometry { blocks, spares: 1, pages_per_block: 1 }, depth, number: 0)
-  for tag in reverse 0..depth { controller.submit(tag, write_to(blocks - 1 - tag % 2)) }
+  for tag in reverse 0..depth {
+    controller.submit(tag, write_to(LogicalBlock(blocks - 1 - tag % 2)))
+  }
+
   replace_block(edit controller, PhysicalBlock(blocks - 1))
   expect controller.redirected() == List.filled_by(depth / 2, i => u32(2 * i))
   for tag in reverse 0..depth {
@@ -93,7 +87,7 @@ test "a hurry takes half of a long, full queue past the other half" {
   depth: u32 = 1 << 19
   var controller =
     Controller.new(Geometry { blocks: 2, spares: 0, pages_per_block: 1 }, depth, number: 0)
-  for tag in 0..depth { controller.submit(tag, write_to(tag % 2)) }
+  for tag in 0..depth { controller.submit(tag, write_to(LogicalBlock(tag % 2))) }
   for _ in 0..4 {
     for tag in [depth - 2, depth - 1] { controller.hurry(tag) }
   }
@@ -103,18 +97,12 @@ test "a hurry takes half of a long, full queue past the other half" {
   }
 }
 
-fn save(edit controller: Controller, edit buffer: [u8]) -> remapper.Receipt {
-  controller.save(edit buffer) catch e { panic("{e}") }
-}
-
 test "an array with nothing in it can be saved and loaded" {
   geometry = Geometry { blocks: 0, spares: 0, pages_per_block: 0 }
   expect Controller.first_boot(geometry, 0, 0, bad_blocks: [0]) fails :no_such_block(0)
   var controller = Controller.first_boot(geometry, 0, 0, bad_blocks: [])
-  var buffer = List.filled(remapper.image_size(geometry), u8(0))
-  _ = save(edit controller, edit buffer)
-  remapper.Loaded { taken, remaps, .. } = Controller.load(geometry, 0, 0, [[], buffer])
-  for _ in take remaps { panic("no remap should be open") }
+  image = save(edit controller)
+  taken = expect_no_remaps(Controller.load(geometry, 0, 0, [[], image.bytes])).taken
   expect taken == 1
 }
 
@@ -125,21 +113,19 @@ test "saves and commands stay cheap on a million blocks, behind a full queue tha
   depth: u32 = 65_536
   last = depth - 1
   var controller = Controller.first_boot(geometry, depth, 0, bad_blocks: [])
-  var buffer = List.filled(remapper.image_size(geometry), u8(0))
-  first = save(edit controller, edit buffer)
+  first = save(edit controller).receipt
   controller.confirm(first)
   for tag in 0..last { controller.submit(tag, write_to(0)) }
   replace_block(edit controller, 0)
   for _ in 0..2 * depth {
-    _ = save(edit controller, edit buffer)
+    _ = save(edit controller)
     controller.confirm(first)
     controller.submit(last, write_to(1))
     expect controller.dispatch()?.tag == last
     controller.complete(last)
   }
 
-  latest = save(edit controller, edit buffer)
-  controller.confirm(latest)
+  save_and_confirm(edit controller)
   for tag in 0..last { expect controller.dispatch()?.tag == tag }
 }
 
@@ -148,10 +134,8 @@ test "a first boot and a load keep up with a quarter of a million bad blocks" {
   geometry = Geometry { blocks: count, spares: count, pages_per_block: 1 }
   bad_blocks = List.filled_by(count, i => PhysicalBlock(u32(count - 1 - i)))
   var first = Controller.first_boot(geometry, 1, 0, bad_blocks)
-  var buffer = List.filled(remapper.image_size(geometry), u8(0))
-  _ = save(edit first, edit buffer)
-  remapper.Loaded { controller, remaps, .. } = Controller.load(geometry, 1, 0, [buffer])
-  for _ in take remaps { panic("no remap should be open") }
+  image = save(edit first)
+  controller = expect_no_remaps(Controller.load(geometry, 1, 0, [image.bytes])).controller
   for block in 0..count {
     expect controller.lookup(LogicalBlock(block)) == PhysicalBlock(count + block)
   }
