@@ -37,7 +37,7 @@ data Snapshot {
 }
 
 // Keeps a failed write, and the commands that were in flight behind it, in the order they started.
-unique type Repair { remap: Remap, kept: List<Outcome> = [] }
+unique type Recovery { remap: Remap, kept: List<Outcome> = [] }
 
 unique type Rig {
   controller: Controller,
@@ -46,7 +46,7 @@ unique type Rig {
   running: List<Transfer> = [],
   // What each tag's write stores.
   texts: List<Text> = List.filled(queue_depth, ""),
-  repairs: List<Repair> = [],
+  recoveries: List<Recovery> = [],
   // The kept commands whose moves are committed, but in no image yet.
   unsaved: List<Outcome> = [],
   storing: Snapshot? = none,
@@ -106,9 +106,9 @@ fn Rig.end(edit self, take outcome: Outcome, is_failed_write: Bool) {
   Transfer { tag, address, .. } = outcome.transfer
   if is_failed_write { @report(address) }
   @controller.complete(tag) catch e { panic("{e}") }
-  match @repairs.find_where(repair => repair.remap.failed == address) {
-    some(at) if is_failed_write or not @repairs[at].kept.is_empty() =>
-      @repairs[at].kept.push(outcome)
+  match @recoveries.find_where(recovery => recovery.remap.failed == address) {
+    some(at) if is_failed_write or not @recoveries[at].kept.is_empty() =>
+      @recoveries[at].kept.push(outcome)
     else => if is_failed_write { @failed.push(tag) } else { @told.push(outcome) }
   }
 }
@@ -120,13 +120,13 @@ fn Rig.report(edit self, failed: PhysicalBlock, take kept: List<Outcome> = []) {
     return
   }
 
-  @repairs.push(Repair { remap: take remap, kept })
+  @recoveries.push(Recovery { remap: take remap, kept })
 }
 
-// The oldest repair's spare goes bad, so it begins again with another.
+// The oldest recovery's spare goes bad, so it begins again with another.
 fn Rig.replace_spare(edit self) {
-  if @repairs.is_empty() { return }
-  Repair { remap, kept } = @repairs.remove(0)
+  if @recoveries.is_empty() { return }
+  Recovery { remap, kept } = @recoveries.remove(0)
   failed = remap.failed
   spare = remap.spare
   @controller.cancel(take remap)
@@ -134,12 +134,12 @@ fn Rig.replace_spare(edit self) {
   @report(failed, kept)
 }
 
-// Steps 3 and 4, for the oldest repair. It goes to the back if it has to wait.
+// Steps 3 and 4, for the oldest recovery. It goes to the back if it has to wait.
 fn Rig.advance(edit self) {
-  if @repairs.is_empty() { return }
-  Repair { remap, kept } = @repairs.remove(0)
+  if @recoveries.is_empty() { return }
+  Recovery { remap, kept } = @recoveries.remove(0)
   match @controller.start_copy(take remap) {
-    :waiting(unfinished) => @repairs.push(Repair { remap: take unfinished, kept })
+    :waiting(unfinished) => @recoveries.push(Recovery { remap: take unfinished, kept })
     :go_ahead(go_ahead) => {
       var pages = @flash[Int(go_ahead.from())]
       for page, text in @redo(kept) { pages[page] = text }
@@ -189,8 +189,8 @@ fn Rig.run_all(edit self) {
 }
 
 fn Rig.discard(take self) {
-  Rig { repairs, .. } = take self
-  for _ in take repairs { panic("a remap never ended") }
+  Rig { recoveries, .. } = take self
+  for _ in take recoveries { panic("a remap never ended") }
 }
 
 fn first_page_of(block: LogicalBlock, operation: Operation) -> Command {

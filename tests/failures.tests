@@ -3,8 +3,9 @@
 
 import random
 import remapper {
-  Command, Controller, Geometry, GoAhead, LogicalBlock, PhysicalBlock, Remap, Tag, Transfer,
+  Command, Controller, Geometry, GoAhead, LogicalBlock, PhysicalBlock, Tag, Transfer,
 }
+import ./helpers { OpenRemap }
 
 const geometry = Geometry { blocks: 3, spares: 2, pages_per_block: 4 }
 const queue_depth: u32 = 6
@@ -97,18 +98,17 @@ type Ending = commit | cancel
 
 data Failure { tick: u8, block: LogicalBlock, ending: Ending }
 
-unique type Progress = draining(Remap) | copying(GoAhead, u32)
-
-unique type Repair { progress: Progress, ending: Ending }
+// A remap, with how far its copy has got and how it's going to end.
+unique type Repair { open: OpenRemap, pages_copied: u32 = 0, ending: Ending }
 
 // Copies one page once there's a go-ahead, and returns the repair if it isn't over.
 fn Rig.advance(edit self, take repair: Repair) -> Repair? {
-  Repair { progress, ending } = take repair
-  match take progress {
-    :copying(go_ahead, page) => @copy_page(take go_ahead, page, ending)
-    :draining(remap) => match @controller.start_copy(take remap) {
+  Repair { open, pages_copied, ending } = take repair
+  match take open {
+    :copying(go_ahead) => @copy_page(take go_ahead, pages_copied, ending)
+    :waiting(remap) => match @controller.start_copy(take remap) {
       :go_ahead(go_ahead) => @copy_page(take go_ahead, 0, ending)
-      :waiting(unfinished) => Repair { progress: :draining(take unfinished), ending }
+      :waiting(unfinished) => Repair { open: :waiting(take unfinished), ending }
     }
   }
 }
@@ -117,7 +117,7 @@ fn Rig.advance(edit self, take repair: Repair) -> Repair? {
 fn Rig.copy_page(edit self, take go_ahead: GoAhead, page: u32, ending: Ending) -> Repair? {
   if page < geometry.pages_per_block {
     @pages[Int(go_ahead.to())][page] = @pages[Int(go_ahead.from())][page]
-    return Repair { progress: :copying(take go_ahead, page + 1), ending }
+    return Repair { open: :copying(take go_ahead), pages_copied: page + 1, ending }
   }
 
   match ending {
@@ -143,7 +143,7 @@ fn replay(workload: [Command], channels: Size, failures: [Failure], hurried: [Ta
         panic("{e}")
       }
 
-      repairs.push(Repair { progress: :draining(take remap), ending: failure.ending })
+      repairs.push(Repair { open: :waiting(take remap), ending: failure.ending })
     }
 
     if hurried.get(tick) is some(tag) and rig.controller.stage(tag) == :queued {

@@ -58,6 +58,16 @@ pub fn replace_block(
   commit(edit controller, take remap)
 }
 
+// A remap that's under way, before or after its go-ahead.
+pub unique type OpenRemap = waiting(Remap) | copying(GoAhead)
+
+pub fn OpenRemap.into_remap(take self) -> Remap {
+  match take self {
+    :waiting(remap) => take remap
+    :copying(go_ahead) => go_ahead.into_remap()
+  }
+}
+
 // Marks each retired block as bad, as soon as README.md allows. The flash is by physical block.
 pub fn erase_retired_blocks(controller: Controller, edit flash: [Int]) {
   if controller.is_save_due() { return }

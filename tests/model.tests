@@ -2,10 +2,10 @@
 // it looks a command's block up when the command starts.
 
 import remapper {
-  Command, Controller, Geometry, GoAhead, HurryError, Loaded, LogicalBlock, PhysicalBlock, Receipt,
-  Remap, RemapError, RetireError, Tag, Transfer, Wait,
+  Command, Controller, Geometry, HurryError, Loaded, LogicalBlock, PhysicalBlock, Receipt,
+  RemapError, RetireError, Tag, Transfer, Wait,
 }
-import ./helpers { Image, begin, commit, save, submit }
+import ./helpers { Image, OpenRemap, begin, commit, save, submit }
 
 const blocks: u32 = 2
 const spares: u32 = 3
@@ -207,16 +207,6 @@ type AnyTag = u32 where it <= queue_depth
 type AnyLogical = u32 where it <= blocks
 type AnyPhysical = u32 where it <= blocks + spares
 
-// A remap that's under way, before or after its go-ahead.
-unique type Open = draining(Remap) | copying(GoAhead)
-
-fn Open.into_remap(take self) -> Remap {
-  match take self {
-    :draining(remap) => take remap
-    :copying(go_ahead) => go_ahead.into_remap()
-  }
-}
-
 // A u8 picks one of the remaps that are under way. A commit first asks for any go-ahead that it
 // lacks.
 type Step =
@@ -231,15 +221,15 @@ type Step =
   | retire_spare(AnyPhysical)
 
 // Asks to start a remap's copy, unless it already has its go-ahead.
-fn start_copy(controller: Controller, model: Model, at: Size, take open: Open) -> Open {
+fn start_copy(controller: Controller, model: Model, at: Size, take open: OpenRemap) -> OpenRemap {
   answer = match take open {
-    :draining(remap) => controller.start_copy(take remap)
+    :waiting(remap) => controller.start_copy(take remap)
     :copying(go_ahead) => :go_ahead(take go_ahead)
   }
 
   expect (answer is :go_ahead(_)) == model.may_copy(at)
   match take answer {
-    :waiting(remap) => :draining(take remap)
+    :waiting(remap) => :waiting(take remap)
     :go_ahead(go_ahead) => {
       expect go_ahead.from() == model.moves[at].failed and go_ahead.to() == model.moves[at].spare
       :copying(take go_ahead)
@@ -247,7 +237,12 @@ fn start_copy(controller: Controller, model: Model, at: Size, take open: Open) -
   }
 }
 
-fn take_step(edit controller: Controller, edit model: Model, edit remaps: List<Open>, step: Step) {
+fn take_step(
+  edit controller: Controller,
+  edit model: Model,
+  edit remaps: List<OpenRemap>,
+  step: Step,
+) {
   match step {
     :submit(tag, block, operation) => {
       command = Command { operation, block: LogicalBlock(block), first_page: 0, page_count: 2 }
@@ -285,7 +280,7 @@ fn take_step(edit controller: Controller, edit model: Model, edit remaps: List<O
       {
         remap = controller.begin_remap(PhysicalBlock(number))
         expect expected == Move { block: remap.block, failed: remap.failed, spare: remap.spare }
-        remaps.push(:draining(take remap))
+        remaps.push(:waiting(take remap))
       } catch e {
         expect expected is none and e == model.refusal(PhysicalBlock(number))
       }
@@ -298,7 +293,7 @@ fn take_step(edit controller: Controller, edit model: Model, edit remaps: List<O
     :commit(pick) => if not remaps.is_empty() {
       at = Int(pick) % remaps.size
       match start_copy(controller, model, at, remaps.remove(at)) {
-        :draining(remap) => remaps.insert(at, :draining(take remap))
+        :waiting(remap) => remaps.insert(at, :waiting(take remap))
         :copying(go_ahead) => {
           model.commit(at)
           controller.commit(take go_ahead)
@@ -326,7 +321,7 @@ fn take_step(edit controller: Controller, edit model: Model, edit remaps: List<O
 
 test "the controller agrees with the model after every step" (steps: List<Step>) {
   var controller = Controller.new(geometry, queue_depth, number: 0)
-  var model = Model {}, remaps = List<Open>()
+  var model = Model {}, remaps = List<OpenRemap>()
   for step in steps { take_step(edit controller, edit model, edit remaps, step) }
   for open in take remaps { controller.cancel(open.into_remap()) }
 }
@@ -340,7 +335,7 @@ test "a full queue starts in the model's order, after any hurries" (
   rounds: List<(QueuedTag, Step)>,
 ) {
   var controller = Controller.new(geometry, queue_depth, number: 0)
-  var model = Model {}, remaps = List<Open>()
+  var model = Model {}, remaps = List<OpenRemap>()
   var steps = List.filled_by(queue_depth, tag => Step.submit(u32(tag), targets[tag], :write))
   for (tag, step) in rounds { steps.extend([:hurry(tag), step]) }
   steps.grow_by(spares, :cancel(0))
@@ -369,7 +364,7 @@ fn confirm(edit controller: Controller, edit model: Model, saved: Saved) {
 fn restart(
   edit controller: Controller,
   edit model: Model,
-  edit remaps: List<Open>,
+  edit remaps: List<OpenRemap>,
   images: [Saved],
 ) {
   while remaps.pop() is some(open) { controller.cancel(open.into_remap()) }
@@ -391,7 +386,7 @@ fn restart(
     spare: remap.spare,
   }) == model.moves
 
-  for remap in take reopened { remaps.push(:draining(take remap)) }
+  for remap in take reopened { remaps.push(:waiting(take remap)) }
 }
 
 test "a lasting controller agrees with the model, through saves and restarts" (
@@ -405,7 +400,7 @@ test "a lasting controller agrees with the model, through saves and restarts" (
     return
   }
 
-  var model = Model.first_boot(listed), remaps = List<Open>(), images = List<Saved>()
+  var model = Model.first_boot(listed), remaps = List<OpenRemap>(), images = List<Saved>()
   for (first, second, storing) in steps {
     for step in [first, second] { take_step(edit controller, edit model, edit remaps, step) }
     match storing {

@@ -3,8 +3,8 @@
 // misread a slot.
 
 import random
-import remapper { Controller, Geometry, GoAhead, Loaded, LogicalBlock, Receipt, Remap }
-import ./helpers { erase_retired_blocks, save, write_to }
+import remapper { Controller, Geometry, Loaded, LogicalBlock, Receipt }
+import ./helpers { OpenRemap, erase_retired_blocks, save, write_to }
 
 const geometry = Geometry { blocks: 3, spares: 8, pages_per_block: 1 }
 const queue_depth: u32 = 4
@@ -16,11 +16,9 @@ const misreads: List<Size?> = [none, 0, 1]
 // An image that's on its way into the slot that isn't the newest.
 data Storing { bytes: List<u8>, receipt: Receipt, written: Size = 0 }
 
-unique type Repair = draining(Remap) | copied(GoAhead)
-
 unique type Rig {
   controller: Controller,
-  repairs: List<Repair> = [],
+  remaps: List<OpenRemap> = [],
   slots: List<List<u8>> = [erased_slot, erased_slot],
   newest_slot: Size = 1,
   newest_confirmed: List<u8>? = none,
@@ -44,7 +42,7 @@ fn Rig.take_step(edit self, step: Step, edit rng: random.Rng) {
     :dispatch => _ = @controller.dispatch()
     :complete => if @controller.stage(tag) == :in_flight { @complete(tag) }
     :fail_block => if rng.below(4) == 0 { @fail_block(block) }
-    :advance => if not @repairs.is_empty() { @advance(rng.below(@repairs.size)) }
+    :advance => if not @remaps.is_empty() { @advance(rng.below(@remaps.size)) }
     :cancel => if rng.below(4) == 0 { @cancel() }
     :store => @store(1 + rng.below(erased_slot.size))
   }
@@ -68,27 +66,24 @@ fn Rig.fail_block(edit self, block: LogicalBlock) {
   }
 
   if @has_confirmed_since_start { @flash[Int(remap.spare)] = -1 }  // It's erased.
-  @repairs.push(:draining(take remap))
+  @remaps.push(:waiting(take remap))
 }
 
 fn Rig.advance(edit self, at: Size) {
-  match @repairs.remove(at) {
-    :copied(go_ahead) => @controller.commit(take go_ahead)
-    :draining(remap) => match @controller.start_copy(take remap) {
-      :waiting(unfinished) => @repairs.push(:draining(take unfinished))
+  match @remaps.remove(at) {
+    :copying(go_ahead) => @controller.commit(take go_ahead)
+    :waiting(remap) => match @controller.start_copy(take remap) {
+      :waiting(unfinished) => @remaps.push(:waiting(take unfinished))
       :go_ahead(go_ahead) => {
         @flash[Int(go_ahead.to())] = @flash[Int(go_ahead.from())]
-        @repairs.push(:copied(take go_ahead))
+        @remaps.push(:copying(take go_ahead))
       }
     }
   }
 }
 
 fn Rig.cancel(edit self) {
-  match @repairs.pop() else return {
-    :draining(remap) => @controller.cancel(take remap)
-    :copied(go_ahead) => @controller.cancel(go_ahead.into_remap())
-  }
+  if @remaps.pop() is some(open) { @controller.cancel(open.into_remap()) }
 }
 
 // Does the next part of a save: making the image, writing up to count bytes of it, or confirming.
@@ -131,17 +126,17 @@ fn Rig.after_power_cut(self, misread: Size?) -> Rig {
     return Rig { controller: first_boot(number) }
   }
 
-  Loaded { controller, taken, remaps, .. } = take loaded
+  Loaded { controller, taken, remaps: reopened, .. } = take loaded
   for block, written in @last_written {
     place = controller.lookup(LogicalBlock(u32(block))) else panic("no such block")
     expect @flash[Int(place)] == written
   }
 
-  var repairs = List<Repair>()
-  for remap in take remaps { repairs.push(:draining(take remap)) }
+  var remaps = List<OpenRemap>()
+  for remap in take reopened { remaps.push(:waiting(take remap)) }
   Rig {
     controller,
-    repairs: take repairs,
+    remaps: take remaps,
     slots: @slots,
     newest_slot: taken,
     newest_confirmed: @newest_confirmed,
@@ -152,14 +147,9 @@ fn Rig.after_power_cut(self, misread: Size?) -> Rig {
 }
 
 fn Rig.discard(take self) {
-  Rig { controller, repairs, .. } = take self
+  Rig { controller, remaps, .. } = take self
   var ending = controller
-  for repair in take repairs {
-    match take repair {
-      :draining(remap) => ending.cancel(take remap)
-      :copied(go_ahead) => ending.cancel(go_ahead.into_remap())
-    }
-  }
+  for open in take remaps { ending.cancel(open.into_remap()) }
 }
 
 test "a power cut at any moment loses no completed write" {
