@@ -12,6 +12,57 @@ import tasks
 // Blocks 0 to 99 hold data, and the spares start at 100.
 pub const usual_geometry = Geometry { blocks: 100, spares: 4, pages_per_block: 64 }
 
+// Starts
+
+// README.md requires a new number for every start. A file that uses the starts below provides this
+// with a Counter.
+pub port Numbers {
+  next() -> u32
+}
+
+pub data Counter { starts: u32 = 0 }
+
+pub Counter is Numbers {
+  fn next(edit self) -> u32 {
+    @starts += 1
+    @starts
+  }
+}
+
+pub fn new_number() -> u32 { Numbers.next() }
+
+// Its table is only in memory.
+pub fn new_controller(spares: u32 = usual_geometry.spares) -> Controller {
+  Controller.new(Geometry { ..usual_geometry, spares }, queue_depth: 8, new_number())
+}
+
+pub fn first_boot(bad_blocks: [PhysicalBlock]) -> Controller {
+  Controller.first_boot(usual_geometry, queue_depth: 8, new_number(), bad_blocks)
+}
+
+// A first boot with no bad blocks, whose first image is confirmed.
+pub fn running_controller() -> Controller {
+  var controller = first_boot([])
+  save_and_confirm(edit controller)
+  controller
+}
+
+pub fn load(images: [[u8]]) -> Loaded {
+  Controller.load(usual_geometry, queue_depth: 8, new_number(), images)
+}
+
+// Loads a table that has no open remap.
+pub fn restart(images: [[u8]]) -> Restart { expect_no_remaps(load(images)) }
+
+// A Loaded that has no remaps, and so can be dropped.
+pub data Restart { controller: Controller, taken: Size, reasons: List<Unsound?> }
+
+pub fn expect_no_remaps(take loaded: Loaded) -> Restart {
+  Loaded { controller, taken, reasons, remaps } = take loaded
+  for _ in take remaps { panic("no remap should be open") }
+  Restart { controller, taken, reasons }
+}
+
 // Commands
 
 pub fn write_to(block: LogicalBlock, first_page: u32 = 0, page_count: u32 = 1) -> Command {
@@ -89,15 +140,6 @@ pub fn save(edit controller: Controller) -> Image {
 pub fn save_and_confirm(edit controller: Controller) {
   image = save(edit controller)
   controller.confirm(image.receipt)
-}
-
-// A Loaded that has no remaps, and so can be dropped.
-pub data Restart { controller: Controller, taken: Size, reasons: List<Unsound?> }
-
-pub fn expect_no_remaps(take loaded: Loaded) -> Restart {
-  Loaded { controller, taken, reasons, remaps } = take loaded
-  for _ in take remaps { panic("no remap should be open") }
-  Restart { controller, taken, reasons }
 }
 
 // Panics

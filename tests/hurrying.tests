@@ -1,7 +1,9 @@
 // Hurries queued commands, as firmware would.
 
 import remapper { Controller, LogicalBlock, Operation, Tag }
-import ./helpers { commit, dispatch_all, save_and_confirm, submit, usual_geometry }
+import ./helpers { commit, dispatch_all, first_boot, new_controller, save_and_confirm, submit }
+
+with helpers.Numbers = helpers.Counter {}
 
 const sample: List<(Operation, LogicalBlock)> = [
   (:write, 10),
@@ -16,7 +18,7 @@ fn submit_all(edit controller: Controller, commands: [(Operation, LogicalBlock)]
 }
 
 fn controller_with(commands: [(Operation, LogicalBlock)]) -> Controller {
-  var controller = Controller.new(usual_geometry, queue_depth: 8, number: 0)
+  var controller = new_controller()
   submit_all(edit controller, commands)
   controller
 }
@@ -79,8 +81,7 @@ test "a command can be hurried past a held one" {
 }
 
 test "hurrying makes no save due" {
-  var controller =
-    Controller.first_boot(usual_geometry, queue_depth: 8, number: 0, bad_blocks: [12])
+  var controller = first_boot(bad_blocks: [12])
   save_and_confirm(edit controller)
   submit_all(edit controller, sample)
   controller.hurry(2)
@@ -120,7 +121,7 @@ test "a hurried command stays held during its block's remap, and then goes first
 }
 
 test "a hurried command stays held until an image is confirmed, and then goes first" {
-  var controller = Controller.first_boot(usual_geometry, queue_depth: 8, number: 0, bad_blocks: [])
+  var controller = first_boot(bad_blocks: [])
   submit_all(edit controller, sample)
   expect controller.dispatch() is none
   controller.hurry(2)

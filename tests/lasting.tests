@@ -3,19 +3,12 @@
 import codec
 import remapper { Controller, Geometry, Loaded, LogicalBlock, NoSoundImage, PhysicalBlock, Remap }
 import ./helpers {
-  Restart, begin, commit, dispatch_all, erase_retired_blocks, expect_no_remaps, go_ahead_for,
-  replace_block, save, save_and_confirm, submit, usual_geometry,
+  Restart, begin, commit, dispatch_all, erase_retired_blocks, expect_no_remaps, first_boot,
+  go_ahead_for, load, new_controller, new_number, replace_block, restart, running_controller, save,
+  save_and_confirm, submit, usual_geometry,
 }
 
-fn first_boot(bad_blocks: [PhysicalBlock]) -> Controller {
-  Controller.first_boot(usual_geometry, queue_depth: 8, number: 0, bad_blocks)
-}
-
-fn running_controller() -> Controller {
-  var controller = first_boot([])
-  save_and_confirm(edit controller)
-  controller
-}
+with helpers.Numbers = helpers.Counter {}
 
 // Expects no go-ahead, though the block has drained.
 fn still_waiting(controller: Controller, take remap: Remap) -> Remap {
@@ -24,14 +17,9 @@ fn still_waiting(controller: Controller, take remap: Remap) -> Remap {
   take unfinished
 }
 
-// Loads a table that has no open remap.
-fn restart(images: [[u8]], number: u32 = 1) -> Restart {
-  expect_no_remaps(Controller.load(usual_geometry, queue_depth: 8, number, images))
-}
-
 // Returns the address that a read is sent to.
-fn read_after_restart(images: [[u8]], number: u32, block: LogicalBlock) -> PhysicalBlock? {
-  var controller = restart(images, number).controller
+fn read_after_restart(images: [[u8]], block: LogicalBlock) -> PhysicalBlock? {
+  var controller = restart(images).controller
   save_and_confirm(edit controller)
   submit(edit controller, 0, :read, block)
   controller.dispatch()?.address
@@ -147,7 +135,7 @@ test "a buffer that's one byte too short is refused, and left as it was" {
   large = Geometry { blocks: 16_777_216, spares: 1000, pages_per_block: 64 }
   size = remapper.image_size(large)
   expect size <= 8064
-  var controller = Controller.first_boot(large, queue_depth: 8, number: 0, bad_blocks: [])
+  var controller = Controller.first_boot(large, queue_depth: 8, new_number(), bad_blocks: [])
   var buffer = List.filled(size - 1, u8(0xaa))
   expect controller.save(edit buffer) fails :buffer_too_short(8040)
   expect buffer == List.filled(size - 1, u8(0xaa))
@@ -158,11 +146,7 @@ test "a buffer that's one byte too short is refused, and left as it was" {
 }
 
 test "a refusal to retire a spare says why, on any controller" {
-  var controller = if each(true, false) {
-    running_controller()
-  } else {
-    Controller.new(usual_geometry, 8, 0)
-  }
+  var controller = if each(true, false) { running_controller() } else { new_controller() }
 
   remap = begin(edit controller, 2)
   expect remap.spare == 100
@@ -176,7 +160,7 @@ test "a refusal to retire a spare says why, on any controller" {
 }
 
 test "a controller that's only in memory waits for no image, and can't be saved" {
-  var controller = Controller.new(usual_geometry, queue_depth: 8, number: 0)
+  var controller = new_controller()
   submit(edit controller, 0, :write, 2)
   replace_block(edit controller, 2, to: 100)
   expect dispatch_all(edit controller) == [(0, 100)] and not controller.is_save_due()
@@ -212,7 +196,7 @@ test "remaps that were open are handed back, and end like any other" {
   before.cancel(take other)
 
   Loaded { controller: loaded, remaps: open, .. } =
-    Controller.load(usual_geometry, 16, number: 1, [a.bytes])
+    Controller.load(usual_geometry, 16, new_number(), [a.bytes])
   var controller = loaded, remaps = take open
   expect remaps.map(remap => (remap.failed, remap.spare)) == [(2, 101), (9, 100)]
   expect controller.lookup(2) == 2 and controller.lookup(9) == 9 and controller.free_spares() == 2
@@ -262,8 +246,12 @@ test "a load takes the older image if the newer is cut short, or has any bit fli
 }
 
 test "a load gives each unsound image's reason, and is refused if none is sound" {
-  var other =
-    Controller.first_boot(Geometry { ..usual_geometry, blocks: 101 }, 8, 0, bad_blocks: [])
+  var other = Controller.first_boot(
+    Geometry { ..usual_geometry, blocks: 101 },
+    8,
+    new_number(),
+    bad_blocks: [],
+  )
   foreign = save(edit other).bytes
   erased = List.filled(4096, u8(0xff))
   zeros = List.filled(4096, u8(0))
@@ -313,7 +301,9 @@ test "a receipt from before a restart releases nothing" {
   replace_block(edit first, 3, to: 100)
   lost = save(edit first)
 
-  var second = restart([a.bytes], number: first.number).controller
+  // README.md forbids reusing the number, but with a new one the receipt would panic.
+  loaded = Controller.load(usual_geometry, queue_depth: 8, number: first.number, [a.bytes])
+  var second = expect_no_remaps(take loaded).controller
   save_and_confirm(edit second)
   submit(edit second, 0, :write, 2)
   replace_block(edit second, 2, to: 100)
@@ -337,7 +327,7 @@ test "a write survives an unconfirmed image that's misread at one boot, and soun
   expect not second.is_save_due() and dispatch_all(edit second) == [(0, 2)]
   second.complete(0)
 
-  third = restart([each(a, b), c.bytes], number: 2)
+  third = restart([each(a, b), c.bytes])
   expect third.taken == 1 and third.controller.lookup(2) == 2
 }
 
@@ -361,8 +351,7 @@ test "after a load, an open remap gets no go-ahead until a new image is confirme
   a = save(edit before)
   before.cancel(take open)
 
-  Loaded { controller: loaded, remaps, .. } =
-    Controller.load(usual_geometry, 8, number: 1, [a.bytes])
+  Loaded { controller: loaded, remaps, .. } = load([a.bytes])
   var controller = loaded
   expect remaps.size == 1
   for remap in take remaps {
@@ -390,7 +379,7 @@ test "before any image is confirmed, a remap can begin and be canceled, but gets
   controller.cancel(take unfinished)
   expect controller.free_spares() == 4
 
-  var in_memory = Controller.new(usual_geometry, queue_depth: 8, number: 2)
+  var in_memory = new_controller()
   replace_block(edit in_memory, 2, to: 100)
 }
 
@@ -406,10 +395,10 @@ test "images from an earlier version of the package load, with the same tables" 
 
   older = restart([images[0], images[0]]).controller
   expect older.lookup(7) == 101 and older.lookup(2) == 2 and older.free_spares() == 2
-  var newer = restart([images[0], images[1]], number: 2).controller
+  var newer = restart([images[0], images[1]]).controller
   expect newer.lookup(7) == 101 and newer.lookup(2) == 102 and newer.free_spares() == 1
   expect older.state(100) == :retired and newer.state(100) == :retired
-  expect restart([images[1], save(edit newer).bytes], number: 3).taken == 1
+  expect restart([images[1], save(edit newer).bytes]).taken == 1
 }
 
 test "a write is found after a power cut, though firmware erases the blocks that it retires" {
@@ -427,10 +416,10 @@ test "a write is found after a power cut, though firmware erases the blocks that
   erase_retired_blocks(controller, edit flash)
   b = save(edit controller)
   erase_retired_blocks(controller, edit flash)
-  expect read_after_restart([a.bytes], number: 1, block: 2) == 2 and flash[2] == written
+  expect read_after_restart([a.bytes], block: 2) == 2 and flash[2] == written
 
   controller.confirm(b.receipt)
   erase_retired_blocks(controller, edit flash)
-  expect read_after_restart([a.bytes, b.bytes], number: 2, block: 2) == 100
+  expect read_after_restart([a.bytes, b.bytes], block: 2) == 100
   expect flash[100] == written and flash[2] != written
 }

@@ -1,4 +1,5 @@
-// The caller's mistakes that are caught at run time.
+// The caller's mistakes that are caught at run time. Most are about controllers' numbers, so these
+// tests choose their own.
 
 import remapper { Controller, Geometry }
 import ./helpers {
@@ -8,10 +9,10 @@ import ./helpers {
 
 const last_number: u32 = 4_294_967_295
 
-fn new_controller(number: u32) -> Controller { Controller.new(usual_geometry, 8, number) }
+fn in_memory_controller(number: u32) -> Controller { Controller.new(usual_geometry, 8, number) }
 
 test "a controller knows its own remap from another's of the same blocks" {
-  var first = new_controller(0), second = new_controller(last_number)
+  var first = in_memory_controller(0), second = in_memory_controller(last_number)
   submit(edit second, 0, :write, 2)
   _ = second.dispatch()
   own = first.begin_remap(2)
@@ -29,7 +30,7 @@ type Call = is_drained | start_copy | commit | cancel
 
 // Remaps the same block in two controllers, and passes the second's remap to the first.
 fn pass_foreign_remap(call: Call) {
-  var first = new_controller(0), second = new_controller(last_number)
+  var first = in_memory_controller(0), second = in_memory_controller(last_number)
   own = begin(edit first, 2)
   foreign = begin(edit second, 2)
   match call {
@@ -59,7 +60,7 @@ test "another controller's remap panics" {
 
 // The two can't be told apart, but a transfer still has to finish where it started.
 fn commit_twins_go_ahead() {
-  var first = new_controller(7), second = new_controller(7)
+  var first = in_memory_controller(7), second = in_memory_controller(7)
   submit(edit first, 0, :write, 2)
   _ = first.dispatch()
   own = begin(edit first, 2)
@@ -79,7 +80,7 @@ fn lasting_controller(number: u32) -> Controller {
 }
 
 fn confirm_foreign_receipt(is_lasting: Bool) {
-  var first = if is_lasting { lasting_controller(0) } else { new_controller(0) }
+  var first = if is_lasting { lasting_controller(0) } else { in_memory_controller(0) }
   var second = lasting_controller(last_number)
   first.confirm(save(edit second).receipt)
 }

@@ -1,12 +1,9 @@
 // Takes a failed block through each step of its repair, as a caller would.
 
-import remapper { Controller, Geometry, PhysicalBlock, RemapError }
-import ./helpers { go_ahead_for, replace_block, submit }
+import remapper { Controller, PhysicalBlock, RemapError }
+import ./helpers { go_ahead_for, new_controller, replace_block, submit }
 
-// Blocks 0 to 99 hold data, and the spares start at 100.
-fn new_controller(spares: u32 = 4) -> Controller {
-  Controller.new(Geometry { blocks: 100, spares, pages_per_block: 64 }, queue_depth: 8, number: 0)
-}
+with helpers.Numbers = helpers.Counter {}
 
 test "the copy waits for a write in flight, and a queued read then goes to the spare" {
   var controller = new_controller()
