@@ -291,7 +291,7 @@ A step adds, removes, skips or moves one queued command. line.stet counts them b
 - The proofs are about addresses. That the host reads the right data depends on your copy. It's tested on simulated flash, with failures at every position in the queue, and with commands hurried at random (tests/failures.tests).
 - The steps for a write that fails in flight are your code's job. They're tested on simulated flash, with commands queued and in flight behind the write, spares that go bad, and a check after every step that a power cut would lose no write that the host was told of (tests/failed_writes.tests).
 - That a power cut loses no completed write also depends on your storage, and on a later table getting a higher revision within its boot, which is only tested. It's tested with two slots, a cut after every step, a misread of any slot but the newest confirmed image's, and retired blocks erased as soon as no save is due (tests/power_cuts.tests), and against a model (tests/model.tests).
-- That a receipt from an earlier boot does nothing, if you reuse its number, is only tested (tests/lasting.tests). It doesn't hold if both boots were first boots, or loaded images from the same boot, as when no image was stored between two loads.
+- That a receipt from an earlier boot does nothing, if you reuse its number, is only tested (tests/saves.tests). It doesn't hold if both boots were first boots, or loaded images from the same boot, as when no image was stored between two loads.
 - The image's layout is only tested, and so is that a cut, a torn write or a flipped bit makes it damaged (image.tests). The proofs take the checksums and the reading of an entry from the code.
 - The compiler refuses code that drops, copies or changes a `Remap` or a `GoAhead`, ends one twice, forges a `GoAhead` or a `Receipt`, commits without one, or copies a `Controller` (test/misuse.sh).
 - Three mistakes are checked at run time, and panic (tests/panics.tests): a `Geometry` of more than 2³² blocks in all, the `Remap`, `GoAhead` or `Receipt` of a controller with a different number, and the `GoAhead` of one with the same number while a command is in flight on the block here.

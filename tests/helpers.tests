@@ -142,6 +142,20 @@ pub fn save_and_confirm(edit controller: Controller) {
   controller.confirm(image.receipt)
 }
 
+// Returns a first boot's confirmed image, and one that's saved after block 2 has moved to 100.
+pub fn images_around_a_move() -> (List<u8>, List<u8>) {
+  var controller = first_boot([])
+  a = save(edit controller)
+  controller.confirm(a.receipt)
+  replace_block(edit controller, 2, to: 100)
+  (a.bytes, save(edit controller).bytes)
+}
+
+pub fn with_bit_flipped(take bytes: List<u8>, bit: Size) -> List<u8> {
+  bytes[bit / 8] ^= u8(1) << (bit % 8)
+  bytes
+}
+
 // Panics
 
 // Returns the kind of panic that a mistake causes, or none if it gets through.

@@ -3,8 +3,13 @@
 // misread a slot.
 
 import random
-import remapper { Controller, Geometry, Loaded, LogicalBlock, Receipt }
-import ./helpers { OpenRemap, erase_retired_blocks, save, write_to }
+import remapper { Controller, Geometry, Loaded, LogicalBlock, PhysicalBlock, Receipt }
+import ./helpers {
+  OpenRemap, Restart, dispatch_all, erase_retired_blocks, first_boot, images_around_a_move,
+  replace_block, restart, save, save_and_confirm, submit, with_bit_flipped, write_to,
+}
+
+with helpers.Numbers = helpers.Counter {}
 
 const geometry = Geometry { blocks: 3, spares: 8, pages_per_block: 1 }
 const queue_depth: u32 = 4
@@ -108,7 +113,7 @@ fn Rig.store(edit self, count: Size) {
   @storing = Storing { bytes, receipt, written: end }
 }
 
-fn first_boot(number: u32) -> Controller {
+fn format(number: u32) -> Controller {
   Controller.first_boot(geometry, queue_depth, number, bad_blocks: [1, 4]) catch e { panic("{e}") }
 }
 
@@ -123,7 +128,7 @@ fn Rig.after_power_cut(self, misread: Size?) -> Rig {
 
     // The very first image was never stored, so the array is formatted again.
     expect @writes == 0 and @newest_confirmed is none
-    return Rig { controller: first_boot(number) }
+    return Rig { controller: format(number) }
   }
 
   Loaded { controller, taken, remaps: reopened, .. } = take loaded
@@ -155,7 +160,7 @@ fn Rig.discard(take self) {
 test "a power cut at any moment loses no completed write" {
   var writes = 0, spares_used = 0
   for seed in 0..100 {
-    var rng = random.new(seed), rig = Rig { controller: first_boot(number: 0) }
+    var rng = random.new(seed), rig = Rig { controller: format(number: 0) }
     for _ in 0..600 {
       rig.take_step(Step.all[rng.below(Step.all.size)], edit rng)
       for misread in misreads { rig.after_power_cut(misread).discard() }
@@ -174,4 +179,56 @@ test "a power cut at any moment loses no completed write" {
 
   // A controller that held everything for good would lose nothing either.
   expect writes > 500 and spares_used > 500
+}
+
+// The tests below each cut the power at one chosen moment, on the helpers' usual geometry.
+
+test "a write survives an unconfirmed image that's misread at one boot, and sound at the next" {
+  (a, b) = images_around_a_move()
+  Restart { controller, taken, reasons } = restart([a, with_bit_flipped(b, 0)])
+  var second = controller
+  expect taken == 0 and reasons == [none, :damaged] and second.is_save_due()
+  submit(edit second, 0, :write, 2)
+  expect second.dispatch() is none
+  second.hurry(0)
+  expect second.dispatch() is none
+  c = save(edit second)
+  expect second.dispatch() is none
+  second.confirm(c.receipt)
+  expect not second.is_save_due() and dispatch_all(edit second) == [(0, 2)]
+  second.complete(0)
+
+  third = restart([each(a, b), c.bytes])
+  expect third.taken == 1 and third.controller.lookup(2) == 2
+}
+
+// Returns the address that a read is sent to.
+fn read_after_restart(images: [[u8]], block: LogicalBlock) -> PhysicalBlock? {
+  var controller = restart(images).controller
+  save_and_confirm(edit controller)
+  submit(edit controller, 0, :read, block)
+  controller.dispatch()?.address
+}
+
+test "a write is found after a power cut, though firmware erases the blocks that it retires" {
+  written = 7
+  var controller = first_boot([]), flash = List.filled(104, 0)
+  a = save(edit controller)
+  controller.confirm(a.receipt)
+  submit(edit controller, 0, :write, 2)
+  expect dispatch_all(edit controller) == [(0, 2)]
+  flash[2] = written
+  controller.complete(0)
+
+  flash[100] = flash[2]
+  replace_block(edit controller, 2, to: 100)
+  erase_retired_blocks(controller, edit flash)
+  b = save(edit controller)
+  erase_retired_blocks(controller, edit flash)
+  expect read_after_restart([a.bytes], block: 2) == 2 and flash[2] == written
+
+  controller.confirm(b.receipt)
+  erase_retired_blocks(controller, edit flash)
+  expect read_after_restart([a.bytes, b.bytes], block: 2) == 100
+  expect flash[100] == written and flash[2] != written
 }

@@ -1,7 +1,7 @@
 // Takes a failed block through each step of its repair, as a caller would.
 
 import remapper { Controller, PhysicalBlock, RemapError }
-import ./helpers { go_ahead_for, new_controller, replace_block, submit }
+import ./helpers { begin, go_ahead_for, new_controller, replace_block, running_controller, submit }
 
 with helpers.Numbers = helpers.Counter {}
 
@@ -88,5 +88,19 @@ test "a reserved spare is still named when no spare is free" {
 
   submit(edit controller, 0, :write, 3)
   expect controller.dispatch()?.address == 3
+  controller.cancel(take remap)
+}
+
+test "a refusal to retire a spare says why, on any controller" {
+  var controller = if each(true, false) { running_controller() } else { new_controller() }
+
+  remap = begin(edit controller, 2)
+  expect remap.spare == 100
+  expect controller.retire_spare(101) succeeds
+  expect controller.retire_spare(101) fails :already_retired
+  expect controller.retire_spare(100) fails :reserved_spare(2)
+  expect controller.retire_spare(2) fails :holds_data
+  expect controller.retire_spare(5) fails :holds_data
+  expect controller.retire_spare(104) fails :no_such_block
   controller.cancel(take remap)
 }
