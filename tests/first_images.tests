@@ -76,3 +76,20 @@ test "after a load, an open remap gets no go-ahead until a new image is confirme
   save_and_confirm(edit controller)
   expect dispatch_all(edit controller) == [(0, 100)]
 }
+
+test "the first confirmed image ends the wait, even if a remap began after it was saved" {
+  (a, _) = images_around_a_move()
+  var controller = restart([a]).controller
+  image = save(edit controller)
+  submit(edit controller, 0, :read, 2)
+  submit(edit controller, 1, :read, 5)
+  remap = begin(edit controller, 2)
+  unfinished = still_waiting(controller, take remap)
+
+  controller.confirm(image.receipt)
+  expect controller.is_save_due() and dispatch_all(edit controller) == [(1, 5)]
+  go_ahead = go_ahead_for(controller, take unfinished)
+  expect go_ahead.from() == 2 and go_ahead.to() == 100
+  expect controller.dispatch() is none and controller.stage(0) == :queued
+  controller.commit(take go_ahead)
+}

@@ -120,6 +120,16 @@ test "a hurried command stays held during its block's remap, and then goes first
   expect dispatch_all(edit controller) == [(3, 100), (1, 11), (2, 12)]
 }
 
+test "a commit reports hurried commands by tag, and starts them in the queue's order" {
+  var controller = controller_with([(:write, 7)])
+  for tag in [Tag(5), 1, 3] { submit(edit controller, tag, :write, 2) }
+  remap = controller.begin_remap(2)
+  expect controller.hurry(1) succeeds
+  commit(edit controller, take remap)
+  expect controller.redirected() == [1, 3, 5]
+  expect dispatch_all(edit controller) == [(5, 100), (1, 100), (0, 7), (3, 100)]
+}
+
 test "a hurried command stays held until an image is confirmed, and then goes first" {
   var controller = first_boot(bad_blocks: [])
   submit_all(edit controller, sample)

@@ -1,9 +1,10 @@
 // Which image a load takes, and what it brings back.
 
 import codec
+import crc
 import remapper { Controller, Geometry, Loaded, LogicalBlock, NoSoundImage, PhysicalBlock }
 import ./helpers {
-  begin, commit, dispatch_all, first_boot, go_ahead_for, images_around_a_move, new_number,
+  begin, commit, dispatch_all, first_boot, go_ahead_for, images_around_a_move, load, new_number,
   replace_block, restart, running_controller, save, save_and_confirm, submit, usual_geometry,
   with_bit_flipped,
 }
@@ -25,6 +26,22 @@ test "a load of a first boot's image has its bad blocks, and makes a save due" {
   ) fails :already_retired
   submit(edit controller, 0, :read, 3)
   expect dispatch_all(edit controller) == [(0, 101)]
+}
+
+test "a load has a spare as retired only if its image does" {
+  var before = first_boot([])
+  a = save(edit before)
+  before.confirm(a.receipt)
+  before.retire_spare(100)
+  b = save(edit before)
+
+  var older = restart([a.bytes]).controller, newer = restart([a.bytes, b.bytes]).controller
+  expect older.state(100) == :free and newer.state(100) == :retired
+  first = begin(edit older, 2)
+  second = begin(edit newer, 2)
+  expect first.spare == 100 and second.spare == 101
+  older.cancel(take first)
+  newer.cancel(take second)
 }
 
 test "remaps that were open are handed back, and end like any other" {
@@ -62,6 +79,23 @@ test "remaps that were open are handed back, and end like any other" {
   }
 
   expect restart([b.bytes, b.bytes]).taken == 0
+}
+
+test "open remaps are handed back by their failed physical blocks, and are drained" {
+  var before = running_controller()
+  replace_block(edit before, 2, to: 100)
+  first = begin(edit before, 100)
+  second = begin(edit before, 50)
+  image = save(edit before)
+  before.cancel(take first)
+  before.cancel(take second)
+
+  Loaded { controller: loaded, remaps, .. } = load([image.bytes])
+  var controller = loaded
+  expect remaps.map(remap => (remap.failed, remap.spare)) == [(50, 102), (100, 101)]
+  expect controller.lookup(2) == 100 and controller.waiting_remaps() == []
+  expect remaps.all(remap => controller.is_drained(remap))
+  for remap in take remaps { controller.cancel(take remap) }
 }
 
 // When these were saved, a load's images kept the loaded one's boot number until the table changed.
@@ -110,6 +144,22 @@ test "an image from after a restart is newer than one that the load wasn't shown
 
   b = save(edit second).bytes
   expect restart([missed, a, b]).taken == 2
+}
+
+// The offsets are from README.md's layout.
+test "the boot after the last number is 0, and its images are newer" {
+  (_, moved) = images_around_a_move()
+  var last = copy moved
+  last.store_le64(16, u64.max_value())
+  last.store_le64(24, u64.max_value())
+  last.store_le32(36, crc.crc32(0, last[..36]))
+
+  var controller = restart([last]).controller
+  next = save(edit controller).bytes
+  expect next.le64(16) == 0
+  for (after, at) in [(restart([last, next]), 1), (restart([next, last]), 0)] {
+    expect after.taken == at and after.controller.lookup(2) == 100
+  }
 }
 
 test "a load takes the older image if the newer is cut short, or has any bit flipped" {

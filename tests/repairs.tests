@@ -1,7 +1,9 @@
 // Takes a failed block through each step of its repair, as a caller would.
 
-import remapper { Controller, PhysicalBlock, RemapError }
-import ./helpers { begin, go_ahead_for, new_controller, replace_block, running_controller, submit }
+import remapper { Controller, NotInFlight, PhysicalBlock, RemapError }
+import ./helpers {
+  begin, dispatch_all, go_ahead_for, new_controller, replace_block, running_controller, submit,
+}
 
 with helpers.Numbers = helpers.Counter {}
 
@@ -43,6 +45,25 @@ test "a remap that's begun again after a cancel needs its own go-ahead" {
   second = go_ahead_for(controller, take unfinished)
   controller.commit(take second)
   expect controller.lookup(2) == 100
+}
+
+// README.md warns of this: the controller can't tell which of a tag's commands a completion is for.
+test "a repeated completion is refused only until the tag's next command starts" {
+  var controller = new_controller()
+  submit(edit controller, 0, :write, 5)
+  expect dispatch_all(edit controller) == [(0, 5)]
+  controller.complete(0)
+  expect controller.complete(0) fails NotInFlight { tag: 0 }
+  submit(edit controller, 0, :write, 2)
+  expect controller.complete(0) fails NotInFlight { tag: 0 }
+
+  expect dispatch_all(edit controller) == [(0, 2)]
+  remap = controller.begin_remap(2)
+  :waiting(unfinished) = controller.start_copy(take remap) else panic("tag 0 is in flight")
+  expect controller.complete(0) succeeds
+  go_ahead = go_ahead_for(controller, take unfinished)
+  expect go_ahead.from() == 2 and go_ahead.to() == 100
+  controller.commit(take go_ahead)
 }
 
 // Reports a block as bad, and returns the reason why no remap began.
@@ -89,6 +110,19 @@ test "a reserved spare is still named when no spare is free" {
   submit(edit controller, 0, :write, 3)
   expect controller.dispatch()?.address == 3
   controller.cancel(take remap)
+}
+
+test "a failed block goes back into service if its spare goes bad, and was the last" {
+  var controller = new_controller(spares: 1)
+  submit(edit controller, 0, :write, 2)
+  remap = controller.begin_remap(2)
+  expect remap.spare == 100 and controller.dispatch() is none
+  expect refusal(edit controller, 100) == :reserved_spare(2)
+
+  controller.cancel(take remap)
+  controller.retire_spare(100)
+  expect refusal(edit controller, 2) == :no_spare
+  expect controller.state(2) == :serving(2) and dispatch_all(edit controller) == [(0, 2)]
 }
 
 test "a refusal to retire a spare says why, on any controller" {
