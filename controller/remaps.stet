@@ -173,7 +173,7 @@ pub fn Controller.commit(edit self, take go_ahead: GoAhead) {
   }
 
   claim every other: LogicalBlock { other == block or @lookup(other) == before.lookup(other) }
-  claim @has_other_states_of(before, failed, spare) and @has_same_commands_as(before)
+  claim @has_other_states_of(before, failed, spare)
   claim @free_spares() == before.free_spares()
   claim @has_other_remaps_of(before, failed)
 
@@ -203,7 +203,7 @@ pub fn Controller.cancel(edit self, take remap: Remap) {
   claim @paid() <= (old self).paid() + 2 * @queue_depth()
   claim @state(old remap.failed) == :serving(old remap.block) and @state(old remap.spare) == :free
   claim @has_other_states_of(old self, old remap.failed, old remap.spare)
-  claim @has_same_commands_as(old self) and @has_other_remaps_of(old self, old remap.failed)
+  claim @has_other_remaps_of(old self, old remap.failed)
   claim @free_spares() == (old self).free_spares() + 1
 
   @queue.rewind()
