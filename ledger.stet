@@ -1,4 +1,8 @@
 // Keeps track of which changes to a table are in an image that's safely stored.
+//
+// A block awaits an image from when it moves until an image that has the move is confirmed. A start
+// counts as a move of every block, even those that are at home. That goes for a load too, since a
+// slot that it misread could outrank the loaded image at the next boot.
 
 import ./blocks { Geometry, PhysicalBlock }
 import ./image { Version }
@@ -7,15 +11,16 @@ import ./image { Version }
 // since every image has all of them or none.
 type Revision = u64
 
-// The table that a controller starts with, which puts every block in its first place.
-const first_revision: Revision = 1
+// The revision of the table that a controller starts with, and so of every block's first move.
+const start_revision: Revision = 1
 
-// A point in a table's history. A change that moves no block makes a save due, but holds nothing.
+// A point in a table's history: the revisions of the latest change, and of the latest move. A
+// change that moves no block makes a save due, but holds nothing.
 data Mark { change: Revision, move: Revision }
 
 // Stands for an image that was saved. Only a save makes one.
 pub type Receipt { pub readonly number: u32, boot: u64, saved: Mark }
-  claim @saved.move >= first_revision
+  claim @saved.move >= start_revision
 
 pub type Ledger {
   boot: u64,
@@ -23,13 +28,13 @@ pub type Ledger {
   confirmed: Mark,
   // The revision that the next change gets. No image has it yet.
   next: Revision,
-  // The revision at which each spare got its block.
+  // The revision at which each spare got its block, or the start's if it hasn't got one since.
   moves: List<Revision>,
   first_spare: u32,
 }
-  claim first_revision <= @latest.move <= @latest.change <= @next
+  claim start_revision <= @latest.move <= @latest.change <= @next
   claim @confirmed.change < @next and @confirmed.move < @next
-  claim every move in @moves { first_revision <= move <= @latest.move }
+  claim every move in @moves { start_revision <= move <= @latest.move }
 
 pub spec fn Ledger.is_for(self, geometry: Geometry) -> Bool {
   @first_spare == geometry.blocks and @moves.size == geometry.spares
@@ -45,40 +50,49 @@ pub spec fn Ledger.has_move_to(self, receipt: Receipt, place: PhysicalBlock) -> 
   receipt.saved.move >= @move_to(place)
 }
 
-// Nothing is confirmed yet, not even the blocks that are at home. That goes for a loaded table too,
-// since a slot that the load misread could outrank its image at the next boot.
+// Nothing is confirmed yet, so every block awaits an image.
 pub fn Ledger.new(geometry: Geometry, boot: u64) -> Ledger {
   Ledger {
     boot,
-    latest: Mark { change: first_revision, move: first_revision },
+    latest: Mark { change: start_revision, move: start_revision },
     confirmed: Mark { change: 0, move: 0 },
-    next: first_revision + 1,
-    moves: List.filled(geometry.spares, first_revision),
+    next: start_revision + 1,
+    moves: List.filled(geometry.spares, start_revision),
     first_spare: geometry.blocks,
   }
 }
 
 pub fn Ledger.version(self) -> Version { Version { boot: @boot, revision: @latest.change } }
 
-pub fn Ledger.has_confirmed_image(self) -> Bool { @confirmed.move >= first_revision }
-
 pub fn Ledger.is_save_due(self) -> Bool { @latest.change > @confirmed.change }
 
-pub fn Ledger.has_unconfirmed_move(self) -> Bool { @latest.move > @confirmed.move }
+// Whether no image has been confirmed since the start. Every image has the start's move, so any one
+// would have confirmed it.
+pub fn Ledger.awaits_first_image(self) -> Bool { @is_unconfirmed(start_revision) }
+
+pub fn Ledger.awaits_image_anywhere(self) -> Bool { @is_unconfirmed(@latest.move) }
 
 // Whether the block that's stored at this place came there after the newest confirmed image.
-pub fn Ledger.is_unconfirmed(self, place: PhysicalBlock) -> Bool {
-  @move_to(place) > @confirmed.move
+pub fn Ledger.awaits_image_at(self, place: PhysicalBlock) -> Bool {
+  @is_unconfirmed(@move_to(place))
 }
 
+fn Ledger.is_unconfirmed(self, move: Revision) -> Bool { move > @confirmed.move }
+
+// The revision at which the block that's stored at this place came there.
 fn Ledger.move_to(self, place: PhysicalBlock) -> Revision {
-  @moves.get(Int(place) - @first_spare) else first_revision
+  // Blocks move only to spares, so one that's at home has been there since the start.
+  if @is_spare(place) { @moves[Int(place) - @first_spare] } else { start_revision }
+}
+
+fn Ledger.is_spare(self, place: PhysicalBlock) -> Bool {
+  @first_spare <= Int(place) < @first_spare + @moves.size
 }
 
 pub fn Ledger.note_change(edit self) { @latest.change = @next }
 
 pub fn Ledger.note_move(edit self, spare: PhysicalBlock) {
-  require 0 <= Int(spare) - @first_spare < @moves.size
+  require @is_spare(spare)
 
   @latest = Mark { change: @next, move: @next }
   @moves[Int(spare) - @first_spare] = @next

@@ -165,16 +165,17 @@ pub fn Controller.dispatch(edit self) -> Transfer? {
 }
 
 // Whether a block's commands have to wait.
-fn holds(table: RemapTable, history: Ledger?, block: LogicalBlock) -> Bool {
-  table.is_remapping(block) or has_unconfirmed_move(table, history, block)
+fn holds(table: RemapTable, ledger: Ledger?, block: LogicalBlock) -> Bool {
+  table.is_remapping(block) or holds_for_image(table, ledger, block)
 }
 
-fn has_unconfirmed_move(table: RemapTable, history: Ledger?, block: LogicalBlock) -> Bool {
-  // The first test is nearly always false, and saves dispatch a lookup.
-  history is some(kept)
-    and kept.has_unconfirmed_move()
+// Works out what the claims call awaits_image.
+fn holds_for_image(table: RemapTable, ledger: Ledger?, block: LogicalBlock) -> Bool {
+  // awaits_image_anywhere is nearly always false, and saves dispatch a lookup.
+  ledger is some(kept)
+    and kept.awaits_image_anywhere()
     and table.lookup(block) is some(place)
-    and kept.is_unconfirmed(place)
+    and kept.awaits_image_at(place)
 }
 
 pub data NotInFlight { tag: Tag }

@@ -145,6 +145,7 @@ pub fn Controller.start_copy(self, take remap: Remap) -> CopyAnswer {
       and given.to() == old remap.spare
   }
 
+  // Until the first image is confirmed, a slot that the load misread may have a block in the spare.
   if @awaits_first_image() or not @is_drained(remap) { return :waiting(take remap) }
   :go_ahead(GoAhead { remap: take remap })
 }
@@ -193,8 +194,8 @@ pub fn Controller.redirected(self) -> [Tag] {
   @queue.redirected()
 }
 
-// Keeps the failed block in service, and frees the spare. Its commands can start there, unless an
-// earlier move of the block is still unconfirmed.
+// Keeps the failed block in service, and frees the spare. Its commands can start there, unless the
+// block still awaits an image, after an earlier move of it or after a first boot or a load.
 pub fn Controller.cancel(edit self, take remap: Remap) {
   require @has_begun(remap)
   claim never allocates

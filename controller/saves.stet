@@ -13,10 +13,9 @@ pub fn image_size(geometry: Geometry) -> Size {
 // confirmed since this controller started.
 pub fn Controller.is_save_due(self) -> Bool { @ledger is some(kept) and kept.is_save_due() }
 
-// Whether this is a lasting controller that has had no image confirmed since it started. A slot
-// that the load misread may still have a block in any of its spares.
+// Whether this is a lasting controller that has had no image confirmed since it started.
 fn Controller.awaits_first_image(self) -> Bool {
-  @ledger is some(kept) and not kept.has_confirmed_image()
+  @ledger is some(kept) and kept.awaits_first_image()
 }
 
 // A buffer that's too short has the size that's needed.

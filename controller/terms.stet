@@ -75,10 +75,10 @@ spec fn Controller.has_other_remaps_of(self, before: Controller, failed: Physica
 
 pub spec fn Controller.is_lasting(self) -> Bool { @ledger is not none }
 
-// Whether no image that this controller has had confirmed has the block where it is now, if it's a
-// lasting one.
+// Whether a lasting controller has yet to have an image confirmed that has the block's latest move.
+// A start counts as a move of every block.
 pub spec fn Controller.awaits_image(self, block: LogicalBlock) -> Bool {
-  @ledger is some(kept) and @lookup(block) is some(place) and kept.is_unconfirmed(place)
+  @ledger is some(kept) and @lookup(block) is some(place) and kept.awaits_image_at(place)
 }
 
 // The version that an image would have if it were saved now, on a lasting controller.
