@@ -202,7 +202,7 @@ fn read(bytes: [u8], geometry: Geometry) -> Contents fails Unsound {
     spares.push(entry(bytes, position) else fail :damaged)
   }
 
-  if not remap_table.keeps_rules(spares, geometry.blocks) { fail :damaged }
+  if not remap_table.compute_is_valid(spares, geometry.blocks) { fail :damaged }
   Contents { version: version_of(bytes), spares }
 }
 

@@ -16,7 +16,7 @@ pub type Line {
   skipped_end: Size,
   head: Size,
   tail: Size,
-  taken: ProofOnly<Steps> = proof_only(Steps { count: 0 }),
+  work: ProofOnly<Steps> = proof_only(Steps { count: 0 }),
 } where skipped_end <= head <= tail <= buffer.size
 
 pub spec fn Line.skipped(self) -> [Tag] { @buffer[..@skipped_end] }
@@ -27,7 +27,7 @@ pub spec fn Line.capacity(self) -> Int { @buffer.size / 2 }
 pub spec fn Line.tags(self) -> [Tag] { @skipped() + @ahead() }
 
 // The work done so far: a step for each time that a tag was added, removed, skipped or moved.
-pub spec fn Line.steps(self) -> Int { @taken.count }
+pub spec fn Line.steps(self) -> Int { @work.count }
 
 // The steps that have been taken, and those that are paid for in advance: one to look at each tag
 // that's ahead, and one for each place in the gap, toward closing it.
@@ -47,7 +47,7 @@ pub fn Line.push(edit self, tag: Tag) {
   if @tail == @buffer.size { @close_gap() }
   @buffer[@tail] = tag
   @tail += 1
-  @taken = proof_only(Steps { count: @steps() + 1 })
+  @work = proof_only(Steps { count: @steps() + 1 })
 }
 
 fn Line.close_gap(edit self) {
@@ -55,7 +55,7 @@ fn Line.close_gap(edit self) {
   @buffer.copy_items(@head, @skipped_end, count)
   @head = @skipped_end
   @tail = @skipped_end + count
-  @taken = proof_only(Steps { count: @steps() + count })
+  @work = proof_only(Steps { count: @steps() + count })
 }
 
 // Returns the first tag that hasn't been skipped.
@@ -72,7 +72,7 @@ pub fn Line.pop(edit self) {
   claim @capacity() == (old self).capacity()
 
   @head += 1
-  @taken = proof_only(Steps { count: @steps() + 1 })
+  @work = proof_only(Steps { count: @steps() + 1 })
 }
 
 // Passes over the tag that peek returns.
@@ -85,7 +85,7 @@ pub fn Line.skip(edit self) {
   @buffer[@skipped_end] = @buffer[@head]
   @head += 1
   @skipped_end += 1
-  @taken = proof_only(Steps { count: @steps() + 1 })
+  @work = proof_only(Steps { count: @steps() + 1 })
 }
 
 // Goes back to the first tag, as if none had been skipped.
@@ -97,7 +97,7 @@ pub fn Line.rewind(edit self) {
   @buffer.copy_items(0, @head - count, count)
   @skipped_end = 0
   @head -= count
-  @taken = proof_only(Steps { count: @steps() + count })
+  @work = proof_only(Steps { count: @steps() + count })
 }
 
 // Of the tags up to and including last, moves those that are chosen to the front. Then none counts
@@ -115,7 +115,7 @@ pub fn Line.hurry(edit self, last: Tag, is_chosen: pure fn(Tag) -> Bool) {
   partition(edit @buffer[..count][..end], edit @buffer[count..], is_chosen)
 
   // Each of those tags was passed over in the search, and then moved at most twice.
-  @taken = proof_only(Steps { count: @steps() + 3 * end })
+  @work = proof_only(Steps { count: @steps() + 3 * end })
 }
 
 // Puts the chosen tags before the others, and keeps the order within each group.

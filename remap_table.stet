@@ -17,7 +17,7 @@ pub unique type Remap {
   pub readonly block: LogicalBlock,
   pub readonly failed: PhysicalBlock,
   pub readonly spare: PhysicalBlock,
-  table_id: u32,
+  controller_number: u32,
 } must finish
 
 // A report of a retired block is just late, but a spare that's reported would still be put into
@@ -82,7 +82,8 @@ pub spec fn is_valid(spares: [Spare], blocks: u32) -> Bool {
   }
 }
 
-pub fn keeps_rules(spares: [Spare], blocks: u32) -> Bool {
+// Gives the answer that is_valid specifies, in one pass.
+pub fn compute_is_valid(spares: [Spare], blocks: u32) -> Bool {
   require spares.size < 1 << 32
   claim result == is_valid(spares, blocks)
 
@@ -103,7 +104,7 @@ pub fn keeps_rules(spares: [Spare], blocks: u32) -> Bool {
 
 pub type RemapTable {
   // Tells this table's remaps from another's, which may well have the same three blocks.
-  pub readonly id: u32,
+  pub readonly controller_number: u32,
   // These two are flat lists by logical block, so that a command needs just one load from each.
   locations: List<PhysicalBlock>,
   remapping: List<Bool>,
@@ -140,7 +141,7 @@ pub type RemapTable {
     if @is_remapping(block) { @spares.has(:reserved(block)) }
   }
   // A table never disowns a remap that it began.
-  claim every method { @id == old @id }
+  claim every method { @controller_number == old @controller_number }
   // Retirement is for good.
   claim every method {
     every block: PhysicalBlock {
@@ -148,14 +149,14 @@ pub type RemapTable {
     }
   }
 
-pub fn RemapTable.new(geometry: Geometry, id: u32) -> RemapTable {
+pub fn RemapTable.new(geometry: Geometry, controller_number: u32) -> RemapTable {
   claim every block: LogicalBlock {
     result.lookup(block)
       == if u32(block) < geometry.blocks { PhysicalBlock(u32(block)) } else { none }
   }
 
   RemapTable {
-    id,
+    controller_number,
     locations: List.filled_by(geometry.blocks, block => PhysicalBlock(u32(block))),
     remapping: List.filled(geometry.blocks, false),
     spares: List.filled(geometry.spares, Spare.free),
@@ -202,55 +203,70 @@ pub spec fn can_do_without(bad: [PhysicalBlock], geometry: Geometry) -> Bool {
   }
 }
 
-// Retires each bad block. Those that aren't spares get the good spares, both lowest first.
-pub fn RemapTable.without(bad: [PhysicalBlock], geometry: Geometry, id: u32) -> RemapTable {
+// Makes a new array's table, with each bad block retired. Those that aren't spares get the good
+// spares, both lowest first.
+pub fn RemapTable.first_boot(
+  bad: [PhysicalBlock],
+  geometry: Geometry,
+  controller_number: u32,
+) -> RemapTable {
   proved require can_do_without(bad, geometry)
   claim never panics
-  claim result.id == id and result.is_for(geometry) and result.is_filled_in_order()
+  claim result.controller_number == controller_number
+    and result.is_for(geometry)
+    and result.is_filled_in_order()
   claim every block: PhysicalBlock {
     (result.state(block) == :retired) == bad.has(block)
       and result.state(block) is not some(:failing(_))
   }
 
-  var remaps = RemapTable.new(geometry, id)
+  var table = RemapTable.new(geometry, controller_number)
   homes = bad.partition_point(block => u32(block) < geometry.blocks)
   for at, spare in bad[homes..] {
-    invariant remaps.id == id
-      and remaps.is_for(geometry)
-      and remaps.free_spares() == geometry.spares - at
+    invariant table.controller_number == controller_number
+      and table.is_for(geometry)
+      and table.free_spares() == geometry.spares - at
     invariant every block: PhysicalBlock {
-      (remaps.state(block) == :retired) == bad[homes..homes + at].has(block)
+      (table.state(block) == :retired) == bad[homes..homes + at].has(block)
     }
 
-    invariant every each in remaps.spares { each is :free | :retired }
+    invariant every each in table.spares { each is :free | :retired }
 
-    remaps.retire_spare(spare) catch _ { panic("each spare is listed once") }
+    table.retire_spare(spare) catch _ { panic("each spare is listed once") }
   }
 
   for at, home in bad[..homes] {
-    invariant remaps.id == id and remaps.is_for(geometry) and remaps.free_spares() >= homes - at
+    invariant table.controller_number == controller_number
+      and table.is_for(geometry)
+      and table.free_spares() >= homes - at
     invariant every block: PhysicalBlock {
-      (remaps.state(block) == :retired) == (bad[homes..].has(block) or bad[..at].has(block))
+      (table.state(block) == :retired) == (bad[homes..].has(block) or bad[..at].has(block))
     }
 
-    invariant every each in remaps.spares { each is not :reserved(_) }
-    invariant every each in remaps.spares {
+    invariant every each in table.spares { each is not :reserved(_) }
+    invariant every each in table.spares {
       if each is :used(user) { bad[..at].has(PhysicalBlock(u32(user))) }
     }
 
-    invariant remaps.is_filled_in_order()
+    invariant table.is_filled_in_order()
 
-    remap = remaps.begin(home) catch _ { panic("each block is listed once, and has a spare") }
-    remaps.commit(take remap)
+    remap = table.begin(home) catch _ { panic("each block is listed once, and has a spare") }
+    table.commit(take remap)
   }
 
-  remaps
+  table
 }
 
 // Rebuilds the table that had these spares.
-pub fn RemapTable.restore(take spares: List<Spare>, blocks: u32, id: u32) -> RemapTable {
+pub fn RemapTable.restore(
+  take spares: List<Spare>,
+  blocks: u32,
+  controller_number: u32,
+) -> RemapTable {
   proved require is_valid(spares, blocks), blocks + spares.size <= 1 << 32
-  claim result.spares == old spares and result.id == id and result.locations.size == blocks
+  claim result.spares == old spares
+    and result.controller_number == controller_number
+    and result.locations.size == blocks
 
   var locations = List.filled_by(blocks, block => PhysicalBlock(u32(block)))
   var remapping = List.filled(blocks, false)
@@ -262,7 +278,7 @@ pub fn RemapTable.restore(take spares: List<Spare>, blocks: u32, id: u32) -> Rem
     }
   }
 
-  RemapTable { id, locations, remapping, spares, first_free: 0 }
+  RemapTable { controller_number, locations, remapping, spares, first_free: 0 }
 }
 
 // Makes a Remap for each reserved spare, lowest failed block first. Call it just once, on a table
@@ -294,7 +310,12 @@ pub fn RemapTable.reopen_remaps(self) -> List<Remap> {
 
     if spare is :reserved(block) {
       reserved = PhysicalBlock(u32(@locations.size + position))
-      remaps.push(Remap { block, failed: @locations[Int(block)], spare: reserved, table_id: @id })
+      remaps.push(Remap {
+        block,
+        failed: @locations[Int(block)],
+        spare: reserved,
+        controller_number: @controller_number,
+      })
     }
   }
 
@@ -319,19 +340,19 @@ pub fn RemapTable.is_remapping(self, block: LogicalBlock) -> Bool {
 pub fn RemapTable.state(self, block: PhysicalBlock) -> BlockState? {
   if Int(block) < @locations.size {
     if @locations[Int(block)] != block { return :retired }
-    return @state_of_home(LogicalBlock(u32(block)))
+    return @state_of_holder(LogicalBlock(u32(block)))
   }
 
   match try @spares.get(Int(block) - @locations.size) {
     :free => :free
     :reserved(user) => :reserved(user)
-    :used(user) => @state_of_home(user)
+    :used(user) => @state_of_holder(user)
     :retired => :retired
   }
 }
 
 // The state of whichever physical block holds this one.
-fn RemapTable.state_of_home(self, block: LogicalBlock) -> BlockState {
+fn RemapTable.state_of_holder(self, block: LogicalBlock) -> BlockState {
   if @is_remapping(block) { :failing(block) } else { :serving(block) }
 }
 
@@ -339,7 +360,7 @@ pub fn RemapTable.free_spares(self) -> Size { @spares.count(spare => spare is :f
 
 // Whether the remap is under way in this table, and not in some other.
 pub fn RemapTable.has_begun(self, remap: Remap) -> Bool {
-  remap.table_id == @id
+  remap.controller_number == @controller_number
     and @state(remap.failed) == :failing(remap.block)
     and @state(remap.spare) == :reserved(remap.block)
 }
@@ -374,7 +395,12 @@ pub fn RemapTable.begin(edit self, failed: PhysicalBlock) -> Remap fails RemapEr
   @spares[position] = :reserved(block)
   @first_free = position + 1
   @remapping[Int(block)] = true
-  Remap { block, failed, spare: PhysicalBlock(u32(@locations.size + position)), table_id: @id }
+  Remap {
+    block,
+    failed,
+    spare: PhysicalBlock(u32(@locations.size + position)),
+    controller_number: @controller_number,
+  }
 }
 
 // Moves the block to its spare, and retires the one that failed.

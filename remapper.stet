@@ -41,7 +41,7 @@ pub unique type Controller {
   ledger: Ledger?,
 }
   // The parts are all for one array, and what a controller was started with never changes.
-  claim @table.id == @number and @table.is_for(@geometry)
+  claim @table.controller_number == @number and @table.is_for(@geometry)
   claim if @ledger is some(kept) { kept.is_for(@geometry) }
   claim every method {
     @geometry == old @geometry

@@ -79,7 +79,7 @@ pub fn Controller.first_boot(
   Controller {
     geometry,
     number,
-    table: RemapTable.without(bad, geometry, number),
+    table: RemapTable.first_boot(bad, geometry, number),
     queue: Queue.new(queue_depth),
     ledger: Ledger.new(geometry, boot: 0),
   }
