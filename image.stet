@@ -134,11 +134,14 @@ pub spec fn is_newest(images: [[u8]], geometry: Geometry, taken: Int) -> Bool {
   }
 }
 
-// The image that was taken, and why each image is unsound, or none if it's sound.
-pub data Newest { position: Size, contents: Contents, reasons: List<Unsound?> }
+// A sound image's position among those that were given, and what it holds.
+pub data SoundImage { position: Size, contents: Contents }
+
+// Has why each image is unsound, or none if it's sound, in the order that they were given.
+pub data Reading { newest: SoundImage, reasons: List<Unsound?> }
 
 // Takes the newest sound image, or the first of equals.
-pub fn read_newest(images: [[u8]], geometry: Geometry) -> Newest fails NoSoundImage {
+pub fn read_newest(images: [[u8]], geometry: Geometry) -> Reading fails NoSoundImage {
   claim fails == every bytes in images { refusal(bytes, geometry) is not none }
   claim if fails NoSoundImage { reasons: given } {
     given.size == images.size
@@ -146,8 +149,8 @@ pub fn read_newest(images: [[u8]], geometry: Geometry) -> Newest fails NoSoundIm
   }
 
   claim if succeeds {
-    is_newest(images, geometry, result.position)
-      and is_read_from(result.contents, images[result.position], geometry)
+    is_newest(images, geometry, result.newest.position)
+      and is_read_from(result.newest.contents, images[result.newest.position], geometry)
   }
 
   claim if succeeds {
@@ -155,10 +158,11 @@ pub fn read_newest(images: [[u8]], geometry: Geometry) -> Newest fails NoSoundIm
       and every position, bytes in images { refusal(bytes, geometry) == result.reasons[position] }
   }
 
-  var newest: (Size, Contents)? = none, reasons = List<Unsound?>()
+  var newest: SoundImage? = none, reasons = List<Unsound?>()
   for position, bytes in images {
-    invariant if newest is some((at, best)) {
-      is_newest(images[..position], geometry, at) and is_read_from(best, images[at], geometry)
+    invariant if newest is some(best) {
+      is_newest(images[..position], geometry, best.position)
+        and is_read_from(best.contents, images[best.position], geometry)
     }
 
     invariant reasons.size == position
@@ -173,15 +177,17 @@ pub fn read_newest(images: [[u8]], geometry: Geometry) -> Newest fails NoSoundIm
     }
 
     reasons.push(none)
-    if newest is some((_, best)) and not contents.version.is_newer_than(best.version) { continue }
-    newest = (position, contents)
+    if newest is some(best) and not contents.version.is_newer_than(best.contents.version) {
+      continue
+    }
+
+    newest = SoundImage { position, contents }
   }
 
-  (position, contents) = newest else fail NoSoundImage {
-    reasons: reasons.map(reason => reason else panic("no image was sound")),
+  match take newest {
+    some(best) => Reading { newest: best, reasons }
+    none => fail NoSoundImage { reasons: reasons.filter_map(reason => reason) }
   }
-
-  Newest { position, contents, reasons }
 }
 
 fn read(bytes: [u8], geometry: Geometry) -> Contents fails Unsound {

@@ -148,16 +148,16 @@ pub fn Controller.load(geometry: Geometry, queue_depth: u32, number: u32, images
     }
   }
 
-  image.Newest { position: taken, contents, reasons } = image.read_newest(images, geometry)
-  restored = RemapTable.restore(contents.spares, geometry.blocks, number)
+  image.Reading { newest, reasons } = image.read_newest(images, geometry)
+  restored = RemapTable.restore(newest.contents.spares, geometry.blocks, number)
   remaps = restored.reopen_remaps()
   controller = Controller {
     geometry,
     number,
     table: restored,
     queue: Queue.new(queue_depth),
-    ledger: Ledger.new(geometry, contents.version.next_boot()),
+    ledger: Ledger.new(geometry, newest.contents.version.next_boot()),
   }
 
-  Loaded { controller, taken, reasons, remaps: take remaps }
+  Loaded { controller, taken: newest.position, reasons, remaps: take remaps }
 }
