@@ -86,7 +86,7 @@ fn Ledger.move_to(self, place: PhysicalBlock) -> Revision {
 }
 
 fn Ledger.is_spare(self, place: PhysicalBlock) -> Bool {
-  @first_spare <= Int(place) < @first_spare + @moves.size
+  0 <= Int(place) - @first_spare < @moves.size
 }
 
 pub fn Ledger.note_change(edit self) { @latest.change = @next }

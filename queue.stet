@@ -84,7 +84,9 @@ pub fn Queue.add(edit self, transfer: Transfer) {
 }
 
 // Starts the first command whose block isn't held. Call rewind whenever a block stops being held.
-pub fn Queue.start_next(edit self, is_held: pure fn(LogicalBlock) -> Bool) -> Transfer? {
+// It's too near the compiler's limit for inlining to leave that to chance, since a command takes
+// twice as long without it.
+pub inline fn Queue.start_next(edit self, is_held: pure fn(LogicalBlock) -> Bool) -> Transfer? {
   spec before = old self
   proved require every tag in @skipped() { is_held(@commands[tag].block) }
   claim every tag in @skipped() { is_held(@commands[tag].block) }
