@@ -61,8 +61,13 @@ pub unique type Controller {
         and fits_in_block(transfer.command, @geometry)
     }
   }
-  // Only these four calls add, drop, change or reorder a command.
-  claim every method except [submit, hurry, dispatch, complete] { @has_same_commands_as(old self) }
+  // Only these four calls add, drop, change or reorder a command. A commit changes only addresses.
+  claim every method except [submit, hurry, dispatch, complete] {
+    @order() == (old self).order() and every tag: Tag {
+      @stage(tag) == (old self).stage(tag)
+        and @transfer(tag)?.command == (old self).transfer(tag)?.command
+    }
+  }
   // A transfer that has started stays as it is until it completes.
   claim every method except [complete] {
     every tag: Tag {

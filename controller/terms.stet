@@ -34,13 +34,6 @@ spec fn fits_in_block(command: Command, geometry: Geometry) -> Bool {
   command.first_page < command.first_page + command.page_count <= geometry.pages_per_block
 }
 
-// Whether nothing that the host can see has changed. The addresses may have.
-spec fn Controller.has_same_commands_as(self, before: Controller) -> Bool {
-  @order() == before.order() and every tag: Tag {
-    @stage(tag) == before.stage(tag) and @transfer(tag)?.command == before.transfer(tag)?.command
-  }
-}
-
 // Blocks and remaps
 
 // What each spare is used for, which settles the whole table.
