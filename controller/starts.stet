@@ -125,10 +125,16 @@ pub fn Controller.load(geometry: Geometry, queue_depth: u32, number: u32, images
       and made.number == number
       and made.queue_depth() == queue_depth
       and made.order() == []
-      and made.boot() == image.version_of(images[result.taken]).next_boot()
       and made.is_save_due()
       and made.awaits_first_image()
       and every block in 0..geometry.blocks { made.awaits_image(LogicalBlock(block)) }
+  }
+
+  // The boot number follows the image's. It's written out here, so that next_boot is checked too.
+  claim if succeeds {
+    loaded_boot = image.version_of(images[result.taken]).boot
+    result.controller.boot() is some(boot)
+      and boot == if loaded_boot == u64.max_value() { 0 } else { loaded_boot + 1 }
   }
 
   // Each open remap is handed back once.
