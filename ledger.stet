@@ -82,17 +82,19 @@ fn Ledger.is_unconfirmed(self, move: Revision) -> Bool { move > @confirmed.move 
 // The revision at which the block that's stored at this place came there.
 fn Ledger.move_to(self, place: PhysicalBlock) -> Revision {
   // Blocks move only to spares, so one that's at home has been there since the start.
-  if @is_spare(place) { @moves[Int(place) - @first_spare] } else { start_revision }
+  if @spare_position(place) is some(position) { @moves[position] } else { start_revision }
 }
 
-fn Ledger.is_spare(self, place: PhysicalBlock) -> Bool {
-  0 <= Int(place) - @first_spare < @moves.size
+// A place's position among the spares, or none if it isn't one.
+fn Ledger.spare_position(self, place: PhysicalBlock) -> Size? {
+  position = Int(place) - @first_spare
+  if 0 <= position < @moves.size { position } else { none }
 }
 
 pub fn Ledger.note_change(edit self) { @latest.change = @next }
 
 pub fn Ledger.note_move(edit self, spare: PhysicalBlock) {
-  require @is_spare(spare)
+  require 0 <= Int(spare) - @first_spare < @moves.size
 
   @latest = Mark { change: @next, move: @next }
   @moves[Int(spare) - @first_spare] = @next
