@@ -7,7 +7,7 @@ None.
 1. After a remap completes, no queued command addresses the retired block.
 2. A command's atomic range is served from one physical block. Once it has started, it finishes there.
 3. No two logical blocks share a physical block.
-4. A controller never hands out a block that it has retired, or that the image it loaded has as retired.
+4. A retired block is never handed out as a spare. A load knows only the retirements that its image has.
 5. Looking up a block that was never remapped returns the block itself.
 6. The host doesn't notice a remap. Whatever is remapped or hurried, no command is lost or started twice, each block's commands start in the order they came, and none starts on a block whose data is being moved.
 7. Dispatch starts the first command that isn't held, which is the oldest unless one was hurried. A hurried command takes its block's older commands to the front with it, and starts right after them, even if one of them was hurried before it.
@@ -25,7 +25,6 @@ None.
 - A command with no pages is refused.
 - Several commands may be in flight on one block. They start in order, and it's up to the flash to serve them in that order.
 - The controller doesn't retry a failed transfer. What to tell the host of a failed read is up to the caller.
-- A canceled remap's spare may be used again, so erase a spare before copying to it.
 - A remap that waits only for a start's first image is drained, and isn't among the waiting remaps.
 - `retire_spare` refuses a failing block as one that holds data.
 - A controller from `Controller.new` never has a save due.
