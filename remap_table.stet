@@ -230,6 +230,7 @@ pub fn RemapTable.first_boot(
       (table.state(block) == :retired) == bad[homes..homes + at].has(block)
     }
 
+    // No block has moved yet, so the next loop starts with its spares in order.
     invariant every each in table.spares { each is :free | :retired }
 
     table.retire_spare(spare) catch _ { panic("each spare is listed once") }
